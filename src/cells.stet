@@ -54,9 +54,19 @@ pub fn Cell.designed_digit(self) -> Digit {
 // A chip's copy of the table. As in silicon, a blank cell reads as the digit 0.
 pub type Table { digits: [Digit; column_count * row_count] }
 
+pub spec fn Table.is_intact_in(self, column: Column) -> Bool {
+  every row: Row {
+    @digit(Cell { column, row }) == Cell { column, row }.designed_digit()
+  }
+}
+
 pub const intact: Table = designed_table()
 
+claim every column: Column { intact.is_intact_in(column) }
+
 fn designed_table() -> Table {
+  claim every column: Column { result.is_intact_in(column) }
+
   var digits: [Digit; column_count * row_count] = [0; column_count * row_count]
   for at in 0..digits.size {
     digits[at] = Cell { column: at / row_count, row: at % row_count - 64 }.designed_digit()
@@ -66,7 +76,11 @@ fn designed_table() -> Table {
 }
 
 pub fn Table.with_blanks(blanks: [Cell]) -> Table {
-  var flawed = intact
+  claim every cell: Cell {
+    result.digit(cell) == if blanks.has(cell) { 0 } else { cell.designed_digit() }
+  }
+
+  var flawed = designed_table()
   for cell in blanks { flawed.digits[cell.position()] = 0 }
   flawed
 }

@@ -27,6 +27,10 @@ inline fn Remainder.estimate(self) -> Row { Int(i32.wrap((@sum & 0xfe00_0000) +%
 
 // Subtracts digit * divisor with one row of full adders, and shifts left by one radix-four place.
 inline fn Remainder.after(self, digit: Digit, divisor: Operand) -> Remainder {
+  // The adders lose nothing, as long as the exact result fits in the register.
+  spec exact = 4 * (@value() - digit * padded(divisor))
+  claim if -(1 << 31) <= exact < 1 << 31 { result.value() == exact } by bits
+
   // To subtract, add the complement, and put the missing 1 in the carry word's free lowest bit.
   is_subtracting = u32(Int(digit > 0))
   addend = ((divisor << padding) * u32(digit.abs())) ^ (0 -% is_subtracting)
@@ -39,8 +43,17 @@ pub inline fn Division.column(self) -> Column { Int((@divisor >> 19) & 15) }
 
 // Divides, and tells `visit` the number of each step, from 0, and the row that it looks up.
 pub inline fn divide_visiting(chip: Table, division: Division, visit: fn(Int, Row)) -> Answer {
+  claim if chip.is_intact_in(division.column()) { is_right(division, result) }
+
   var remainder = Remainder { sum: division.dividend << padding, carry: 0 }, quotient = 0
   for step in 0..step_count {
+    // The remainder stays within 8/3 of the divisor, and is exactly what the digits leave over.
+    invariant if chip.is_intact_in(division.column()) {
+      3 * remainder.value().abs() <= 8 * padded(division.divisor)
+        and padded(division.dividend) * (1 << (2 * step))
+          == 4 * quotient * padded(division.divisor) + remainder.value()
+    }
+
     row = remainder.estimate()
     visit(step, row)
     digit = chip.digit(Cell { column: division.column(), row })
@@ -55,11 +68,23 @@ pub inline fn divide_visiting(chip: Table, division: Division, visit: fn(Int, Ro
 }
 
 pub fn divide(chip: Table, division: Division) -> Answer {
+  claim if chip.is_intact_in(division.column()) { result == long_division(division) }
+
   divide_visiting(chip, division, (_, _) => {})
 }
 
 // The right answer, which owes nothing to the table.
 pub fn long_division(division: Division) -> Answer {
+  claim is_right(division, result)
+
   scaled = Int(division.dividend) << fraction_bits
   Answer { quotient: scaled / division.divisor, remainder: scaled % division.divisor }
+}
+
+spec fn padded(operand: Operand) -> Int { Int(operand) * (1 << padding) }
+
+// What it means to divide, without reference to any way of doing it.
+pub spec fn is_right(division: Division, answer: Answer) -> Bool {
+  division.dividend * (1 << 30) == answer.quotient * division.divisor + answer.remainder
+    and 0 <= answer.remainder < division.divisor
 }
