@@ -16,6 +16,7 @@ pub const fraction_bits = 2 * (step_count - 1)
 
 // A register has 4 bits before the point and 28 after it, which is 5 more than an operand has.
 const padding = 5
+pub const one = 1 << 28
 
 // The remainder in carry-save form. Its value is the sum of the two words, in two's complement.
 data Remainder { sum: u32, carry: u32 }
@@ -41,8 +42,9 @@ inline fn Remainder.after(self, digit: Digit, divisor: Operand) -> Remainder {
 
 pub inline fn Division.column(self) -> Column { Int((@divisor >> 19) & 15) }
 
-// Divides, and tells `visit` the number of each step, from 0, and the row that it looks up.
-pub inline fn divide_visiting(chip: Table, division: Division, visit: fn(Int, Row)) -> Answer {
+// Divides, and tells `visit` the number of each step, from 0, the row that it looks up, and the
+// exact remainder, in which `one` stands for 1.
+pub inline fn divide_visiting(chip: Table, division: Division, visit: fn(Int, Row, Int)) -> Answer {
   claim if chip.is_intact_in(division.column()) { is_right(division, result) }
 
   var remainder = Remainder { sum: division.dividend << padding, carry: 0 }, quotient = 0
@@ -55,7 +57,7 @@ pub inline fn divide_visiting(chip: Table, division: Division, visit: fn(Int, Ro
     }
 
     row = remainder.estimate()
-    visit(step, row)
+    visit(step, row, remainder.value())
     digit = chip.digit(Cell { column: division.column(), row })
     quotient = 4 * quotient + digit
     remainder = remainder.after(digit, division.divisor)
@@ -70,7 +72,7 @@ pub inline fn divide_visiting(chip: Table, division: Division, visit: fn(Int, Ro
 pub fn divide(chip: Table, division: Division) -> Answer {
   claim if chip.is_intact_in(division.column()) { result == long_division(division) }
 
-  divide_visiting(chip, division, (_, _) => {})
+  divide_visiting(chip, division, (_, _, _) => {})
 }
 
 // The right answer, which owes nothing to the table.
