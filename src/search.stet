@@ -1,0 +1,111 @@
+// The reference model's search for operands that approach a chosen cell.
+//
+// It runs many independent hill climbs. Each changes the operands a little at a time, and keeps a
+// change unless it takes the division's path further from the cell.
+import parallel
+import random
+import ./cells { Cell, Column, Row }
+import ./divider { Division, Operand }
+
+const climb_count = 64
+pub const full_effort = 16_000  // divisions in each climb
+
+// The operands whose bits under `mask` are `bits`. Their leading 1 is always among those.
+pub type Pattern { mask: u32, bits: Operand } where mask <= 0xff_ffff and (bits & ~mask) == 0
+
+pub const anything = Pattern { mask: 0x80_0000, bits: 0x80_0000 }
+
+// Reads up to six hex digits. A ? stands for any digit, and so does each that's missing at the end.
+pub fn Pattern.parse(text: Str) -> Pattern? {
+  if not 1 <= text.size <= 6 { return none }
+  var mask: u32 = 0, bits: u32 = 0
+  for at, symbol in text.bytes {
+    if symbol == '?' { continue }
+    shift = 20 - 4 * at
+    mask |= u32(0xf) << shift
+    bits |= u32(try symbol.to_digit(16)) << shift
+  }
+
+  if text[0] == '?' { (mask, bits) = (mask | anything.mask, bits | anything.bits) }
+  Pattern { mask, bits: try Operand.of(bits) }
+}
+
+pub fn Pattern.matches(self, operand: Operand) -> Bool { (operand & @mask) == @bits }
+
+// Keeps the bits of `raw` that the pattern leaves free.
+inline fn Pattern.fit(self, raw: u32) -> Operand { (raw & 0x7f_ffff & ~@mask) | @bits }
+
+// Narrows a pattern for the divisor to one column, or returns none if it rules that column out.
+fn Pattern.in_column(self, column: Column) -> Pattern? {
+  column_mask: u32 = 0xf8_0000
+  column_bits = u32(16 + column) << 19
+  if ((@bits ^ column_bits) & @mask & column_mask) != 0 { return none }
+  Pattern { mask: @mask | column_mask, bits: @bits | column_bits }
+}
+
+pub data Goal { cell: Cell, dividend: Pattern = anything, divisor: Pattern = anything }
+
+// The goal's pattern for the divisor rules out its cell's column.
+pub type WrongColumn {}
+
+// At `step`, counting from 0, the division comes within `gap` rows of the cell, and never nearer.
+pub data Approach { division: Division, gap: Int, step: Int }
+
+// Returns where each climb ended: the nearest first, and among those the earliest to arrive.
+pub fn approach(goal: Goal, seed: u64, effort: Int = full_effort) -> List<Approach> {
+  divisor = goal.divisor.in_column(goal.cell.column) else fail WrongColumn {}
+  ends = parallel.filled_by(climb_count, index => {
+    var rng = random.stream(seed, index)
+    measure(climb(Goal { ..goal, divisor }, effort, edit rng), goal.cell.row)
+  })
+
+  ends.sorted_by(end => (end.gap, end.step))
+}
+
+fn climb(goal: Goal, effort: Int, edit rng: random.Rng) -> Division {
+  var best = Division {
+    dividend: goal.dividend.fit(u32.wrap(rng.next())),
+    divisor: goal.divisor.fit(u32.wrap(rng.next())),
+  }
+
+  var least = distance(best, goal.cell.row)
+  for _ in 0..effort {
+    next = Division {
+      dividend: goal.dividend.fit(nudged(best.dividend, rng.next())),
+      divisor: goal.divisor.fit(nudged(best.divisor, rng.next())),
+    }
+
+    next_distance = distance(next, goal.cell.row)
+    if next_distance <= least { (best, least) = (next, next_distance) }
+  }
+
+  best
+}
+
+// Adds noise of a random size and sign. Small noise only changes the path's later steps.
+inline fn nudged(operand: Operand, noise: u64) -> u32 {
+  operand +% u32.wrap(i32.wrap(noise >> 32) >> (8 + Int(u32.wrap(noise) % 24)))
+}
+
+// How far the path stays from a row. Counting the exact remainder too gives a climb a slope to
+// follow between one row and the next.
+inline fn distance(division: Division, target: Row) -> Int {
+  eighth = divider.one / 8
+  var least = Int.max_value()
+  _ = divider.divide_visiting(cells.intact, division, (_, row, remainder) => {
+    rows_away = (row - target).abs()
+    least = min(least, 4 * eighth * rows_away + (remainder - (target + 1) * eighth).abs())
+  })
+
+  least
+}
+
+fn measure(division: Division, target: Row) -> Approach {
+  var nearest = Approach { division, gap: Int.max_value(), step: 0 }
+  _ = divider.divide_visiting(cells.intact, division, (step, row, _) => {
+    gap = (row - target).abs()
+    if gap < nearest.gap { nearest = Approach { division, gap, step } }
+  })
+
+  nearest
+}

@@ -1,0 +1,57 @@
+import ./reference
+
+fn pattern(text: Str) -> Pattern { Pattern.parse(text) else panic("a test's pattern is valid") }
+
+fn cell(name: Str) -> Cell { Cell.parse(name) else panic("a test's cell is valid") }
+
+test "a pattern fixes the digits that it gives" {
+  expect pattern("b?F").matches(0xb0_f000) and pattern("b?F").matches(0xbf_ffff)
+  expect not pattern("b?F").matches(0xb0_e000) and not pattern("b?F").matches(0xa0_f000)
+  expect pattern("?????1").matches(0x80_0001) and not pattern("?????1").matches(0x80_0002)
+  expect pattern("?") == anything
+}
+
+test "a pattern that no operand fits is refused" {
+  expect Pattern.parse(each("", "7", "0FFFFF", "8000000", "8G", "8é", "-8")) is none
+}
+
+test "a search keeps to its patterns, and tells the truth about each result" (
+  target: Cell,
+  dividend: Operand,
+  free_bits: u32,
+  seed: u64,
+) {
+  mask = (~free_bits & 0x7f_ffff) | 0x80_0000
+  goal = Goal {
+    cell: target,
+    dividend: Pattern { mask, bits: dividend & mask },
+    divisor: pattern("???F"),
+  }
+
+  ends = approach(goal, seed, effort: 3)
+  expect ends.map(end => (end.gap, end.step)).is_sorted()
+  for end in ends {
+    expect goal.dividend.matches(end.division.dividend)
+      and goal.divisor.matches(end.division.divisor)
+    expect end.division.column() == target.column
+    gaps = reference.trace(end.division).steps.map(step => (step.cell.row - target.row).abs())
+    expect gaps.min() == end.gap and gaps.find(end.gap) == end.step
+  }
+}
+
+test "a divisor from another column is refused" {
+  expect approach(
+    Goal { cell: cell("B8+31"), divisor: pattern(each("B7", "C", "?0")) },
+    1,
+  ) fails WrongColumn {}
+}
+
+test "a search reaches a cell that one division in 40,000 does" {
+  expect approach(Goal { cell: cell("B8+30") }, 1, effort: 1000)[0].gap == 0
+}
+
+test "the same seed finds the same divisions, and another finds others" {
+  goal = Goal { cell: cell("80+20") }
+  expect approach(goal, 1, effort: 20) == approach(goal, 1, effort: 20)
+  expect approach(goal, 1, effort: 20) != approach(goal, 2, effort: 20)
+}
