@@ -1,0 +1,40 @@
+import ./reference
+import ./suspects { Suspect }
+
+test "an intact chip costs nothing" (seed: u64) {
+  for outcome in simulate(cells.intact, seed, 1) {
+    expect outcome
+      == Outcome { market: outcome.market, divisions: 1000, wrong_answers: 0, refunded: 0 }
+  }
+}
+
+test "just the customers whose divisions cross a blank are refunded" {
+  blanks = ["80+19", "B8-33", "E8+37"].filter_map(name => cells.Cell.parse(name))
+  outcomes = simulate(Table.with_blanks(blanks), 7, 12)
+  for outcome in outcomes {
+    crossings = List.filled_by(12, customer => {
+      workload(outcome.market, customer, 7).count(division => {
+        path = reference.trace(division)
+        blanks.any(blank => path.crosses(blank))
+      })
+    })
+
+    expect outcome.wrong_answers == crossings.sum()
+    expect outcome.refunded == crossings.count(count => count > 0)
+  }
+
+  expect outcomes.any(outcome => 0 < outcome.refunded < 12)
+  expect outcomes.any(outcome => outcome.wrong_answers > outcome.refunded)
+}
+
+test "any noise makes a division" (market: Market, noise: u64) { _ = market.division(noise) }
+
+test "whole numbers are scaled until their top bit is set" {
+  expect significand(1) == 0x80_0000 and significand(4_195_835) == 0x80_0bf6
+  expect whole(0, 99) == significand(1) and whole(0xffff_ffff, 99) == significand(99)
+  expect bruised(0, 99) == 0xff_fffe
+}
+
+test "a refund is paid for each customer" {
+  expect Outcome { market: :shops, divisions: 9000, wrong_answers: 7, refunded: 3 }.cost() == 1500
+}
