@@ -8,7 +8,7 @@ pub type Column = Int where 0 <= it < 16
 // words, so row r holds the remainders that are at least r / 8 and less than (r + 2) / 8.
 pub type Row = Int where -64 <= it < 64
 
-pub type Digit = Int where -2 <= it <= 2
+pub type Digit = i32 where -2 <= it <= 2
 
 pub const column_count = 16
 const row_count = 128
@@ -48,7 +48,7 @@ pub fn Cell.designed_digit(self) -> Digit {
   third_of_divisor = 17 + @column
   least_remainder = 6 * if @row >= 0 { @row } else { -(@row + 2) }
   size = Int(least_remainder >= third_of_divisor) + Int(least_remainder >= 4 * third_of_divisor)
-  if @row >= 0 { size } else { -size }
+  i32(if @row >= 0 { size } else { -size })
 }
 
 // A chip's copy of the table. As in silicon, a blank cell reads as the digit 0.

@@ -24,9 +24,7 @@ pub fn Outcome.cost(self) -> Int { @refunded * @market.refund }
 pub fn simulate(chip: Table, seed: u64, market_size: Size) -> List<Outcome> {
   Market.all.map(market => {
     wrong = parallel.filled_by(market_size, customer => {
-      workload(market, customer, seed).count(division => {
-        divider.divide(chip, division) != divider.long_division(division)
-      })
+      divider.count_wrong(chip, workload(market, customer, seed))
     })
 
     Outcome {
