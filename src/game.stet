@@ -1,0 +1,79 @@
+// The rules of the game. The chip is private to this module until it ships.
+import random
+import ./chip { Chip }
+import ./divider { Answer, Division }
+import ./notebook { Notebook }
+import ./suspects { Suspect }
+
+pub const last_day = 5
+pub const tests_per_day = 3
+
+pub type Game {
+  chip: Chip,
+  pub readonly notebook: Notebook = Notebook(),
+  pub readonly day: Int = 1,
+  pub readonly tests_today: Int = 0,
+  pub readonly fixes: Size = 0,
+}
+  claim 1 <= @day <= last_day
+  claim 0 <= @tests_today <= tests_per_day
+
+pub type Refusal = out_of_tests | no_evidence | not_blank
+
+pub fn Game.new(seed: u64) -> Game {
+  var rng = random.new(seed)
+  Game { chip: Chip.make(edit rng) }
+}
+
+pub fn Game.tests_left(self) -> Int { tests_per_day - @tests_today }
+
+// `crossed` has the suspects on the division's path that might have been blank before the test.
+pub data BenchResult { found: Answer, expected: Answer, crossed: List<Suspect> }
+
+pub fn BenchResult.has_passed(self) -> Bool { @found == @expected }
+
+pub fn Game.bench_test(edit self, division: Division) -> BenchResult {
+  claim fails == (old @tests_today == tests_per_day)
+  claim if succeeds { @tests_today == old @tests_today + 1 and @day == old @day }
+  claim if fails { identical(self, old self) }
+
+  if @tests_left() == 0 { fail Refusal.out_of_tests }
+  outcome = BenchResult {
+    found: divider.divide(@chip.table(), division),
+    expected: divider.long_division(division),
+    crossed: suspects.crossed_by(division).filter(suspect => @notebook.may_be_blank(suspect)),
+  }
+
+  @tests_today += 1
+  @notebook.record_test(outcome.crossed, outcome.has_passed())
+  outcome
+}
+
+// Has the fab rewrite one cell, and returns whether it was blank. Either way it's paid for.
+pub fn Game.fix(edit self, suspect: Suspect) -> Bool {
+  // Guessing is no way to find a blank.
+  claim succeeds == ((old @notebook).status(suspect) is :implicated)
+  claim if fails { identical(self, old self) }
+
+  match @notebook.status(suspect) {
+    :implicated => {}
+    :untested => fail Refusal.no_evidence
+    :clear | :fixed => fail Refusal.not_blank
+  }
+
+  was_blank = @chip.fix(suspect)
+  @fixes += 1
+  @notebook.record_fix(suspect, was_blank)
+  was_blank
+}
+
+// Returns false on the last day, after which there's only shipping.
+pub fn Game.next_day(edit self) -> Bool {
+  claim result == (old @day < last_day)
+  claim if result { @day == old @day + 1 and @tests_today == 0 } else { identical(self, old self) }
+
+  if @day == last_day { return false }
+  @day += 1
+  @tests_today = 0
+  true
+}

@@ -1,0 +1,73 @@
+const harmless = Division { dividend: 0xc0_0000, divisor: 0x80_0000 }
+
+test "each day has three tests, and unused ones aren't kept" {
+  var game = Game(1)
+  expect game.next_day()
+  for _ in 0..3 { expect game.bench_test(harmless).has_passed() }
+  expect game.bench_test(harmless) fails :out_of_tests
+  for _ in 0..3 { expect game.next_day() }
+  expect game.day == 5 and game.tests_left() == 3
+  expect not game.next_day()
+}
+
+test "a blank can be fixed once a test has failed on it, and only once" (seed: u64) {
+  var game = Game(seed)
+  fault = copy game.chip.faults[0]
+  expect game.fix(fault.suspect) fails :no_evidence
+  failure = game.bench_test(fault.witness)
+  expect not failure.has_passed() and failure.crossed.has(fault.suspect)
+  expect game.fix(fault.suspect)
+  expect game.notebook.is_settled(fault.witness.column())
+  expect game.bench_test(fault.witness).has_passed()
+  expect game.fix(fault.suspect) fails :not_blank
+  expect game.notebook.fixed_count() == 1 and game.fixes == 1
+}
+
+test "a pass clears the suspects that it crossed, and no others" (seed: u64, probed: Suspect) {
+  var game = Game(seed)
+  outcome = game.bench_test(suspects.witness(probed))
+  expect outcome.crossed.has(probed)
+  for suspect in suspects.all {
+    expect game.notebook.status(suspect)
+      == if not outcome.crossed.has(suspect) {
+        :untested
+      } else if outcome.has_passed() {
+        :clear
+      } else {
+        :implicated
+      }
+  }
+}
+
+// Probing a suspect tests its witness, and then tries to fix some of what that crossed.
+type Action = probe(Suspect, to_fix: u8) | probe_fault(u8, to_fix: u8) | divide(Division) | rest
+
+fn Game.probe(edit self, division: Division, to_fix: u8) {
+  outcome = @bench_test(division) catch _ { return }
+  for at, suspect in outcome.crossed {
+    if ((to_fix >> (at % 8)) & 1) == 1 {
+      _ = @fix(suspect) catch _ { false }
+    }
+  }
+}
+
+fn Game.act(edit self, action: Action) {
+  match action {
+    :probe(suspect, to_fix) => @probe(suspects.witness(suspect), to_fix)
+    :probe_fault(which, to_fix) => @probe(@chip.faults[which % 5].witness, to_fix)
+    :divide(division) => @probe(division, 0)
+    :rest => _ = @next_day()
+  }
+}
+
+test "the notebook never misleads" (seed: u64, actions: List<Action>) {
+  var game = Game(seed)
+  for action in actions {
+    game.act(action)
+    for suspect in suspects.all {
+      was_fixed = game.chip.faults.any(fault => fault.suspect == suspect and fault.is_fixed)
+      expect (game.notebook.status(suspect) is :fixed) == was_fixed
+      expect game.notebook.may_be_blank(suspect) or not game.chip.blanks().has(suspect)
+    }
+  }
+}
