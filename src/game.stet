@@ -1,5 +1,6 @@
 // The rules of the game. The chip is private to this module until it ships.
 import random
+import ./cells { Column }
 import ./chip { Chip }
 import ./divider { Answer, Division }
 import ./notebook { Notebook }
@@ -7,9 +8,16 @@ import ./suspects { Suspect }
 
 pub const last_day = 5
 pub const tests_per_day = 3
+const decoys_per_tip = 3
+
+// Exactly one of the columns held a blank on the morning of that day.
+pub data Tip { day: Int, columns: List<Column> }
 
 pub type Game {
   chip: Chip,
+  rng: random.Rng,
+  tipped: List<Suspect> = [],
+  pub readonly tips: List<Tip> = [],
   pub readonly notebook: Notebook = Notebook(),
   pub readonly day: Int = 1,
   pub readonly tests_today: Int = 0,
@@ -22,7 +30,10 @@ pub type Refusal = out_of_tests | no_evidence | not_blank
 
 pub fn Game.new(seed: u64) -> Game {
   var rng = random.new(seed)
-  Game { chip: Chip.make(edit rng) }
+  secret = Chip.make(edit rng)
+  var game = Game { chip: secret, rng }
+  game.hear_from_fab()
+  game
 }
 
 pub fn Game.tests_left(self) -> Int { tests_per_day - @tests_today }
@@ -75,5 +86,25 @@ pub fn Game.next_day(edit self) -> Bool {
   if @day == last_day { return false }
   @day += 1
   @tests_today = 0
+  @hear_from_fab()
   true
+}
+
+// Each morning's tip is about a blank that no tip has pointed to, while there's such a one left.
+fn Game.hear_from_fab(edit self) {
+  blanks = @chip.blanks()
+  fresh = blanks.filter(blank => not @tipped.has(blank))
+  blank = @rng.choice(if fresh.is_empty() { blanks } else { fresh }) else return
+
+  // A column that the tester has settled would fool nobody.
+  var decoys = List<Column>()
+  for column in 0..cells.column_count {
+    is_sound = not suspects.in_column(column).any(suspect => blanks.has(suspect))
+    if is_sound and not @notebook.is_settled(column) { decoys.push(column) }
+  }
+
+  var columns = @rng.sample(decoys, decoys_per_tip)
+  columns.push(suspects.cell(blank).column)
+  @tipped.push(blank)
+  @tips.push(Tip { day: @day, columns: columns.sorted() })
 }

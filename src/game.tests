@@ -71,3 +71,26 @@ test "the notebook never misleads" (seed: u64, actions: List<Action>) {
     }
   }
 }
+
+test "each morning's tip names exactly one column with a blank" (seed: u64, actions: List<Action>) {
+  var game = Game(seed), day = 0
+  for action in actions + [:rest] {
+    if game.day != day and not game.chip.blanks().is_empty() {
+      tip = game.tips[game.tips.size - 1]
+      expect tip.day == game.day and tip.columns.is_sorted() and tip.columns.size <= 4
+      expect game.chip.blanks().count(blank => tip.columns.has(suspects.cell(blank).column)) == 1
+    }
+
+    day = game.day
+    game.act(action)
+  }
+}
+
+test "five mornings' tips cover all five blanks" (seed: u64) {
+  var game = Game(seed)
+  while game.next_day() {}
+  expect game.tips.size == 5 and game.tips.all(tip => tip.columns.size == 4)
+  for blank in game.chip.blanks() {
+    expect game.tips.any(tip => tip.columns.has(suspects.cell(blank).column))
+  }
+}
