@@ -3,6 +3,7 @@ import random
 import ./cells { Column }
 import ./chip { Chip }
 import ./divider { Answer, Division }
+import ./launch { Launch }
 import ./notebook { Notebook }
 import ./suspects { Suspect }
 
@@ -16,6 +17,7 @@ pub data Tip { day: Int, columns: List<Column> }
 pub type Game {
   chip: Chip,
   rng: random.Rng,
+  customer_seed: u64,
   tipped: List<Suspect> = [],
   pub readonly tips: List<Tip> = [],
   pub readonly notebook: Notebook = Notebook(),
@@ -31,7 +33,8 @@ pub type Refusal = out_of_tests | no_evidence | not_blank
 pub fn Game.new(seed: u64) -> Game {
   var rng = random.new(seed)
   secret = Chip.make(edit rng)
-  var game = Game { chip: secret, rng }
+  customer_seed = rng.next()  // Drawn first, so that no move changes who the customers are.
+  var game = Game { chip: secret, rng, customer_seed }
   game.hear_from_fab()
   game
 }
@@ -88,6 +91,10 @@ pub fn Game.next_day(edit self) -> Bool {
   @tests_today = 0
   @hear_from_fab()
   true
+}
+
+pub fn Game.ship(self, market_size: Size) -> Launch {
+  Launch(@chip, last_day - @day, @fixes, @customer_seed, market_size)
 }
 
 // Each morning's tip is about a blank that no tip has pointed to, while there's such a one left.

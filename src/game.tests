@@ -94,3 +94,13 @@ test "five mornings' tips cover all five blanks" (seed: u64) {
     expect game.tips.any(tip => tip.columns.has(suspects.cell(blank).column))
   }
 }
+
+test "shipping counts the fixes that were made, and the days to spare" {
+  var game = Game(1)
+  expect game.next_day()
+  fault = copy game.chip.faults[2]
+  _ = game.bench_test(fault.witness)
+  expect game.fix(fault.suspect)
+  ending = game.ship(1)
+  expect ending.days_early == 3 and ending.fixes == 1 and ending.missed() == 4
+}

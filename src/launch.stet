@@ -1,0 +1,44 @@
+// What becomes of a chip once it ships, and the score that follows.
+import ./cells { Table }
+import ./chip { Chip, Fault }
+import ./customers { Outcome }
+import ./divider { Answer }
+import ./suspects
+
+// All in dollars.
+pub const sales = 10_000_000
+pub const early_bonus = 200_000  // for each day
+pub const fix_price = 100_000
+pub const mask_price = 500_000  // for each blank that shipped
+
+// What the fault's witness gave while the cell was blank.
+pub data Exposure { fault: Fault, wrong_answer: Answer }
+
+pub data Launch { exposures: List<Exposure>, outcomes: List<Outcome>, days_early: Int, fixes: Int }
+
+pub fn Launch.new(
+  shipped: Chip,
+  days_early: Int,
+  fixes: Int,
+  seed: u64,
+  market_size: Size,
+) -> Launch {
+  as_made = Table.with_blanks(shipped.faults.map(fault => suspects.cell(fault.suspect)))
+  Launch {
+    exposures: shipped.faults.map(fault => Exposure {
+      fault,
+      wrong_answer: divider.divide(as_made, fault.witness),
+    }),
+    outcomes: customers.simulate(shipped.table(), seed, market_size),
+    days_early,
+    fixes,
+  }
+}
+
+pub fn Launch.missed(self) -> Int { @exposures.count(exposure => not exposure.fault.is_fixed) }
+
+pub fn Launch.refunds(self) -> Int { @outcomes.sum(outcome => outcome.cost()) }
+
+pub fn Launch.profit(self) -> Int {
+  sales + @days_early * early_bonus - @fixes * fix_price - @missed() * mask_price - @refunds()
+}
