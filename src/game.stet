@@ -55,7 +55,7 @@ pub fn Game.bench_test(edit self, division: Division) -> BenchResult {
   outcome = BenchResult {
     found: divider.divide(@chip.table(), division),
     expected: divider.long_division(division),
-    crossed: suspects.crossed_by(division).filter(suspect => @notebook.may_be_blank(suspect)),
+    crossed: @notebook.open_on_path(division),
   }
 
   @tests_today += 1

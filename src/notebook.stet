@@ -1,5 +1,6 @@
 // What the tester knows about each suspect. It's worked out only from what the tester has seen.
 import ./cells { Column }
+import ./divider { Division }
 import ./suspects { Suspect }
 
 pub type Status =
@@ -20,6 +21,11 @@ pub fn Notebook.may_be_blank(self, suspect: Suspect) -> Bool {
 
 pub fn Notebook.is_settled(self, column: Column) -> Bool {
   not suspects.in_column(column).any(suspect => @may_be_blank(suspect))
+}
+
+// The suspects that a bench test of this division would tell us something about.
+pub fn Notebook.open_on_path(self, division: Division) -> List<Suspect> {
+  suspects.crossed_by(division).filter(suspect => @may_be_blank(suspect))
 }
 
 pub fn Notebook.fixed_count(self) -> Int { @statuses.count(status => status is :fixed) }

@@ -1,0 +1,92 @@
+// What the reference model shows. These reports get the tester's notebook, and never the chip.
+import ./cells { Cell }
+import ./divider { Division }
+import ./notebook { Notebook }
+import ./reference
+import ./search { Approach }
+import ./suspects { Suspect }
+import ./words
+
+const most_listed = 6
+
+pub fn trace(division: Division, notes: Notebook) -> Text {
+  path = reference.trace(division)
+  var report = "{words.operands(division)} on the reference model\n"
+  report.add("step remainder cell  digit where it is in the column\n")
+  for at, step in path.steps {
+    status = if suspects.at(step.cell) is some(suspect) {
+      " {notes.status(suspect).name}"
+    } else {
+      ""
+    }
+
+    remainder = step.remainder.to_fixed(4).pad_start(9)
+    digit = words.right(step.cell.designed_digit(), 3)
+    figures = "{words.right(at + 1, 4)} {remainder} {step.cell.name().pad_end(5)} {digit}"
+    report.add("{figures} {strip(step.cell)}{status}".trim_end() + "\n")
+  }
+
+  report + "Quotient {words.decimal(path.answer)}, remainder {path.answer.remainder}.\n"
+}
+
+// A character for the size of a cell's digit.
+pub fn shade(cell: Cell) -> Str {
+  if not cell.is_in_use() { return " " }
+  match cell.designed_digit() {
+    0 => "."
+    -1 | 1 => "-"
+    else => "="
+  }
+}
+
+// Draws a column on its side, at two rows to a character, with an O at the cell.
+fn strip(cell: Cell) -> Text {
+  var drawing = ""
+  for row in -44..44 by 2 {
+    here = Cell { column: cell.column, row }
+    drawing.add(if cell.row - row is 0 | 1 { "O" } else { shade(here) })
+  }
+
+  drawing
+}
+
+// Keeps the best approach for each set of open suspects, since two with the same set test the same.
+pub fn shortlist(approaches: [Approach], notes: Notebook) -> List<Approach> {
+  var listed = List<Approach>(), seen = Set<List<Suspect>>()
+  for approach in approaches {
+    open = notes.open_on_path(approach.division).sorted()
+    if listed.size < most_listed and not seen.has(open) {
+      seen.add(open)
+      listed.push(approach)
+    }
+  }
+
+  listed
+}
+
+const no_need = "Nothing reached it, but that cell isn't a suspect.\n"
+const advice = """
+  Nothing reached it. Try other patterns: the remainder climbs highest when the
+  divisor is at the very top of its column.
+
+  """
+
+pub fn search_results(target: Cell, listed: [Approach], notes: Notebook) -> Text {
+  var report =
+    "    division         {"nearest to {target.name()}".pad_end(17)} open suspects @step\n"
+  for at, approach in listed {
+    how_near = if approach.gap == 0 { "hit" } else { "{approach.gap} off" }
+    arrival = "{how_near} at step {approach.step + 1}".pad_end(17)
+    open = notes.open_on_path(approach.division)
+    on_path = if open.is_empty() { "none" } else { words.crossings(approach.division, open) }
+    report.add(
+      "{words.right(at + 1, 2)}  {words.operands(approach.division)}  {arrival} {on_path}\n"
+    )
+  }
+
+  if listed.all(approach => approach.gap > 0) {
+    report.add(if suspects.at(target) is none { no_need } else { advice })
+  }
+
+  report
+}

@@ -1,0 +1,43 @@
+const famous = Division { dividend: 0x80_0bf6, divisor: 0xbf_fffc }
+const harmless = Division { dividend: 0xc0_0000, divisor: 0xb8_0000 }
+const corner = Cell { column: 7, row: 31 }
+
+test "a trace shows each step, and the suspects on the way" {
+  lines = trace(famous, Notebook()).lines().map(line => "{line}")
+  expect lines.size == 19
+  expect lines[10]
+    == "   9    3.9427 B8+31   2       ========------....------=======O       untested"
+  expect lines[18] == "Quotient 0.6669102237, remainder 12230880."
+}
+
+test "a trace fits an 80-column terminal" (division: Division) {
+  var notes = Notebook()
+  notes.record_test(suspects.all, false)
+  for shown in [division, famous] {
+    expect trace(shown, notes).lines().all(line => line.size <= 80)
+  }
+}
+
+test "a search lists one division for each set of open suspects" {
+  approaches = [
+    Approach { division: famous, gap: 0, step: 8 },
+    Approach { division: famous, gap: 0, step: 8 },
+    Approach { division: harmless, gap: 19, step: 0 },
+  ]
+  var notes = Notebook()
+  expect search_results(corner, shortlist(approaches, notes), notes) == """
+        division         nearest to B8+31  open suspects @step
+     1  800BF6 / BFFFFC  hit at step 9     B8+30@8 B8+31@9 B8+29@10
+     2  C00000 / B80000  19 off at step 1  none
+
+    """
+
+  notes.record_test(suspects.crossed_by(famous), true)
+  expect shortlist(approaches, notes).size == 1
+}
+
+test "a search that falls short says so" {
+  short = [Approach { division: harmless, gap: 19, step: 0 }]
+  expect search_results(corner, short, Notebook()).contains("Try other patterns")
+  expect search_results(Cell { column: 7, row: 40 }, short, Notebook()).contains("isn't a suspect")
+}
