@@ -39,6 +39,10 @@ pub fn Launch.missed(self) -> Int { @exposures.count(exposure => not exposure.fa
 
 pub fn Launch.refunds(self) -> Int { @outcomes.sum(outcome => outcome.cost()) }
 
-pub fn Launch.profit(self) -> Int {
-  sales + @days_early * early_bonus - @fixes * fix_price - @missed() * mask_price - @refunds()
-}
+pub fn Launch.bonus(self) -> Int { @days_early * early_bonus }
+
+pub fn Launch.fix_costs(self) -> Int { @fixes * fix_price }
+
+pub fn Launch.mask_costs(self) -> Int { @missed() * mask_price }
+
+pub fn Launch.profit(self) -> Int { sales + @bonus() - @fix_costs() - @mask_costs() - @refunds() }

@@ -1,0 +1,99 @@
+// What the real chip did: on the bench, and then in customers' hands.
+import ./chip
+import ./divider { Answer, Division }
+import ./game { BenchResult }
+import ./launch { Launch }
+import ./suspects
+import ./words
+
+pub fn bench(division: Division, outcome: BenchResult) -> Text {
+  on_path = words.crossings(division, outcome.crossed)
+  if outcome.has_passed() {
+    lesson = if outcome.crossed.is_empty() {
+      "It crossed no open suspect."
+    } else {
+      "Cleared: {on_path}"
+    }
+
+    return "PASS  {words.operands(division)} = {words.decimal(outcome.found)}\n{lesson}\n"
+  }
+
+  // A blank costs its step's digit about 2, which the later steps can't make up. So the error's
+  // leading digit in base four is at that step.
+  error = (outcome.found.quotient - outcome.expected.quotient).abs()
+  """
+    FAIL  {words.operands(division)}
+                   quotient       in base four, a digit for each step   remainder
+    {answer_line("long division", outcome.expected)}
+    {answer_line("the chip", outcome.found)}
+    {"error".pad_end(29)} {base_four(error)}
+    {"step".pad_end(29)} 1       5       9       13
+    One of these is blank, and the error starts at the step that read it:
+      {on_path}
+
+    """
+}
+
+fn answer_line(label: Str, answer: Answer) -> Text {
+  "{label.pad_end(14)} {words.decimal(answer)}   {base_four(answer.quotient)} {"{answer.remainder}".pad_start(15)}"
+}
+
+fn base_four(number: Int) -> Text {
+  number.to_radix(4, divider.step_count).char_list().map(digit => "{digit}").join(" ")
+}
+
+pub fn ending(shipped: Launch) -> Text {
+  "The chip ships.\n\n{exposures(shipped)}\n{field_report(shipped)}\n{accounts(shipped)}\n{verdict(shipped)}\n"
+}
+
+fn exposures(shipped: Launch) -> Text {
+  var report = "blank          a division that it spoils   gave          and not\n"
+  for launch.Exposure { fault, wrong_answer } in shipped.exposures {
+    report.add(
+      "{suspects.cell(fault.suspect).name()}  {if fault.is_fixed { "fixed " } else { "MISSED" }}  "
+    )
+    report.add("{words.operands(fault.witness).pad_end(27)} {words.decimal(wrong_answer)}  ")
+    report.add("{words.decimal(divider.long_division(fault.witness))}\n")
+  }
+
+  report
+}
+
+fn field_report(shipped: Launch) -> Text {
+  var report = "customers         divisions    wrong  refunded         cost\n"
+  for outcome in shipped.outcomes {
+    report.add("{outcome.market.title.pad_end(16)} {words.right(outcome.divisions, 10)}")
+    report.add("{words.right(outcome.wrong_answers, 9)}{words.right(outcome.refunded, 10)}")
+    report.add("{words.dollars(outcome.cost()).pad_start(13)}\n")
+  }
+
+  report
+}
+
+fn accounts(shipped: Launch) -> Text {
+  lines: List<(Text, Int)> = [
+    ("Sales", launch.sales),
+    ("{shipped.days_early.with_noun("day", "days")} early", shipped.bonus()),
+    (shipped.fixes.with_noun("fix", "fixes"), -shipped.fix_costs()),
+    ("Recall: {shipped.missed().with_noun("new mask", "new masks")}", -shipped.mask_costs()),
+    ("Recall: refunds", -shipped.refunds()),
+    ("Profit", shipped.profit()),
+  ]
+  lines
+    .map(((label, amount)) => "{label.pad_end(24)}{words.dollars(amount).pad_start(12)}\n")
+    .join("")
+}
+
+fn verdict(shipped: Launch) -> Str {
+  if shipped.missed() == 0 {
+    "No recall. Nobody will ever know your name, which is a tester's highest honor."
+  } else if shipped.refunds() == 0 {
+    "No customer noticed, but a professor did. It's a quiet recall."
+  } else if shipped.profit() >= launch.sales * 3 / 4 {
+    "The recall makes page twelve of the trade press. You keep your job."
+  } else if shipped.profit() >= launch.sales / 4 {
+    "The recall makes the evening news, and the jokes write themselves."
+  } else {
+    "The returned chips are made into key rings. Yours comes with a cardboard box."
+  }
+}
