@@ -1,5 +1,4 @@
 import ./reference
-import ./suspects { Suspect }
 
 test "an intact chip costs nothing" (seed: u64) {
   for outcome in simulate(cells.intact, seed, 1) {

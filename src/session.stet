@@ -1,0 +1,127 @@
+// A game as a conversation: each line that the player types gets a reply. It uses no ports, so the
+// seed and the lines decide everything.
+import random
+import ./cells { Cell }
+import ./chip
+import ./chip_reports
+import ./customers
+import ./divider { Division }
+import ./game { Game }
+import ./model_reports
+import ./moves { Choice, Move }
+import ./search { Goal }
+import ./suspects
+
+const help: Str = embed "help.txt"
+
+// How much work the searches and the simulated customers do. Only tests ask for less.
+pub data Scale { search_effort: Int = search.full_effort, market_size: Size = customers.full_size }
+
+pub type Session {
+  seed: u64,
+  scale: Scale,
+  game: Game,
+  search_rng: random.Rng,  // This is apart from the game's, so searching changes nothing else.
+  listed: List<Division> = [],
+  pub readonly has_shipped: Bool = false,
+}
+
+pub fn Session.new(seed: u64, scale: Scale = Scale {}) -> Session {
+  var seeds = random.new(seed)
+  Session { seed, scale, game: Game(seeds.next()), search_rng: random.new(seeds.next()) }
+}
+
+pub fn Session.opening(self) -> Text {
+  """
+    DIVIDER RECALL, seed {@seed}
+
+    The chip ships in {game.last_day} days, and {chip.blank_count} cells of its divider's quotient table are
+    blank. They're among {suspects.count} suspects that ordinary divisions seldom visit. You
+    have {game.tests_per_day} bench tests a day to expose them. Any that you miss mean a recall.
+
+    Type help to see how.
+
+    {@morning()}
+    """
+}
+
+pub fn Session.prompt(self) -> Text {
+  "day {@game.day}, {@game.tests_left().with_noun("test", "tests")} left> "
+}
+
+pub fn Session.respond(edit self, line: Str) -> Text {
+  require not @has_shipped
+
+  move = moves.parse(line) catch mistake { return "{mistake.message}\n" }
+  @play(move else return "") catch e {
+    match e {
+      game.Refusal(refusal) => "{explanation(refusal)}\n"
+      search.WrongColumn(_) => "No divisor that fits that pattern is in that cell's column.\n"
+      NotListed(_) => "The last search's list has no division with that number.\n"
+    }
+  }
+}
+
+pub fn Session.ship(edit self) -> Text {
+  @has_shipped = true
+  report = chip_reports.ending(@game.ship(@scale.market_size))
+  "{report}To try this chip again, start with --seed {@seed}\n"
+}
+
+fn Session.play(edit self, move: Move) -> Text {
+  match move {
+    :look_for(goal) => @look_for(goal)
+    :follow(choice) => model_reports.trace(@chosen(choice), @game.notebook)
+    :bench(choice) => {
+      division = @chosen(choice)
+      chip_reports.bench(division, @game.bench_test(division))
+    }
+    :fix(cell) => @fix(cell)
+    :next => if @game.next_day() { @morning() } else { "This is the last day. Type ship.\n" }
+    :ship => @ship()
+    :help => help
+  }
+}
+
+fn Session.look_for(edit self, goal: Goal) -> Text {
+  approaches = search.approach(goal, @search_rng.next(), @scale.search_effort)
+  shortlist = model_reports.shortlist(approaches, @game.notebook)
+  @listed = shortlist.map(approach => approach.division)
+  model_reports.search_results(goal.cell, shortlist, @game.notebook)
+}
+
+type NotListed {}
+
+fn Session.chosen(self, choice: Choice) -> Division {
+  match choice {
+    :typed(division) => division
+    :listed(number) => {
+      if not 1 <= number <= @listed.size { fail NotListed {} }
+      @listed[Int(number) - 1]
+    }
+  }
+}
+
+fn Session.fix(edit self, cell: Cell) -> Text {
+  suspect = suspects.at(cell) else return "{cell.name()} isn't a suspect.\n"
+  if not @game.fix(suspect) {
+    return "{cell.name()} wasn't blank. The fab sends its bill anyway.\n"
+  }
+
+  left = chip.blank_count - @game.notebook.fixed_count()
+  outlook = if left == 0 { "That was the last: ship it!" } else { "{left} to go." }
+  "{cell.name()} was blank, and is fixed. That clears the rest of its column. {outlook}\n"
+}
+
+fn Session.morning(self) -> Text {
+  tip = @game.tips.first_where(each_tip => each_tip.day == @game.day)
+    else return "Day {@game.day}. The fab's scanner finds nothing more.\n"
+  names = tip.columns.map(column => cells.column_name(column)).join(" ")
+  "Day {@game.day}. The fab's scanner sees a blank in exactly one of these columns: {names}\n"
+}
+
+table explanation(refusal: game.Refusal) -> Str {
+  :out_of_tests => "The bench is booked for the rest of the day."
+  :no_evidence  => "The fab wants evidence: a failed bench test that crossed that cell."
+  :not_blank    => "You already know that cell isn't blank."
+}

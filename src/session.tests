@@ -1,0 +1,108 @@
+import ./suspects { Suspect }
+import ./words
+
+const small = Scale { search_effort: 20, market_size: 1 }
+
+fn transcript(seed: u64, lines: [Text]) -> List<Text> {
+  var played = Session(seed, small), replies = [Session(seed, small).opening()] + List<Text>()
+  for line in lines {
+    if not played.has_shipped { replies.push(played.respond(line)) }
+  }
+
+  if not played.has_shipped { replies.push(played.ship()) }
+  replies
+}
+
+type Typed =
+  | look_for(Suspect)
+  | pick(u8)
+  | probe(Suspect)
+  | follow(Division)
+  | fix(Suspect)
+  | next
+  | other(Text)
+
+fn Typed.line(self) -> Text {
+  match self {
+    :look_for(suspect) => "search {suspects.cell(suspect).name()}"
+    :pick(number) => "test {number % 3}"
+    :probe(suspect) => "test {words.operands(suspects.witness(suspect))}"
+    :follow(division) => "trace {words.operands(division)}"
+    :fix(suspect) => "fix {suspects.cell(suspect).name()}"
+    :next => "next"
+    :other(text) => text
+  }
+}
+
+test "the same seed and moves replay the same game" (seed: u64, typed: List<Typed>) {
+  lines = typed.map(move => move.line())
+  expect transcript(seed, lines) == transcript(seed, lines)
+}
+
+test "the free tools say the same whichever chip is on the bench" (
+  seed: u64,
+  other: u64,
+  suspect: Suspect,
+) {
+  var first = Session(seed, small), second = Session(seed, small)
+  second.game = Game(other)
+  witness = words.operands(suspects.witness(suspect))
+  for line in [
+    "search {suspects.cell(suspect).name()}",
+    "trace 1",
+    "trace {witness}",
+    "fix {suspects.cell(suspect).name()}",
+  ] {
+    expect first.respond(line) == second.respond(line)
+  }
+}
+
+test "using the free tools changes neither the tips nor the recall" (seed: u64) {
+  plain = transcript(seed, ["next", "next"])
+  curious = transcript(seed, ["search 80+20", "trace 1", "help", "next", "next"])
+  expect plain.last_items(3) == curious.last_items(3)
+}
+
+test "a move that's refused costs no test" {
+  var played = Session(1, small)
+  expect played.respond("test 1") == "The last search's list has no division with that number.\n"
+  expect played.respond("test 800000 0") == "An operand is six hex digits, from 800000 to FFFFFF.\n"
+  expect played.respond("search B8+31 ? C")
+    == "No divisor that fits that pattern is in that cell's column.\n"
+  expect played.respond("fix B8+0") == "B8+0 isn't a suspect.\n"
+  expect played.respond("fix B8+31").starts_with("The fab wants evidence")
+  expect played.respond("") == ""
+  expect played.prompt() == "day 1, 3 tests left> "
+}
+
+test "a listed division is the one that's tested" {
+  var played = Session(1, small)
+  first = played.respond("search 80+19").lines()[1][4..19] + ""
+  expect played.respond("test 1").contains(first)
+  expect played.respond("test {each(0, 7, u64.max_value())}")
+    .starts_with("The last search's list has no")
+  expect played.prompt() == "day 1, 2 tests left> "
+}
+
+test "the last day ends only by shipping" {
+  replies = transcript(1, List.filled(5, "next") + List.filled(4, "test C00000 800000"))
+  expect replies[5] == "This is the last day. Type ship.\n"
+  expect replies[8].starts_with("PASS")
+    and replies[9] == "The bench is booked for the rest of the day.\n"
+}
+
+test "the divisions that one game reveals win the replay" (seed: u64) {
+  revealed =
+    transcript(seed, [])[1].lines().filter(line => line.contains("MISSED")).map(line => "{line}")
+  var lines = List<Text>()
+  for at, line in revealed {
+    parts = line.words().list()
+    lines.extend(["test {parts[2]} {parts[4]}", "fix {parts[0]}"])
+    if at == 2 { lines.push("next") }
+  }
+
+  replies = transcript(seed, lines)
+  expect revealed.size == 5 and replies.count(reply => reply.starts_with("FAIL")) == 5
+  expect replies[11].ends_with("That was the last: ship it!\n")
+  expect replies[12].contains("No recall.") and replies[12].contains("$10,100,000")
+}
