@@ -3,6 +3,7 @@ import parallel
 import random
 import ./cells { Table }
 import ./divider { Division, Operand }
+import ./suspects
 
 pub const full_size = 1000  // customers in each market
 pub const divisions_each = 1000
@@ -34,6 +35,36 @@ pub fn simulate(chip: Table, seed: u64, market_size: Size) -> List<Outcome> {
       refunded: wrong.count(answers => answers > 0),
     }
   })
+}
+
+// For each suspect, the refunds that a full market would be owed if that cell alone were blank.
+// It's estimated from a sample of customers, on the reference model.
+pub fn forecast(seed: u64, sample_size: Size) -> List<Int> {
+  require sample_size > 0
+
+  var refunds = List.filled(suspects.count, 0)
+  for market in Market.all {
+    samples =
+      parallel.filled_by(sample_size, customer => rows_visited(workload(market, customer, seed)))
+    for suspect in suspects.all {
+      cell = suspects.cell(suspect)
+      refunds[suspect] += market.refund
+        * samples.count(visited => visited[cell.column][cell.row + 64])
+    }
+  }
+
+  refunds.map(sampled => sampled * full_size / sample_size)
+}
+
+fn rows_visited(divisions: [Division]) -> [[Bool; 128]; 16] {
+  var visited = [[false; 128]; 16]
+  for division in divisions {
+    _ = divider.divide_visiting(cells.intact, division, (_, row, _) => {
+      visited[division.column()][row + 64] = true
+    })
+  }
+
+  visited
 }
 
 // Each customer has a random stream of their own, so the number of cores makes no difference.

@@ -37,3 +37,13 @@ test "whole numbers are scaled until their top bit is set" {
 test "a refund is paid for each customer" {
   expect Outcome { market: :shops, divisions: 9000, wrong_answers: 7, refunded: 3 }.cost() == 1500
 }
+
+test "the forecast is what the same customers would be refunded, scaled to a full market" {
+  predicted = forecast(3, 2)
+  for suspect in suspects.all {
+    outcomes = simulate(Table.with_blanks([suspects.cell(suspect)]), 3, 2)
+    expect predicted[suspect] == 500 * outcomes.sum(outcome => outcome.cost())
+  }
+
+  expect predicted.count(refunds => refunds > 0) > 10
+}

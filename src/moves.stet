@@ -6,7 +6,15 @@ import ./search { Goal, Pattern }
 // A division is either typed out, or picked by its number in the last search's list.
 pub type Choice = typed(Division) | listed(u64)
 
-pub type Move = look_for(Goal) | follow(Choice) | bench(Choice) | fix(Cell) | next | ship | help
+pub type Move =
+  | look_for(Goal)
+  | follow(Choice)
+  | bench(Choice)
+  | fix(Cell)
+  | board
+  | next
+  | ship
+  | help
 
 pub table Mistake | message: Str {
   unknown_command | "That isn't a command. Type help for the list."
@@ -33,6 +41,7 @@ pub fn parse(line: Str) -> Move? {
       [name] = rest else fail Mistake.bad_fix
       :fix(cell(name))
     }
+    "board" | "b" => alone(:board, rest)
     "next" | "n" => alone(:next, rest)
     "ship" | "quit" => alone(:ship, rest)
     "help" | "h" | "?" => alone(:help, rest)

@@ -1,6 +1,7 @@
 // A game as a conversation: each line that the player types gets a reply. It uses no ports, so the
 // seed and the lines decide everything.
 import random
+import ./board
 import ./cells { Cell }
 import ./chip
 import ./chip_reports
@@ -22,13 +23,20 @@ pub type Session {
   scale: Scale,
   game: Game,
   search_rng: random.Rng,  // This is apart from the game's, so searching changes nothing else.
+  forecast: List<Int>,
   listed: List<Division> = [],
   pub readonly has_shipped: Bool = false,
 }
 
 pub fn Session.new(seed: u64, scale: Scale = Scale {}) -> Session {
   var seeds = random.new(seed)
-  Session { seed, scale, game: Game(seeds.next()), search_rng: random.new(seeds.next()) }
+  Session {
+    seed,
+    scale,
+    game: Game(seeds.next()),
+    search_rng: random.new(seeds.next()),
+    forecast: customers.forecast(seeds.next(), scale.market_size.ceil_div(2)),
+  }
 }
 
 pub fn Session.opening(self) -> Text {
@@ -39,7 +47,7 @@ pub fn Session.opening(self) -> Text {
     blank. They're among {suspects.count} suspects that ordinary divisions seldom visit. You
     have {game.tests_per_day} bench tests a day to expose them. Any that you miss mean a recall.
 
-    Type help to see how.
+    Type help to see how, and board to see the suspects.
 
     {@morning()}
     """
@@ -77,6 +85,7 @@ fn Session.play(edit self, move: Move) -> Text {
       chip_reports.bench(division, @game.bench_test(division))
     }
     :fix(cell) => @fix(cell)
+    :board => board.suspect_list(@game.notebook, @game.tips, @forecast)
     :next => if @game.next_day() { @morning() } else { "This is the last day. Type ship.\n" }
     :ship => @ship()
     :help => help

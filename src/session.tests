@@ -59,7 +59,7 @@ test "the free tools say the same whichever chip is on the bench" (
 
 test "using the free tools changes neither the tips nor the recall" (seed: u64) {
   plain = transcript(seed, ["next", "next"])
-  curious = transcript(seed, ["search 80+20", "trace 1", "help", "next", "next"])
+  curious = transcript(seed, ["search 80+20", "trace 1", "board", "help", "next", "next"])
   expect plain.last_items(3) == curious.last_items(3)
 }
 

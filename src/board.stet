@@ -1,0 +1,37 @@
+// Overviews of what the tester knows. They get the notebook, and never the chip.
+import ./cells
+import ./game { Tip }
+import ./notebook { Notebook }
+import ./suspects { Suspect }
+
+// `forecast` has the refunds, in dollars, that are at stake on each suspect.
+pub fn suspect_list(notes: Notebook, tips: [Tip], forecast: [Int]) -> Text {
+  require forecast.size == suspects.count
+
+  var report = "column  tip days   each suspect's row, and the refunds forecast if it's blank\n"
+  for column in 0..cells.column_count {
+    days = tips.filter(tip => tip.columns.has(column)).map(tip => "{tip.day}").join("")
+    entries = suspects.in_column(column)
+      .map(suspect => entry(suspect, notes, forecast[suspect]).pad_end(12))
+    report.add(
+      "  {cells.column_name(column)}    {days.pad_end(10)} {entries.join("")}".trim_end() + "\n"
+    )
+  }
+
+  report + "Blanks fixed: {notes.fixed_count()}. A ! marks a suspect that a failed test crossed.\n"
+}
+
+fn entry(suspect: Suspect, notes: Notebook, at_stake: Int) -> Text {
+  state = match notes.status(suspect) {
+    :untested => roughly(at_stake)
+    :implicated => "{roughly(at_stake)}!"
+    :clear => "ok"
+    :fixed => "FIXED"
+  }
+
+  "{suspects.cell(suspect).name()[2..]} {state}"
+}
+
+fn roughly(dollars: Int) -> Text {
+  if dollars < 1_000_000 { "${dollars / 1000}k" } else { "${(F64(dollars) / 1e6).to_fixed(1)}M" }
+}
