@@ -1,6 +1,7 @@
 // Overviews of what the tester knows. They get the notebook, and never the chip.
-import ./cells
+import ./cells { Cell, Row }
 import ./game { Tip }
+import ./model_reports
 import ./notebook { Notebook }
 import ./suspects { Suspect }
 
@@ -34,4 +35,41 @@ fn entry(suspect: Suspect, notes: Notebook, at_stake: Int) -> Text {
 
 fn roughly(dollars: Int) -> Text {
   if dollars < 1_000_000 { "${dollars / 1000}k" } else { "${(F64(dollars) / 1e6).to_fixed(1)}M" }
+}
+
+const legend = """
+  Digits:  . 0   - 1   = 2      Suspects:  ? untested  ! implicated  o ok  F fixed
+  No division is known to reach the cells beyond a column's outermost suspect.
+
+  """
+
+// The table is too tall for a screen, so its negative half is folded up beside the positive one.
+pub fn map(notes: Notebook) -> Text {
+  var drawing = ""
+  for height in reverse 0..44 {
+    drawing.add("{map_row(height, notes)}      {map_row(-1 - height, notes)}".trim_end() + "\n")
+  }
+
+  for place in 0..2 {
+    label = List
+      .filled_by(cells.column_count, column => "{cells.column_name(column)[place..place + 1]}")
+      .join(" ")
+    drawing.add("    {label}          {label}\n")
+  }
+
+  drawing + legend
+}
+
+fn map_row(row: Row, notes: Notebook) -> Text {
+  symbols = List.filled_by(cells.column_count, column => symbol(Cell { column, row }, notes))
+  "{Cell { column: 0, row }.name()[2..].pad_start(3)} {symbols.join(" ")}"
+}
+
+fn symbol(cell: Cell, notes: Notebook) -> Text {
+  match notes.status(suspects.at(cell) else return model_reports.shade(cell)) {
+    :untested => "?"
+    :implicated => "!"
+    :clear => "o"
+    :fixed => "F"
+  }
 }

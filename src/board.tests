@@ -12,3 +12,15 @@ test "the board shows each suspect's state, and the days whose tips named its co
   expect lines[3] == "  90               +22 $0k     +21 $0k"
   expect lines[17].starts_with("Blanks fixed: 1.") and lines.all(line => line.size <= 80)
 }
+
+test "the map marks every suspect, and fits an 80-column terminal" {
+  var notes = Notebook()
+  notes.record_test([0], false)
+  notes.record_test([2], true)
+  drawing = map(notes)
+  lines = drawing.lines()
+  expect lines[..44].sum(line => line.count("?")) == suspects.count - 2
+  expect lines[43 - 20].starts_with("+20 ! = ") and lines[44 - 22].contains("-22 o = ")
+  expect lines[44].starts_with("    8 8 9 9") and lines[45].starts_with("    0 8 0 8")
+  expect lines.all(line => line.size <= 80)
+}

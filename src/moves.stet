@@ -12,6 +12,7 @@ pub type Move =
   | bench(Choice)
   | fix(Cell)
   | board
+  | map
   | next
   | ship
   | help
@@ -42,6 +43,7 @@ pub fn parse(line: Str) -> Move? {
       :fix(cell(name))
     }
     "board" | "b" => alone(:board, rest)
+    "map" | "m" => alone(:map, rest)
     "next" | "n" => alone(:next, rest)
     "ship" | "quit" => alone(:ship, rest)
     "help" | "h" | "?" => alone(:help, rest)

@@ -86,6 +86,7 @@ fn Session.play(edit self, move: Move) -> Text {
     }
     :fix(cell) => @fix(cell)
     :board => board.suspect_list(@game.notebook, @game.tips, @forecast)
+    :map => board.map(@game.notebook)
     :next => if @game.next_day() { @morning() } else { "This is the last day. Type ship.\n" }
     :ship => @ship()
     :help => help
