@@ -28,7 +28,7 @@ pub fn bench(division: Division, outcome: BenchResult) -> Text {
     {answer_line("the chip", outcome.found)}
     {"error".pad_end(29)} {base_four(error)}
     {"step".pad_end(29)} 1       5       9       13
-    One of these is blank, and the error starts at the step that read it:
+    One of these is blank. Fix the one that was read where the error starts:
       {on_path}
 
     """

@@ -29,7 +29,7 @@ test "a failure lines up the error with the steps" {
     the chip       0.6668695342   0 2 2 2 2 2 3 1 3 3 3 1 2 0 3 2         3667512
     error                         0 0 0 0 0 0 0 0 2 2 2 2 2 2 2 2
     step                          1       5       9       13
-    One of these is blank, and the error starts at the step that read it:
+    One of these is blank. Fix the one that was read where the error starts:
       B8+30@8 B8+31@9 B8+29@10
 
     """

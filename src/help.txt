@@ -1,9 +1,9 @@
-board                list the suspects, their risks and the fab's tips    free
-map                  draw the whole quotient table                        free
-search CELL [A [B]]  look for divisions A / B that approach a cell        free
-trace N | trace A B  follow a division on the reference model             free
-test N | test A B    run a division on the real chip                      1 test
-fix CELL             rewrite a cell that a failed test crossed            $100,000
+board                list the suspects, their risks and the fab's tips  free
+map                  draw the whole quotient table                      free
+search CELL [A [B]]  look for divisions A / B that approach a cell      free
+trace N | trace A B  follow a division on the reference model           free
+test N | test A B    run a division on the real chip                    1 test
+fix CELL             rewrite a cell that a failed test crossed          $100,000
 next                 go home for the night. Unused tests are lost
 ship                 end the game. Each day to spare earns $200,000
 help                 show this

@@ -120,14 +120,14 @@ fn Session.fix(edit self, cell: Cell) -> Text {
 
   left = chip.blank_count - @game.notebook.fixed_count()
   outlook = if left == 0 { "That was the last: ship it!" } else { "{left} to go." }
-  "{cell.name()} was blank, and is fixed. That clears the rest of its column. {outlook}\n"
+  "{cell.name()} was blank, and is fixed. That clears the rest of its column.\n{outlook}\n"
 }
 
 fn Session.morning(self) -> Text {
   tip = @game.tips.first_where(each_tip => each_tip.day == @game.day)
-    else return "Day {@game.day}. The fab's scanner finds nothing more.\n"
+    else return "Day {@game.day}. The fab sees no more blanks.\n"
   names = tip.columns.map(column => cells.column_name(column)).join(" ")
-  "Day {@game.day}. The fab's scanner sees a blank in exactly one of these columns: {names}\n"
+  "Day {@game.day}. The fab sees a blank in exactly one of these columns: {names}\n"
 }
 
 table explanation(refusal: game.Refusal) -> Str {

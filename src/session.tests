@@ -106,3 +106,9 @@ test "the divisions that one game reveals win the replay" (seed: u64) {
   expect replies[11].ends_with("That was the last: ship it!\n")
   expect replies[12].contains("No recall.") and replies[12].contains("$10,100,000")
 }
+
+test "the game's own messages fit an 80-column terminal" {
+  for reply in transcript(7, ["help", "board", "map", "next", "test EA7812 87FB4D", "fix 80+19"]) {
+    expect reply.lines().all(line => line.size <= 80)
+  }
+}
