@@ -1,6 +1,6 @@
 // The chip under test, with its secret blank cells.
 import random
-import ./cells { Table }
+import ./cells { Column, Table }
 import ./divider { Division }
 import ./suspects { Suspect }
 
@@ -32,7 +32,17 @@ pub fn Chip.blanks(self) -> List<Suspect> {
   @faults.filter(fault => not fault.is_fixed).map(fault => fault.suspect)
 }
 
+pub spec fn Chip.is_sound_in(self, column: Column) -> Bool {
+  every fault in @faults {
+    fault.is_fixed or suspects.cell(fault.suspect).column != column
+  }
+}
+
 pub fn Chip.table(self) -> Table {
+  claim every column: Column {
+    if @is_sound_in(column) { result.is_intact_in(column) }
+  }
+
   Table.with_blanks(@blanks().map(suspect => suspects.cell(suspect)))
 }
 

@@ -27,6 +27,10 @@ pub type Game {
 }
   claim 1 <= @day <= last_day
   claim 0 <= @tests_today <= tests_per_day
+  // Nothing turns the calendar back, or returns a test that was used today.
+  claim every method {
+    @day > old @day or (@day == old @day and @tests_today >= old @tests_today)
+  }
 
 pub type Refusal = out_of_tests | no_evidence | not_blank
 
@@ -50,6 +54,9 @@ pub fn Game.bench_test(edit self, division: Division) -> BenchResult {
   claim fails == (old @tests_today == tests_per_day)
   claim if succeeds { @tests_today == old @tests_today + 1 and @day == old @day }
   claim if fails { identical(self, old self) }
+
+  // A test never raises a false alarm.
+  claim if succeeds and @chip.is_sound_in(division.column()) { result.has_passed() }
 
   if @tests_left() == 0 { fail Refusal.out_of_tests }
   outcome = BenchResult {
