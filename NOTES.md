@@ -15,3 +15,21 @@ None. SPEC.md leaves operand width, table design, commands and scoring to the bu
    answer.
 6. The same seed and moves replay the same game.
 7. I never wait more than seconds for a search or for the recall.
+
+## Other rules that a player would notice
+- The suspects are the same 50 cells in every game. Each is visited by fewer than one random
+  division in 2,000. The seed picks five, never two in one column.
+- Each morning the fab names up to four columns, exactly one of which has a blank. It prefers a
+  blank that no earlier tip was about, and its decoys are columns that the player hasn't settled.
+- Unused tests don't carry over. A move that's refused costs nothing.
+- Finding a column's blank clears its other suspects. A fix takes effect at once.
+- Repeating a search tries new divisions. It lists up to six, one for each set of open suspects
+  crossed. Searching changes neither the tips nor the customers.
+- The board's forecast comes from a different sample of customers than the recall does.
+- There are four markets of 1,000 customers, who do 1,000 divisions each. A refund is $2,000 for a
+  laboratory, $500 for a shop, $3,000 for a drafting office and $1,000 for a number theorist.
+- `next` on day five is refused. `quit` and the end of the input both ship the chip.
+- Moves ignore case and anything after `#`. Most can be shortened to their first letter, but `trace`
+  is `r`, and `ship` has to be typed in full.
+- With no `--seed`, the game picks one and prints it. Nothing is saved.
+- It exits with 0 after any game, 2 for a bad option, and 1 if it can't read or write.
