@@ -1,3 +1,5 @@
+import ./divider { Division }
+
 test "a cell's name reads back as that cell" (cell: Cell) {
   expect Cell.parse(cell.name()) == cell
   expect Cell.parse(cell.name().lower_ascii()) == cell
@@ -22,4 +24,14 @@ test "a blank reads as 0, and changes no other cell" (blank: Cell, other: Cell) 
   flawed = Table.with_blanks([blank])
   expect flawed.digit(blank) == 0
   expect other == blank or flawed.digit(other) == other.designed_digit()
+}
+
+// This is here because only this module can miswire a table. One of these quotients is too small by
+// exactly 2^32, which the vector lanes once took for the right answer.
+test "the vector lanes catch a quotient that's only right in its low 32 bits" {
+  var miswired = Table { digits: [0; column_count * row_count] }
+  (miswired.digits[48], miswired.digits[79]) = (-2, -2)
+  var divisions = List.filled(32, Division { dividend: 0x80_0000, divisor: 0x80_0000 })
+  divisions[3].dividend = 0xff_ffff
+  expect divider.count_wrong(miswired, divisions) == 32
 }

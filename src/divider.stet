@@ -89,7 +89,7 @@ pub fn long_division(division: Division) -> Answer {
 const lanes = 32
 
 // Counts the divisions that a chip gets wrong. It runs them side by side in vector lanes, which is
-// about eight times as fast as one at a time.
+// about seven times as fast as one at a time.
 pub simd fn count_wrong(chip: Table, divisions: [Division]) -> Int {
   tested claim same as plain_count_wrong
 
@@ -110,7 +110,7 @@ fn plain_count_wrong(chip: Table, divisions: [Division]) -> Int {
 inline fn count_wrong_in_lanes(chip: Table, group: [Division]) -> Int {
   require group.size == lanes
 
-  var sums = [u32(0); lanes], carries = [u32(0); lanes], quotients = [u32(0); lanes]
+  var sums = [u32(0); lanes], carries = [u32(0); lanes], quotients = [0; lanes]
   var divisors: [Operand; lanes] = [0x80_0000; lanes]
   for k in 0..lanes {
     (sums[k], divisors[k]) = (group[k].dividend << padding, group[k].divisor)
@@ -122,17 +122,15 @@ inline fn count_wrong_in_lanes(chip: Table, group: [Division]) -> Int {
       digit = chip.digit(Cell { column: column_of(divisors[k]), row: remainder.estimate() })
       next = remainder.after(digit, divisors[k])
       (sums[k], carries[k]) = (next.sum, next.carry)
-
-      // Negative digits wrap, as they would in a 32-bit register.
-      quotients[k] = (quotients[k] <<% 2) +% u32.wrap(digit)
+      quotients[k] = 4 * quotients[k] + digit
     }
   }
 
   // Vectors can't divide, so this multiplies back: the right quotient leaves less than the divisor.
   var wrong = 0
   for k in 0..lanes {
-    quotient = quotients[k] -% ((sums[k] +% carries[k]) >> 31)
-    left = (Int(group[k].dividend) << fraction_bits) - Int(quotient) * divisors[k]
+    quotient = quotients[k] - ((sums[k] +% carries[k]) >> 31)
+    left = (Int(group[k].dividend) << fraction_bits) - quotient * divisors[k]
     wrong += Int((left < 0) | (left >= divisors[k]))
   }
 
