@@ -2,10 +2,17 @@
 //
 // It runs many independent hill climbs. Each changes the operands a little at a time, and keeps a
 // change unless it takes the division's path further from the cell.
+part climbing
+
+import masks
 import parallel
 import random
+import cpu/simd
+import cpu/simd512
 import ./cells { Cell, Column, Row }
 import ./divider { Division, Operand }
+import ./lane_divider { Thresholds }
+import ./lanes { Streams, Words }
 
 const climb_count = 64
 pub const full_effort = 16_000  // divisions in each climb
@@ -48,34 +55,51 @@ pub data Goal { cell: Cell, dividend: Pattern = anything, divisor: Pattern = any
 // The goal's pattern for the divisor rules out its cell's column.
 pub type WrongColumn {}
 
+// A goal whose pattern for the divisor keeps to its cell's column.
+type Aim { cell: Cell, dividend: Pattern, divisor: Pattern }
+  where (divisor.mask & 0xf8_0000) == 0xf8_0000 and divisor.bits >> 19 == 16 + cell.column
+
+fn Aim.of_goal(goal: Goal) -> Aim {
+  divisor = goal.divisor.in_column(goal.cell.column) else fail WrongColumn {}
+  Aim { cell: goal.cell, dividend: goal.dividend, divisor }
+}
+
 // At `step`, counting from 0, the division comes within `gap` rows of the cell, and never nearer.
 pub data Approach { division: Division, gap: Int, step: Int }
 
 // Returns where each climb ended: the nearest first, and among those the earliest to arrive.
 pub fn approach(goal: Goal, seed: u64, effort: Int = full_effort) -> List<Approach> {
-  divisor = goal.divisor.in_column(goal.cell.column) else fail WrongColumn {}
-  ends = parallel.filled_by(climb_count, index => {
-    var rng = random.stream(seed, index)
-    measure(climb(Goal { ..goal, divisor }, effort, edit rng), goal.cell.row)
+  aim = Aim.of_goal(goal)
+  groups = parallel.filled_by(climb_count / lanes.count, group => {
+    climb_in_lanes(aim, seed, u8(group * lanes.count), effort)
+      .map(end => measure(end, goal.cell.row))
   })
 
-  ends.sorted_by(end => (end.gap, end.step))
+  groups.flatten().sorted_by(end => (end.gap, end.step))
 }
 
-fn climb(goal: Goal, effort: Int, edit rng: random.Rng) -> Division {
+// This and the functions that it calls define the climbs. The game runs them with `climb_in_lanes`.
+fn plain_climbs(aim: Aim, seed: u64, first: u8, effort: Int) -> List<Division> {
+  List.filled_by(lanes.count, k => {
+    var rng = random.stream(seed, first + k)
+    climb(aim, effort, edit rng)
+  })
+}
+
+fn climb(aim: Aim, effort: Int, edit rng: random.Rng) -> Division {
   var best = Division {
-    dividend: goal.dividend.fit(u32.wrap(rng.next())),
-    divisor: goal.divisor.fit(u32.wrap(rng.next())),
+    dividend: aim.dividend.fit(u32.wrap(rng.next())),
+    divisor: aim.divisor.fit(u32.wrap(rng.next())),
   }
 
-  var least = distance(best, goal.cell.row)
+  var least = distance(best, aim.cell.row)
   for _ in 0..effort {
     next = Division {
-      dividend: goal.dividend.fit(nudged(best.dividend, rng.next())),
-      divisor: goal.divisor.fit(nudged(best.divisor, rng.next())),
+      dividend: aim.dividend.fit(nudged(best.dividend, rng.next())),
+      divisor: aim.divisor.fit(nudged(best.divisor, rng.next())),
     }
 
-    next_distance = distance(next, goal.cell.row)
+    next_distance = distance(next, aim.cell.row)
     if next_distance <= least { (best, least) = (next, next_distance) }
   }
 

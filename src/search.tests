@@ -55,3 +55,49 @@ test "the same seed finds the same divisions, and another finds others" {
   expect approach(goal, 1, effort: 20) == approach(goal, 1, effort: 20)
   expect approach(goal, 1, effort: 20) != approach(goal, 2, effort: 20)
 }
+
+fn aimed(name: Str, dividend: Str, divisor: Str) -> Aim {
+  Aim.of_goal(Goal { cell: cell(name), dividend: pattern(dividend), divisor: pattern(divisor) })
+}
+
+fn climbs_agree(aim: Aim, seed: u64, effort: Int) -> Bool {
+  climb_in_lanes(aim, seed, 16, effort) == plain_climbs(aim, seed, 16, effort)
+}
+
+test "the lanes end where the plain climbs do, for any cell and free bits" (
+  target: Cell,
+  start: Division,
+  free_bits: (u32, u32),
+  seed: u64,
+  effort: u8,
+) {
+  masks = [free_bits.0, free_bits.1].map(free => (~free & 0x7f_ffff) | 0x80_0000)
+  divisor_mask = masks[1] & 0x87_ffff
+  aim = Aim.of_goal(Goal {
+    cell: target,
+    dividend: Pattern { mask: masks[0], bits: start.dividend & masks[0] },
+    divisor: Pattern { mask: divisor_mask, bits: start.divisor & divisor_mask },
+  })
+
+  expect climbs_agree(aim, seed, effort % 64)
+}
+
+test "the lanes end where the plain climbs do, over blocks of every length" {
+  set_time_limit(120s)
+  aim = each(
+    aimed("80+19", "?", "?"),
+    aimed("B8+31", "?", "BFFF"),  // Most climbs stall a row short.
+    aimed("D0-37", "EA", "D7F"),
+    aimed("F8+63", "?", "?"),  // These two are far off the table.
+    aimed("80-64", "?", "?"),
+    aimed("A0-1", "?", "A00000"),  // Exact quotients tie.
+    aimed("80+8", "900000", "?"),  // Every try ties at the first step, so every try is a move.
+    aimed("B8+31", "800BF6", "BFFFFC"),  // No try changes anything.
+  )
+
+  expect climbs_agree(aim, 1, 1500)
+}
+
+test "the quick remainder by 24 is right" (n: u32) {
+  expect modulo_24(n) == n % 24 and modulo_24(~n) == ~n % 24
+}

@@ -1,0 +1,180 @@
+// Runs sixteen of the search's climbs at once, and ends each exactly where `climb` does.
+//
+// A climb keeps only about 20 of its 16,000 tries. So this draws a block of nudges, and measures
+// them all as if no climb moved. A climb that does move has the rest of its block measured again.
+part of search
+
+const most_rounds = 128  // in a block. Each round has a try for every lane
+const most_tries = most_rounds * lanes.count
+
+// Two vectors of divisions hide each other's latency.
+const batch_size = 2 * lanes.count
+
+// A try's place in its block: sixteen times its round, plus its lane.
+type Try = u16 where it < most_tries
+
+type Block {
+  dividend_nudges: [u32; most_tries] = [0; most_tries],
+  divisor_nudges: [u32; most_tries] = [0; most_tries],
+  // The tries that still have to be measured. Each lane's are in order.
+  pending: [Try; most_tries + batch_size] = [0; most_tries + batch_size],
+  pending_count: Size = 0,
+}
+
+// A `distance` without the padding's five zero bits.
+type Distance = u32 where it <= 1 << 30
+
+// Each lane's best division so far.
+type Summits { dividends: Words, divisors: Words, distances: [Distance; lanes.count] }
+
+// Returns the ends of the sixteen climbs that are numbered from `first`.
+simd fn climb_in_lanes(aim: Aim, seed: u64, first: u8, effort: Int) -> List<Division> {
+  tested claim same as plain_climbs
+
+  simd512.enable()
+  simd.enable_gathers()
+  var streams = Streams(seed, first)
+  var summits = Summits.start(aim, edit streams), block = Block {}
+  var left = effort, block_size = 1
+  while left > 0 {
+    rounds = min(block_size, left)
+    block.draw(rounds, edit streams)
+    moves = block.settle(rounds, aim, edit summits)
+    block_size = next_block_size(block_size, moves)
+    left -= rounds
+  }
+
+  List.filled_by(lanes.count, k => Division {
+    dividend: summits.dividends[k],
+    divisor: summits.divisors[k],
+  })
+}
+
+// A long block has less overhead, but each move wastes more of it. This only affects the speed.
+fn next_block_size(size: Int, moves: Int) -> Int {
+  if moves * size > 128 { max(size / 2, 1) } else { min(size + size / 8 + 1, most_rounds) }
+}
+
+inline fn Summits.start(aim: Aim, edit streams: Streams) -> Summits {
+  dividend_noise = streams.next()
+  divisor_noise = streams.next()
+  var dividends = [u32(0); lanes.count], divisors = [u32(0); lanes.count]
+  for k in 0..lanes.count {
+    dividends[k] = aim.dividend.fit(u32.wrap(dividend_noise[k]))
+    divisors[k] = aim.divisor.fit(u32.wrap(divisor_noise[k]))
+  }
+
+  Summits { dividends, divisors, distances: distances(dividends, divisors, aim.cell) }
+}
+
+inline fn Block.draw(edit self, rounds: Int, edit streams: Streams) {
+  require 0 <= rounds <= most_rounds
+
+  for round in 0..rounds {
+    at = round * lanes.count
+    dividend_nudges = nudges(streams.next())
+    divisor_nudges = nudges(streams.next())
+    for k in 0..lanes.count { @dividend_nudges[at + k] = dividend_nudges[k] }
+    for k in 0..lanes.count { @divisor_nudges[at + k] = divisor_nudges[k] }
+    for k in 0..lanes.count { @pending[at + k] = u16(at + k) }
+  }
+
+  @pending_count = rounds * lanes.count
+}
+
+// What `nudged` adds to an operand, for each lane's noise.
+inline fn nudges(noise: [u64; lanes.count]) -> Words {
+  var amounts = [u32(0); lanes.count]
+  for k in 0..lanes.count {
+    amounts[k] = u32.wrap((i32.wrap(noise[k] >> 32) >> 8) >> Int(modulo_24(u32.wrap(noise[k]))))
+  }
+
+  amounts
+}
+
+// Multiplying by a third of 2^32 leaves the remainder by 3 in the top two bits.
+inline fn modulo_24(n: u32) -> u32 { ((((n >> 3) *% 0x5555_5556) >> 27) & 24) | (n & 7) }
+
+// Takes every climb to the end of the block, and returns how many moves they made.
+inline fn Block.settle(edit self, rounds: Int, aim: Aim, edit summits: Summits) -> Int {
+  require 0 <= rounds <= most_rounds
+
+  var moves = 0, moved_at = [0; lanes.count]
+  while @pending_count > 0 {
+    var moved: u64 = 0
+    for at in 0..@pending_count by batch_size {
+      batch = @measure_batch(at, aim, summits)
+      var kept = batch.kept
+      while kept != 0 {
+        k = masks.first_set_bit(kept)
+        kept = masks.clear_first_set_bit(kept)
+        lane = Int(@pending[at + k]) % lanes.count
+        if at + k >= @pending_count or ((moved >> lane) & 1) == 1 { continue }
+        moved |= u64(1) << lane
+        moved_at[lane] = @pending[at + k]
+        summits.dividends[lane] = batch.dividends[k]
+        summits.divisors[lane] = batch.divisors[k]
+        summits.distances[lane] = batch.distances[k]
+      }
+    }
+
+    moves += moved.count_ones()
+    var count = 0
+    while moved != 0 {
+      lane = masks.first_set_bit(moved)
+      moved = masks.clear_first_set_bit(moved)
+      for later in moved_at[lane] + lanes.count..rounds * lanes.count by lanes.count {
+        @pending[count] = u16(later)
+        count += 1
+      }
+    }
+
+    @pending_count = count
+  }
+
+  moves
+}
+
+// `kept` has a bit for each try that would move its climb.
+type Batch {
+  dividends: [u32; batch_size],
+  divisors: [u32; batch_size],
+  distances: [Distance; batch_size],
+  kept: u64,
+}
+
+inline fn Block.measure_batch(self, at: Size, aim: Aim, summits: Summits) -> Batch {
+  require at <= most_tries
+
+  var dividends = [u32(0); batch_size], divisors = [u32(0); batch_size]
+  var to_beat = [u32(0); batch_size]
+  for k in 0..batch_size {
+    place = u32(@pending[at + k])
+    lane = Int(place & 15)
+    (dividend, divisor) = (summits.dividends[lane], summits.divisors[lane])
+    dividends[k] = aim.dividend.fit(dividend +% @dividend_nudges[Int(place)])
+    divisors[k] = aim.divisor.fit(divisor +% @divisor_nudges[Int(place)])
+
+    // A tie is a move, unless the try changes nothing.
+    is_same = (dividends[k] == dividend) & (divisors[k] == divisor)
+    to_beat[k] = if is_same { 0 } else { summits.distances[lane] + 1 }
+  }
+
+  found = distances(dividends, divisors, aim.cell)
+  kept = masks.bitmask_x32(k => found[k] < to_beat[k])
+  Batch { dividends, divisors, distances: found, kept }
+}
+
+inline fn distances<n>(dividends: [u32; n], divisors: [u32; n], target: Cell) -> [Distance; n] {
+  row = i32(target.row)
+  middle = (row + 1) * 0x10_0000
+  var least: [Distance; n] = [1 << 30; n]
+  thresholds = Thresholds.in_column<n>(target.column)
+  lane_divider.walk(dividends, divisors, thresholds, (k, estimate, remainder) => {
+    rows_away = ((estimate >> lane_divider.row_shift) - row).abs()
+    least[k] =
+      min(least[k], rows_away * 0x40_0000 + ((remainder >> divider.padding) - middle).abs())
+  })
+
+  least
+}

@@ -1,0 +1,75 @@
+// The intact divider in vector lanes. It follows the same carry-save steps as divider.stet, but
+// compares the estimate with four thresholds in place of looking it up in the table.
+import ./cells { Cell, Column }
+import ./divider
+
+// An estimate or a remainder has its row in the top seven bits.
+pub const row_shift = 25
+
+// In each lane, the lowest estimates that get the digits 2, 1, 0 and -1.
+pub type Thresholds<n> { two: [i32; n], one: [i32; n], zero: [i32; n], minus_one: [i32; n] }
+
+const lowest_for_two = lowest_estimates(2)
+const lowest_for_one = lowest_estimates(1)
+const lowest_for_zero = lowest_estimates(0)
+const lowest_for_minus_one = lowest_estimates(-1)
+
+fn lowest_estimates(digit: Int) -> [i32; cells.column_count] {
+  var lowest = [i32(0); cells.column_count]
+  for column in 0..cells.column_count {
+    for row in reverse -64..64 {
+      cell = Cell { column, row }
+      if cell.is_in_use() and cell.designed_digit() == digit {
+        lowest[column] = i32(row * (1 << row_shift))
+      }
+    }
+  }
+
+  lowest
+}
+
+pub inline fn Thresholds.in_column<n>(column: Column) -> Thresholds<n> {
+  Thresholds {
+    two: [lowest_for_two[column]; n],
+    one: [lowest_for_one[column]; n],
+    zero: [lowest_for_zero[column]; n],
+    minus_one: [lowest_for_minus_one[column]; n],
+  }
+}
+
+// Runs n divisions. At each step it tells `visit` each lane's number, estimate and exact remainder.
+// The estimate's bits below its row mean nothing.
+pub inline fn walk<n>(
+  dividends: [u32; n],
+  divisors: [u32; n],
+  thresholds: Thresholds<n>,
+  visit: fn(Int, i32, i32),
+) {
+  var sums = [u32(0); n], carries = [u32(0); n]
+  var plus_one = [u32(0); n], plus_two = [u32(0); n]
+  var minus_one = [u32(0); n], minus_two = [u32(0); n]
+  for k in 0..n {
+    sums[k] = dividends[k] <<% divider.padding
+    plus_one[k] = divisors[k] <<% divider.padding
+    plus_two[k] = plus_one[k] +% plus_one[k]
+    (minus_one[k], minus_two[k]) = (~plus_one[k], ~plus_two[k])
+  }
+
+  for _ in 0..divider.step_count {
+    for k in 0..n {
+      (sum, carry) = (sums[k], carries[k])
+      estimate = i32.wrap((sum & 0xfe00_0000) +% carry)
+      visit(k, estimate, i32.wrap(sum +% carry))
+
+      var addend = if estimate < thresholds.zero[k] { plus_one[k] } else { 0 }
+      addend = if estimate < thresholds.minus_one[k] { plus_two[k] } else { addend }
+      addend = if estimate >= thresholds.one[k] { minus_one[k] } else { addend }
+      addend = if estimate >= thresholds.two[k] { minus_two[k] } else { addend }
+
+      // Only a complement has ones in its padding, so one of those is the 1 that it's missing.
+      majority = (sum & carry) | (addend & (sum | carry))
+      sums[k] = (sum ^ carry ^ addend) <<% 2
+      carries[k] = (majority <<% 3) | (addend & 4)
+    }
+  }
+}
