@@ -1,24 +1,15 @@
 // Runs sixteen of the search's climbs at once, and ends each exactly where `climb` does.
 //
-// A climb keeps only about 20 of its 16,000 tries. So this draws a block of nudges, and measures
-// them all as if no climb moved. A climb that does move has the rest of its block measured again.
+// A climb keeps only about 20 of its 16,000 tries. So this draws a block of nudges, and tries
+// them all as if no climb moved. The sieve rules out most of them, and the divider measures the
+// rest. A climb that does move has the remainder of its block measured again.
 part of search
 
-const most_rounds = 128  // in a block. Each round has a try for every lane
-const most_tries = most_rounds * lanes.count
-
-// Two vectors of divisions hide each other's latency.
-const batch_size = 2 * lanes.count
-
-// A try's place in its block: sixteen times its round, plus its lane.
-type Try = u16 where it < most_tries
-
+// A try's nudges are kept at its place in the block.
 type Block {
-  dividend_nudges: [u32; most_tries] = [0; most_tries],
-  divisor_nudges: [u32; most_tries] = [0; most_tries],
-  // The tries that still have to be measured. Each lane's are in order.
-  pending: [Try; most_tries + batch_size] = [0; most_tries + batch_size],
-  pending_count: Size = 0,
+  dividend_nudges: [u32; picks.most_places] = [0; picks.most_places],
+  divisor_nudges: [u32; picks.most_places] = [0; picks.most_places],
+  pending: Picks = Picks(),  // The tries that have yet to be measured. Each lane's are in order.
 }
 
 // A `distance` without the padding's five zero bits.
@@ -38,7 +29,7 @@ simd fn climb_in_lanes(aim: Aim, seed: u64, first: u8, effort: Int) -> List<Divi
   var left = effort, block_size = 1
   while left > 0 {
     rounds = min(block_size, left)
-    block.draw(rounds, edit streams)
+    block.draw(rounds, aim, summits, edit streams)
     moves = block.settle(rounds, aim, edit summits)
     block_size = next_block_size(block_size, moves)
     left -= rounds
@@ -67,19 +58,43 @@ inline fn Summits.start(aim: Aim, edit streams: Streams) -> Summits {
   Summits { dividends, divisors, distances: distances(dividends, divisors, aim.cell) }
 }
 
-inline fn Block.draw(edit self, rounds: Int, edit streams: Streams) {
+// Draws the block's nudges, and leaves pending the tries that the sieve can't rule out.
+inline fn Block.draw(edit self, rounds: Int, aim: Aim, summits: Summits, edit streams: Streams) {
   require 0 <= rounds <= most_rounds
 
+  var radii: [sieve.Amount; lanes.count] = [0; lanes.count]
+  for k in 0..lanes.count { radii[k] = radius(summits.distances[k]) }
+  near = Sieve(middle_of(aim.cell.row), radii, aim.divisor.bits)
+  var passed = [u16(0); most_rounds]
   for round in 0..rounds {
     at = round * lanes.count
     dividend_nudges = nudges(streams.next())
     divisor_nudges = nudges(streams.next())
     for k in 0..lanes.count { @dividend_nudges[at + k] = dividend_nudges[k] }
     for k in 0..lanes.count { @divisor_nudges[at + k] = divisor_nudges[k] }
-    for k in 0..lanes.count { @pending[at + k] = u16(at + k) }
+
+    var dividends = [u32(0); lanes.count], divisors = [u32(0); lanes.count]
+    for k in 0..lanes.count {
+      dividends[k] = aim.dividend.fit(summits.dividends[k] +% dividend_nudges[k])
+      divisors[k] = aim.divisor.fit(summits.divisors[k] +% divisor_nudges[k])
+    }
+
+    passed[round] = near.sift(dividends, divisors)
   }
 
-  @pending_count = rounds * lanes.count
+  @pending.select(passed[..rounds])
+}
+
+// The height of a row, at an operand's scale.
+const row_height = 0x10_0000
+
+inline fn middle_of(row: Row) -> sieve.Amount { i32((row + 1) * row_height) }
+
+// How far a remainder can be from the target's middle at a step that comes within this distance.
+// One that's over n eighths away is at least n rows away too, which adds four times as much again.
+inline fn radius(distance: Distance) -> sieve.Amount {
+  rows = distance / (5 * row_height)
+  i32(rows * row_height + min(distance % (5 * row_height), row_height))
 }
 
 // What `nudged` adds to an operand, for each lane's noise.
@@ -100,18 +115,18 @@ inline fn Block.settle(edit self, rounds: Int, aim: Aim, edit summits: Summits) 
   require 0 <= rounds <= most_rounds
 
   var moves = 0, moved_at = [0; lanes.count]
-  while @pending_count > 0 {
+  while @pending.count > 0 {
     var moved: u64 = 0
-    for at in 0..@pending_count by batch_size {
+    for at in 0..@pending.count by batch_size {
       batch = @measure_batch(at, aim, summits)
       var kept = batch.kept
       while kept != 0 {
         k = masks.first_set_bit(kept)
         kept = masks.clear_first_set_bit(kept)
-        lane = Int(@pending[at + k]) % lanes.count
-        if at + k >= @pending_count or ((moved >> lane) & 1) == 1 { continue }
+        lane = picks.lane_of(@pending.places[at + k])
+        if at + k >= @pending.count or ((moved >> lane) & 1) == 1 { continue }
         moved |= u64(1) << lane
-        moved_at[lane] = @pending[at + k]
+        moved_at[lane] = @pending.places[at + k]
         summits.dividends[lane] = batch.dividends[k]
         summits.divisors[lane] = batch.divisors[k]
         summits.distances[lane] = batch.distances[k]
@@ -119,17 +134,14 @@ inline fn Block.settle(edit self, rounds: Int, aim: Aim, edit summits: Summits) 
     }
 
     moves += moved.count_ones()
-    var count = 0
+    @pending.clear()
     while moved != 0 {
       lane = masks.first_set_bit(moved)
       moved = masks.clear_first_set_bit(moved)
       for later in moved_at[lane] + lanes.count..rounds * lanes.count by lanes.count {
-        @pending[count] = u16(later)
-        count += 1
+        @pending.push(u16(later))
       }
     }
-
-    @pending_count = count
   }
 
   moves
@@ -144,13 +156,13 @@ type Batch {
 }
 
 inline fn Block.measure_batch(self, at: Size, aim: Aim, summits: Summits) -> Batch {
-  require at <= most_tries
+  require at <= picks.most_places
 
   var dividends = [u32(0); batch_size], divisors = [u32(0); batch_size]
   var to_beat = [u32(0); batch_size]
   for k in 0..batch_size {
-    place = u32(@pending[at + k])
-    lane = Int(place & 15)
+    place = @pending.places[at + k]
+    lane = picks.lane_of(place)
     (dividend, divisor) = (summits.dividends[lane], summits.divisors[lane])
     dividends[k] = aim.dividend.fit(dividend +% @dividend_nudges[Int(place)])
     divisors[k] = aim.divisor.fit(divisor +% @divisor_nudges[Int(place)])
@@ -167,13 +179,13 @@ inline fn Block.measure_batch(self, at: Size, aim: Aim, summits: Summits) -> Bat
 
 inline fn distances<n>(dividends: [u32; n], divisors: [u32; n], target: Cell) -> [Distance; n] {
   row = i32(target.row)
-  middle = (row + 1) * 0x10_0000
+  middle = middle_of(target.row)
   var least: [Distance; n] = [1 << 30; n]
   thresholds = Thresholds.in_column<n>(target.column)
   lane_divider.walk(dividends, divisors, thresholds, (k, estimate, remainder) => {
     rows_away = ((estimate >> lane_divider.row_shift) - row).abs()
     least[k] =
-      min(least[k], rows_away * 0x40_0000 + ((remainder >> divider.padding) - middle).abs())
+      min(least[k], rows_away * (4 * row_height) + ((remainder >> divider.padding) - middle).abs())
   })
 
   least

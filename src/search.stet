@@ -13,6 +13,8 @@ import ./cells { Cell, Column, Row }
 import ./divider { Division, Operand }
 import ./lane_divider { Thresholds }
 import ./lanes { Streams, Words }
+import ./picks { Picks, batch_size, most_rounds }
+import ./sieve { Sieve }
 
 const climb_count = 64
 pub const full_effort = 16_000  // divisions in each climb

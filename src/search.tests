@@ -101,3 +101,17 @@ test "the lanes end where the plain climbs do, over blocks of every length" {
 test "the quick remainder by 24 is right" (n: u32) {
   expect modulo_24(n) == n % 24 and modulo_24(~n) == ~n % 24
 }
+
+test "a division's nearest step is within the radius of its distance" (
+  division: Division,
+  target: Row,
+) {
+  least = distance(division, target)
+  var nearest = Int.max_value()
+  _ = divider.divide_visiting(cells.intact, division, (_, row, remainder) => {
+    off_middle = (remainder - 32 * Int(middle_of(target))).abs()
+    if (1 << 27) * (row - target).abs() + off_middle == least { nearest = off_middle }
+  })
+
+  expect nearest <= 32 * Int(radius(u32(least / 32)))
+}
