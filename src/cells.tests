@@ -1,4 +1,5 @@
 import ./divider { Division }
+import ./screening
 
 test "a cell's name reads back as that cell" (cell: Cell) {
   expect Cell.parse(cell.name()) == cell
@@ -33,5 +34,8 @@ test "the vector lanes catch a quotient that's only right in its low 32 bits" {
   (miswired.digits[48], miswired.digits[79]) = (-2, -2)
   var divisions = List.filled(32, Division { dividend: 0x80_0000, divisor: 0x80_0000 })
   divisions[3].dividend = 0xff_ffff
-  expect divider.count_wrong(miswired, divisions) == 32
+  var block = screening.Block(), counts = [0; 16]
+  for round in 0..2 { block.set_round(round, k => divisions[16 * round + k]) }
+  block.count_wrong(2, miswired, screening.Bands.sound_in(miswired), edit counts)
+  expect counts.sum() == 32
 }

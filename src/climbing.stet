@@ -16,7 +16,7 @@ type Block {
 type Distance = u32 where it <= 1 << 30
 
 // Each lane's best division so far.
-type Summits { dividends: Words, divisors: Words, distances: [Distance; lanes.count] }
+type Summits { dividends: Operands, divisors: Operands, distances: [Distance; lanes.count] }
 
 // Returns the ends of the sixteen climbs that are numbered from `first`.
 simd fn climb_in_lanes(aim: Aim, seed: u64, first: u8, effort: Int) -> List<Division> {
@@ -49,7 +49,7 @@ fn next_block_size(size: Int, moves: Int) -> Int {
 inline fn Summits.start(aim: Aim, edit streams: Streams) -> Summits {
   dividend_noise = streams.next()
   divisor_noise = streams.next()
-  var dividends = [u32(0); lanes.count], divisors = [u32(0); lanes.count]
+  var dividends: Operands = [0x80_0000; lanes.count], divisors = copy dividends
   for k in 0..lanes.count {
     dividends[k] = aim.dividend.fit(u32.wrap(dividend_noise[k]))
     divisors[k] = aim.divisor.fit(u32.wrap(divisor_noise[k]))
@@ -73,7 +73,7 @@ inline fn Block.draw(edit self, rounds: Int, aim: Aim, summits: Summits, edit st
     for k in 0..lanes.count { @dividend_nudges[at + k] = dividend_nudges[k] }
     for k in 0..lanes.count { @divisor_nudges[at + k] = divisor_nudges[k] }
 
-    var dividends = [u32(0); lanes.count], divisors = [u32(0); lanes.count]
+    var dividends: Operands = [0x80_0000; lanes.count], divisors = copy dividends
     for k in 0..lanes.count {
       dividends[k] = aim.dividend.fit(summits.dividends[k] +% dividend_nudges[k])
       divisors[k] = aim.divisor.fit(summits.divisors[k] +% divisor_nudges[k])
@@ -149,8 +149,8 @@ inline fn Block.settle(edit self, rounds: Int, aim: Aim, edit summits: Summits) 
 
 // `kept` has a bit for each try that would move its climb.
 type Batch {
-  dividends: [u32; batch_size],
-  divisors: [u32; batch_size],
+  dividends: [Operand; batch_size],
+  divisors: [Operand; batch_size],
   distances: [Distance; batch_size],
   kept: u64,
 }
@@ -158,7 +158,7 @@ type Batch {
 inline fn Block.measure_batch(self, at: Size, aim: Aim, summits: Summits) -> Batch {
   require at <= picks.most_places
 
-  var dividends = [u32(0); batch_size], divisors = [u32(0); batch_size]
+  var dividends: [Operand; batch_size] = [0x80_0000; batch_size], divisors = copy dividends
   var to_beat = [u32(0); batch_size]
   for k in 0..batch_size {
     place = @pending.places[at + k]
@@ -177,12 +177,16 @@ inline fn Block.measure_batch(self, at: Size, aim: Aim, summits: Summits) -> Bat
   Batch { dividends, divisors, distances: found, kept }
 }
 
-inline fn distances<n>(dividends: [u32; n], divisors: [u32; n], target: Cell) -> [Distance; n] {
+inline fn distances<n>(
+  dividends: [Operand; n],
+  divisors: [Operand; n],
+  target: Cell,
+) -> [Distance; n] {
   row = i32(target.row)
   middle = middle_of(target.row)
   var least: [Distance; n] = [1 << 30; n]
   thresholds = Thresholds.in_column<n>(target.column)
-  lane_divider.walk(dividends, divisors, thresholds, (k, estimate, remainder) => {
+  lane_divider.walk(dividends, divisors, thresholds, (_, k, estimate, remainder) => {
     rows_away = ((estimate >> lane_divider.row_shift) - row).abs()
     least[k] =
       min(least[k], rows_away * (4 * row_height) + ((remainder >> divider.padding) - middle).abs())

@@ -1,8 +1,13 @@
 // The people who buy the chip, and the divisions that they do.
 import parallel
 import random
+import cpu/simd
+import cpu/simd512
 import ./cells { Table }
 import ./divider { Division, Operand }
+import ./lanes { Streams }
+import ./picks
+import ./screening { Bands, Block }
 import ./suspects
 
 pub const full_size = 1000  // customers in each market
@@ -21,20 +26,91 @@ pub data Outcome { market: Market, divisions: Int, wrong_answers: Int, refunded:
 
 pub fn Outcome.cost(self) -> Int { @refunded * @market.refund }
 
-// Runs every customer's divisions on the chip, and compares each answer with long division.
+// Draws every customer's divisions, and counts those whose answer on the chip isn't long
+// division's.
 pub fn simulate(chip: Table, seed: u64, market_size: Size) -> List<Outcome> {
-  Market.all.map(market => {
-    wrong = parallel.filled_by(market_size, customer => {
-      divider.count_wrong(chip, workload(market, customer, seed))
-    })
-
-    Outcome {
-      market,
-      divisions: market_size * divisions_each,
-      wrong_answers: wrong.sum(),
-      refunded: wrong.count(answers => answers > 0),
-    }
+  wrong = for_each_customer(market_size, group => count_wrong(chip, group, seed, divisions_each))
+  Market.all.map(market => Outcome {
+    market,
+    divisions: market_size * divisions_each,
+    wrong_answers: wrong[Int(market)].sum(),
+    refunded: wrong[Int(market)].count(answers => answers > 0),
   })
+}
+
+// Sixteen customers of one market, who are numbered from `first`, and each get a vector lane.
+data Group { market: Market, first: u32 }
+
+// How many divisions each customer does. Only tests ask for fewer.
+type Workload = Int where 0 <= it <= divisions_each
+
+// Shares the groups among the cores, and returns each market's list of its customers' results.
+inline fn for_each_customer<T: Plain>(
+  market_size: Size,
+  results_of: pure fn(Group) -> [T; lanes.count],
+) -> List<List<T>> {
+  group_count = market_size.ceil_div(lanes.count)
+  results = parallel.filled_by(Market.all.size * group_count, at => {
+    results_of(Group {
+      market: Market.all[at / group_count],
+      first: u32(at % group_count * lanes.count),
+    })
+  })
+
+  Market.all.map(market => List.filled_by(market_size, customer => {
+    results[Int(market) * group_count + customer / lanes.count][customer % lanes.count]
+  }))
+}
+
+// Counts each customer's wrong answers.
+simd fn count_wrong(chip: Table, group: Group, seed: u64, size: Workload) -> [Int; lanes.count] {
+  tested claim same as plain_count_wrong
+
+  simd512.enable()
+  simd.enable_gathers()
+  sound = Bands.sound_in(chip)
+  var counts = [0; lanes.count]
+  group.each_block(
+    seed,
+    size,
+    (edit block, rounds) => block.count_wrong(rounds, chip, sound, edit counts),
+  )
+  counts
+}
+
+fn plain_count_wrong(chip: Table, group: Group, seed: u64, size: Workload) -> [Int; lanes.count] {
+  var counts = [0; lanes.count]
+  for k in 0..lanes.count {
+    counts[k] = workload(group.market, Int(group.first) + k, seed, size)
+      .count(division => divider.divide(chip, division) != divider.long_division(division))
+  }
+
+  counts
+}
+
+// Draws the same divisions as `workload` does, for a whole group, a block of rounds at a time.
+inline fn Group.each_block(self, seed: u64, size: Workload, visit: fn(edit Block, Int)) {
+  var streams = Streams(seed, stream_of(@market, @first), Market.all.size), block = Block()
+  for done in 0..size by picks.most_rounds {
+    rounds = min(size - done, picks.most_rounds)
+
+    // Each market gets a loop of its own, with no choice left inside it.
+    match @market {
+      :labs => draw(:labs, rounds, edit streams, edit block)
+      :shops => draw(:shops, rounds, edit streams, edit block)
+      :drafters => draw(:drafters, rounds, edit streams, edit block)
+      :theorists => draw(:theorists, rounds, edit streams, edit block)
+    }
+
+    visit(edit block, rounds)
+  }
+}
+
+inline fn draw(market: Market, rounds: Int, edit streams: Streams, edit block: Block) {
+  for round in 0..rounds {
+    noise = streams.next()
+    block.set_round(round, k => market.division(noise[k]))
+  }
 }
 
 // For each suspect, the refunds that a full market would be owed if that cell alone were blank.
@@ -68,9 +144,18 @@ fn rows_visited(divisions: [Division]) -> [[Bool; 128]; 16] {
 }
 
 // Each customer has a random stream of their own, so the number of cores makes no difference.
-fn workload(market: Market, customer: Int, seed: u64) -> List<Division> {
-  var rng = random.stream(seed, customer * Market.all.size + Int(market))
-  List.filled_by(divisions_each, _ => market.division(rng.next()))
+inline fn stream_of(market: Market, customer: Int) -> Int {
+  customer * Market.all.size + Int(market)
+}
+
+fn workload(
+  market: Market,
+  customer: Int,
+  seed: u64,
+  size: Workload = divisions_each,
+) -> List<Division> {
+  var rng = random.stream(seed, stream_of(market, customer))
+  List.filled_by(size, _ => market.division(rng.next()))
 }
 
 inline fn Market.division(self, noise: u64) -> Division {
@@ -95,7 +180,8 @@ inline fn whole(noise: u32, most: Whole) -> Operand {
 }
 
 inline fn bruised(noise: u32, most: Whole) -> Operand {
-  significand(whole(noise, most) - 1 - (noise & 63))
+  short = whole(noise, most) - 1 - (noise & 63)
+  if short < 0x80_0000 { 2 * short } else { short }
 }
 
 type Whole = u32 where 1 <= it <= 0xff_ffff

@@ -1,3 +1,5 @@
+import arrays
+import ./cells { Cell }
 import ./reference
 
 test "an intact chip costs nothing" (seed: u64) {
@@ -46,4 +48,31 @@ test "the forecast is what the same customers would be refunded, scaled to a ful
   }
 
   expect predicted.count(refunds => refunds > 0) > 10
+}
+
+test "a bruised number is the significand of one that's just short" (noise: u32, most: Whole) {
+  expect bruised(noise, most) == significand(whole(noise, most) - 1 - (noise & 63))
+}
+
+test "the lanes count each customer's wrong answers, over more than one block" (
+  blanks: List<Cell>,
+  market: Market,
+  first: u32,
+  seed: u64,
+) {
+  chip = Table.with_blanks(blanks)
+  group = Group { market, first }
+  expect count_wrong(chip, group, seed, 131) == plain_count_wrong(chip, group, seed, 131)
+}
+
+test "each customer's result is listed under their own market and number" (market_size: u8) {
+  results = for_each_customer(market_size, group => {
+    arrays.map(
+      [0, 1, 2, 3, 4, 5, 6, 7, 8, 9, 10, 11, 12, 13, 14, 15],
+      k => (group.market, Int(group.first) + k),
+    )
+  })
+
+  expect results
+    == Market.all.map(market => List.filled_by(market_size, customer => (market, customer)))
 }

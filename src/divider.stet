@@ -1,5 +1,4 @@
 // The radix-four SRT divider, modeled bit for bit.
-import cpu/simd
 import ./cells { Cell, Column, Digit, Row, Table }
 
 // A 24-bit significand, as in a single-precision float: 0x800000 stands for 1.
@@ -41,7 +40,7 @@ inline fn Remainder.after(self, digit: Digit, divisor: Operand) -> Remainder {
   Remainder { sum: sum <<% 2, carry: ((majority <<% 1) | is_subtracting) <<% 2 }
 }
 
-inline fn column_of(divisor: Operand) -> Column { Int((divisor >> 19) & 15) }
+pub inline fn column_of(divisor: Operand) -> Column { Int((divisor >> 19) & 15) }
 
 pub inline fn Division.column(self) -> Column { column_of(@divisor) }
 
@@ -84,57 +83,6 @@ pub fn long_division(division: Division) -> Answer {
 
   scaled = Int(division.dividend) << fraction_bits
   Answer { quotient: scaled / division.divisor, remainder: scaled % division.divisor }
-}
-
-const lanes = 32
-
-// Counts the divisions that a chip gets wrong. It runs them side by side in vector lanes, which is
-// about seven times as fast as one at a time.
-pub simd fn count_wrong(chip: Table, divisions: [Division]) -> Int {
-  tested claim same as plain_count_wrong
-
-  simd.enable_gathers()
-  var wrong = 0, at: Size = 0
-  while at + lanes <= divisions.size {
-    wrong += count_wrong_in_lanes(chip, divisions[at..at + lanes])
-    at += lanes
-  }
-
-  wrong + plain_count_wrong(chip, divisions[at..])
-}
-
-fn plain_count_wrong(chip: Table, divisions: [Division]) -> Int {
-  divisions.count(division => divide(chip, division) != long_division(division))
-}
-
-inline fn count_wrong_in_lanes(chip: Table, group: [Division]) -> Int {
-  require group.size == lanes
-
-  var sums = [u32(0); lanes], carries = [u32(0); lanes], quotients = [0; lanes]
-  var divisors: [Operand; lanes] = [0x80_0000; lanes]
-  for k in 0..lanes {
-    (sums[k], divisors[k]) = (group[k].dividend << padding, group[k].divisor)
-  }
-
-  for _ in 0..step_count {
-    for k in 0..lanes {
-      remainder = Remainder { sum: sums[k], carry: carries[k] }
-      digit = chip.digit(Cell { column: column_of(divisors[k]), row: remainder.estimate() })
-      next = remainder.after(digit, divisors[k])
-      (sums[k], carries[k]) = (next.sum, next.carry)
-      quotients[k] = 4 * quotients[k] + digit
-    }
-  }
-
-  // Vectors can't divide, so this multiplies back: the right quotient leaves less than the divisor.
-  var wrong = 0
-  for k in 0..lanes {
-    quotient = quotients[k] - ((sums[k] +% carries[k]) >> 31)
-    left = (Int(group[k].dividend) << fraction_bits) - quotient * divisors[k]
-    wrong += Int((left < 0) | (left >= divisors[k]))
-  }
-
-  wrong
 }
 
 spec fn padded(operand: Operand) -> Int { Int(operand) * (1 << padding) }

@@ -48,26 +48,3 @@ test "one blank cell gives the Pentium's famous wrong answer" {
 test "any table gives some answer, without a panic" (blanks: List<Cell>, division: Division) {
   _ = divide(Table.with_blanks(blanks), division)
 }
-
-// Blanks anywhere in the table are hit often, at every step, and the sizes leave uneven tails.
-test "the vector lanes count the same wrong answers" (seed: u64, size: u8, blank_count: u8) {
-  var rng = random.new(seed)
-  blanks =
-    List.filled_by(blank_count, _ => Cell { column: rng.below(16), row: rng.between(-40, 40) })
-  chip = Table.with_blanks(blanks)
-  divisions = List.filled_by(size, _ => Division {
-    dividend: u32(rng.between(0x80_0000, 0xff_ffff)),
-    divisor: u32(rng.between(0x80_0000, 0xff_ffff)),
-  })
-
-  expect count_wrong(chip, divisions)
-    == divisions.count(each_one => divide(chip, each_one) != by_hand(each_one))
-}
-
-test "the vector lanes are right at the ends of the range, and about exact quotients" {
-  ends: List<Operand> = [
-    0x80_0000, 0x80_0001, 0xa0_0000, 0xbf_ffff, 0xc0_0000, 0xf0_0000, 0xff_fffe, 0xff_ffff,
-  ]
-  divisions = ends.flat_map(dividend => ends.map(divisor => Division { dividend, divisor }))
-  expect count_wrong(cells.intact, divisions) == 0
-}

@@ -1,7 +1,7 @@
 // The intact divider in vector lanes. It follows the same carry-save steps as divider.stet, but
 // compares the estimate with four thresholds in place of looking it up in the table.
 import ./cells { Cell, Column }
-import ./divider
+import ./divider { Operand }
 
 // An estimate or a remainder has its row in the top seven bits.
 pub const row_shift = 25
@@ -37,29 +37,43 @@ pub inline fn Thresholds.in_column<n>(column: Column) -> Thresholds<n> {
   }
 }
 
-// Runs n divisions. At each step it tells `visit` each lane's number, estimate and exact remainder.
-// The estimate's bits below its row mean nothing.
+// Gives each lane the thresholds of its divisor's column.
+pub inline fn Thresholds.for_each<n>(divisors: [Operand; n]) -> Thresholds<n> {
+  var thresholds = Thresholds.in_column<n>(0)
+  for k in 0..n {
+    column = divider.column_of(divisors[k])
+    thresholds.two[k] = lowest_for_two[column]
+    thresholds.one[k] = lowest_for_one[column]
+    thresholds.zero[k] = lowest_for_zero[column]
+    thresholds.minus_one[k] = lowest_for_minus_one[column]
+  }
+
+  thresholds
+}
+
+// Runs n divisions. At each step it tells `visit` the step's number, and each lane's number,
+// estimate and exact remainder. The estimate's bits below its row mean nothing.
 pub inline fn walk<n>(
-  dividends: [u32; n],
-  divisors: [u32; n],
+  dividends: [Operand; n],
+  divisors: [Operand; n],
   thresholds: Thresholds<n>,
-  visit: fn(Int, i32, i32),
+  visit: fn(Int, Int, i32, i32),
 ) {
   var sums = [u32(0); n], carries = [u32(0); n]
   var plus_one = [u32(0); n], plus_two = [u32(0); n]
   var minus_one = [u32(0); n], minus_two = [u32(0); n]
   for k in 0..n {
-    sums[k] = dividends[k] <<% divider.padding
-    plus_one[k] = divisors[k] <<% divider.padding
-    plus_two[k] = plus_one[k] +% plus_one[k]
+    sums[k] = dividends[k] << divider.padding
+    plus_one[k] = divisors[k] << divider.padding
+    plus_two[k] = plus_one[k] + plus_one[k]
     (minus_one[k], minus_two[k]) = (~plus_one[k], ~plus_two[k])
   }
 
-  for _ in 0..divider.step_count {
+  for step in 0..divider.step_count {
     for k in 0..n {
       (sum, carry) = (sums[k], carries[k])
       estimate = i32.wrap((sum & 0xfe00_0000) +% carry)
-      visit(k, estimate, i32.wrap(sum +% carry))
+      visit(step, k, estimate, i32.wrap(sum +% carry))
 
       var addend = if estimate < thresholds.zero[k] { plus_one[k] } else { 0 }
       addend = if estimate < thresholds.minus_one[k] { plus_two[k] } else { addend }

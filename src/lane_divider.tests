@@ -13,8 +13,8 @@ fn plain_path(division: Division) -> List<(Int, Int)> {
 
 fn lane_path(division: Division) -> List<(Int, Int)> {
   var path = List<(Int, Int)>()
-  thresholds = Thresholds.in_column<1>(division.column())
-  walk([u32(division.dividend)], [u32(division.divisor)], thresholds, (_, estimate, value) => {
+  thresholds = Thresholds.for_each<1>([division.divisor])
+  walk<1>([division.dividend], [division.divisor], thresholds, (_, _, estimate, value) => {
     path.push((Int(estimate >> row_shift), Int(value)))
   })
 

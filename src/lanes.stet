@@ -1,11 +1,13 @@
 // What the vector code shares. It runs sixteen climbs or customers side by side, one in each lane.
+import ./divider { Operand }
 
 pub const count = 16
 
 pub type Lane = Int where 0 <= it < count
 
-// A word for each lane, which is one AVX-512 vector, or two of AVX2.
+// A word for each lane is one AVX-512 vector, or two of AVX2.
 pub type Words = [u32; count]
+pub type Operands = [Operand; count]
 
 // Sixteen of `random.stream`'s generators. That library keeps its state private, so its algorithm,
 // xoshiro256** seeded by SplitMix64, is repeated here. It promises never to change their numbers.

@@ -12,7 +12,7 @@ import cpu/simd512
 import ./cells { Cell, Column, Row }
 import ./divider { Division, Operand }
 import ./lane_divider { Thresholds }
-import ./lanes { Streams, Words }
+import ./lanes { Operands, Streams, Words }
 import ./picks { Picks, batch_size, most_rounds }
 import ./sieve { Sieve }
 

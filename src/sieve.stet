@@ -7,7 +7,7 @@
 // 65,536ths of a turn.
 import masks
 import ./divider { Operand }
-import ./lanes { Words }
+import ./lanes { Operands }
 
 // A remainder or a distance between two, at an operand's scale, where 2^23 stands for 1.
 pub type Amount = i32 where -(1 << 28) <= it <= 1 << 28
@@ -46,12 +46,12 @@ const fine_steps: F32 = 1.5 / 524_288.0
 
 // Returns a bit for each lane. It's set if some remainder of that lane's division is one that the
 // lane looks for, and seldom otherwise.
-pub inline fn Sieve.sift(self, dividends: Words, divisors: Words) -> u16 {
+pub inline fn Sieve.sift(self, dividends: Operands, divisors: Operands) -> u16 {
   var coarse = [u32(0); lanes.count], fine = [i32(0); lanes.count]
   var starts = [u32(0); lanes.count], widths = [i32(0); lanes.count]
   for k in 0..lanes.count {
-    dividend = @sign * F32(i32.wrap(dividends[k]))
-    divisor = F32(i32.wrap(divisors[k]))
+    dividend = @sign * F32(i32(dividends[k]))
+    divisor = F32(i32(divisors[k]))
     reciprocal = 1.0 / divisor
 
     // A float is too short for the quotient, so what its first part leaves is divided again.

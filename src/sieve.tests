@@ -38,7 +38,7 @@ test "a narrow window rules out nearly everything" {
   var rng = random.new(1), passed = 0
   near = Sieve(each(-20 << 20, 20 << 20), [100; lanes.count], 0x80_0000)
   for _ in 0..250 {
-    var dividends = [u32(0); lanes.count], divisors = [u32(0); lanes.count]
+    var dividends: Operands = [0x80_0000; lanes.count], divisors = copy dividends
     for k in 0..lanes.count {
       dividends[k] = u32(rng.between(0x80_0000, 0xff_ffff))
       divisors[k] = u32(rng.between(0x80_0000, 0x87_ffff))
