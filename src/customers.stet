@@ -1,9 +1,10 @@
 // The people who buy the chip, and the divisions that they do.
+import masks
 import parallel
 import random
 import cpu/simd
 import cpu/simd512
-import ./cells { Table }
+import ./cells { Cell, Table }
 import ./divider { Division, Operand }
 import ./lanes { Streams }
 import ./picks
@@ -118,26 +119,54 @@ inline fn draw(market: Market, rounds: Int, edit streams: Streams, edit block: B
 pub fn forecast(seed: u64, sample_size: Size) -> List<Int> {
   require sample_size > 0
 
+  samples = for_each_customer(sample_size, group => suspects_visited(group, seed, divisions_each))
   var refunds = List.filled(suspects.count, 0)
   for market in Market.all {
-    samples =
-      parallel.filled_by(sample_size, customer => rows_visited(workload(market, customer, seed)))
-    for suspect in suspects.all {
-      cell = suspects.cell(suspect)
-      refunds[suspect] += market.refund
-        * samples.count(visited => visited[cell.column][cell.row + 64])
+    for visited in samples[Int(market)] {
+      var left = visited
+      while left != 0 {
+        refunds[masks.first_set_bit(left)] += market.refund
+        left = masks.clear_first_set_bit(left)
+      }
     }
   }
 
   refunds.map(sampled => sampled * full_size / sample_size)
 }
 
-fn rows_visited(divisions: [Division]) -> [[Bool; 128]; 16] {
-  var visited = [[false; 128]; 16]
-  for division in divisions {
-    _ = divider.divide_visiting(cells.intact, division, (_, row, _) => {
-      visited[division.column()][row + 64] = true
+const unsuspected = Bands.avoiding(cell => suspects.at(cell) is not none)
+
+// For each customer, a bit for each suspect that one of their divisions visits.
+simd fn suspects_visited(group: Group, seed: u64, size: Workload) -> [u64; lanes.count] {
+  tested claim same as plain_suspects_visited
+
+  simd512.enable()
+  simd.enable_gathers()
+  var visited = [u64(0); lanes.count]
+  group.each_block(seed, size, (edit block, rounds) => {
+    block.each_stray(rounds, unsuspected, (lane, division, rows) => {
+      var bits = visited[lane]
+      for row in rows {
+        bits |= suspects.bit_at(Cell { column: division.column(), row })
+      }
+
+      visited[lane] = bits
     })
+  })
+
+  visited
+}
+
+fn plain_suspects_visited(group: Group, seed: u64, size: Workload) -> [u64; lanes.count] {
+  var visited = [u64(0); lanes.count]
+  for k in 0..lanes.count {
+    for division in workload(group.market, Int(group.first) + k, seed, size) {
+      _ = divider.divide_visiting(cells.intact, division, (_, row, _) => {
+        if suspects.at(Cell { column: division.column(), row }) is some(suspect) {
+          visited[k] |= u64(1) << suspect
+        }
+      })
+    }
   }
 
   visited

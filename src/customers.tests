@@ -1,5 +1,4 @@
 import arrays
-import ./cells { Cell }
 import ./reference
 
 test "an intact chip costs nothing" (seed: u64) {
@@ -75,4 +74,12 @@ test "each customer's result is listed under their own market and number" (marke
 
   expect results
     == Market.all.map(market => List.filled_by(market_size, customer => (market, customer)))
+}
+
+test "the lanes find each customer's suspects" {
+  set_time_limit(120s)
+  group = Group { market: each(Market.all), first: 496 }
+  visited = suspects_visited(group, 5, divisions_each)
+  expect visited == plain_suspects_visited(group, 5, divisions_each)
+  expect visited.any(bits => bits != 0)
 }

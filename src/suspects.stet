@@ -76,7 +76,26 @@ pub fn cell(suspect: Suspect) -> Cell { entries[suspect].cell }
 // A division that goes wrong if this is the one blank cell in its column.
 pub fn witness(suspect: Suspect) -> Division { entries[suspect].witness }
 
-pub fn at(place: Cell) -> Suspect? { all.first_where(suspect => cell(suspect) == place) }
+// A cell's suspect, or `count` if it isn't one.
+type Number = u8 where it <= count
+
+const numbers: [[Number; 128]; cells.column_count] = number_cells()
+
+fn number_cells() -> [[Number; 128]; cells.column_count] {
+  var grid: [[Number; 128]; cells.column_count] = [[count; 128]; cells.column_count]
+  for suspect in all {
+    grid[cell(suspect).column][cell(suspect).row + 64] = u8(suspect)
+  }
+
+  grid
+}
+
+pub fn at(place: Cell) -> Suspect? { Suspect.of(numbers[place.column][place.row + 64]) }
+
+// Has bit s set if the cell is suspect s, and is otherwise 0. It takes no branch.
+pub inline fn bit_at(place: Cell) -> u64 {
+  (u64(1) << numbers[place.column][place.row + 64]) & ((1 << count) - 1)
+}
 
 pub fn in_column(column: Column) -> List<Suspect> {
   all.filter(suspect => cell(suspect).column == column)

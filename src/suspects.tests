@@ -68,3 +68,14 @@ test "suspects are seldom visited" {
     expect visits[128 * cell(suspect).column + cell(suspect).row + 64] < 130
   }
 }
+
+test "only a suspect's cell has a suspect, or a bit" {
+  for column in 0..16 {
+    for row in -64..64 {
+      place = Cell { column, row }
+      listed = all.first_where(suspect => cell(suspect) == place)
+      expect at(place) == listed
+      expect bit_at(place) == (listed.map(suspect => u64(1) << suspect) else 0)
+    }
+  }
+}
