@@ -64,8 +64,12 @@ inline fn Block.draw(edit self, rounds: Int, aim: Aim, summits: Summits, edit st
 
   var radii: [sieve.Amount; lanes.count] = [0; lanes.count]
   for k in 0..lanes.count { radii[k] = radius(summits.distances[k]) }
-  near = Sieve(middle_of(aim.cell.row), radii, aim.divisor.bits)
-  var passed = [u16(0); most_rounds]
+  near = Sieve(middle_of(aim.cell.row), radii, aim.cell.column)
+
+  // Each round is sifted a turn late, when its slow float division is over. The first turn has
+  // nothing real to sift.
+  var waiting = near.prepare(summits.dividends, summits.divisors)
+  var passed = [u16(0); most_rounds + 1]
   for round in 0..rounds {
     at = round * lanes.count
     dividend_nudges = nudges(streams.next())
@@ -79,10 +83,13 @@ inline fn Block.draw(edit self, rounds: Int, aim: Aim, summits: Summits, edit st
       divisors[k] = aim.divisor.fit(summits.divisors[k] +% divisor_nudges[k])
     }
 
-    passed[round] = near.sift(dividends, divisors)
+    next = near.prepare(dividends, divisors)
+    passed[round] = near.sift(waiting)
+    waiting = next
   }
 
-  @pending.select(passed[..rounds])
+  passed[rounds] = near.sift(waiting)
+  @pending.select(passed[1..rounds + 1])
 }
 
 // The height of a row, at an operand's scale.

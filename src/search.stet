@@ -42,7 +42,7 @@ pub fn Pattern.parse(text: Str) -> Pattern? {
 pub fn Pattern.matches(self, operand: Operand) -> Bool { (operand & @mask) == @bits }
 
 // Keeps the bits of `raw` that the pattern leaves free.
-inline fn Pattern.fit(self, raw: u32) -> Operand { (raw & 0x7f_ffff & ~@mask) | @bits }
+inline fn Pattern.fit(self, raw: u32) -> Operand { (raw & (0x7f_ffff & ~@mask)) | @bits }
 
 // Narrows a pattern for the divisor to one column, or returns none if it rules that column out.
 fn Pattern.in_column(self, column: Column) -> Pattern? {

@@ -1,6 +1,6 @@
 import random
 import ./cells
-import ./divider { Division }
+import ./divider { Division, Operand }
 import ./suspects { Suspect }
 
 // Whether the sieve passes the division for each of its remainders, wherever that is in the window.
@@ -9,8 +9,9 @@ fn passes_every_remainder(division: Division, radius: Amount) -> Bool {
   _ = divider.divide_visiting(cells.intact, division, (_, _, padded) => {
     remainder = i32(padded >> divider.padding)
     for middle in [remainder - radius, remainder, remainder + radius] {
-      passed = Sieve(middle, [radius; lanes.count], division.divisor)
-        .sift([division.dividend; lanes.count], [division.divisor; lanes.count])
+      near = Sieve(middle, [radius; lanes.count], division.column())
+      passed =
+        near.sift(near.prepare([division.dividend; lanes.count], [division.divisor; lanes.count]))
       is_passed = is_passed and passed == 0xffff
     }
   })
@@ -36,7 +37,7 @@ test "no remainder is missed at the ends of the range, or when a quotient is exa
 
 test "a narrow window rules out nearly everything" {
   var rng = random.new(1), passed = 0
-  near = Sieve(each(-20 << 20, 20 << 20), [100; lanes.count], 0x80_0000)
+  near = Sieve(each(-20 << 20, 20 << 20), [100; lanes.count], 0)
   for _ in 0..250 {
     var dividends: Operands = [0x80_0000; lanes.count], divisors = copy dividends
     for k in 0..lanes.count {
@@ -44,7 +45,7 @@ test "a narrow window rules out nearly everything" {
       divisors[k] = u32(rng.between(0x80_0000, 0x87_ffff))
     }
 
-    passed += near.sift(dividends, divisors).count_ones()
+    passed += near.sift(near.prepare(dividends, divisors)).count_ones()
   }
 
   expect passed < 4000 / 50
