@@ -13,23 +13,45 @@ data Options {
 
 Options is cli.Cli { seed as "--seed N" }
 
+// Moves that have already arrived are played in batches of this many, which bounds both the memory
+// for their searches and the wait for their replies.
+const most_at_once = 256
+
 fn play(seed: u64) {
   var game = Session(seed), input = io.stdin()
   is_typed = Terminal.is_terminal(:input)
-  io.write_stdout(game.opening())
+  io.write_stdout("{game.opening()}\n{game.prompt()}")
   while not game.has_shipped {
-    io.write_stdout("\n{game.prompt()}")
-    bytes = input.read_line() else {
+    lines = read_moves(edit input)
+    if lines.is_empty() {
       // The end of the input ships the chip, so that every game ends with its blanks revealed.
       io.write_stdout("ship\n{game.ship()}")
       return
     }
 
-    // A terminal shows what's typed. Showing moves from a file too makes a replay easy to read.
-    line = bytes.utf8_lossy()
-    if not is_typed { io.write_stdout("{printf.replace_control_chars(line)}\n") }
-    io.write_stdout(game.respond(line))
+    game.look_ahead(lines)
+    var output = ""
+    for line in lines {
+      // A terminal shows what's typed. Showing moves from a file too makes a replay easy to read.
+      if not is_typed { output.add("{printf.replace_control_chars(line)}\n") }
+      output.add(game.respond(line))
+      if game.has_shipped { break }
+      output.add("\n{game.prompt()}")
+    }
+
+    io.write_stdout(output)
   }
+}
+
+// Waits for one line, and takes any whole lines that came with it. Returns none at the input's end.
+fn read_moves(edit input: io.Reader) -> List<Text> {
+  var lines = List<Text>()
+  while lines.size < most_at_once and (lines.is_empty() or input.buffered().has('\n')) {
+    bytes = input.read_line() else break
+    lines.push(bytes.utf8_lossy())
+  }
+
+  lines
 }
 
 fn main() -> u8 {

@@ -71,13 +71,26 @@ pub data Approach { division: Division, gap: Int, step: Int }
 
 // Returns where each climb ended: the nearest first, and among those the earliest to arrive.
 pub fn approach(goal: Goal, seed: u64, effort: Int = full_effort) -> List<Approach> {
-  aim = Aim.of_goal(goal)
-  groups = parallel.filled_by(climb_count / lanes.count, group => {
-    climb_in_lanes(aim, seed, u8(group * lanes.count), effort)
-      .map(end => measure(end, goal.cell.row))
+  approach_all([Request(goal, seed)], effort)[0]
+}
+
+// A search that can be run.
+pub type Request { aim: Aim, seed: u64 }
+
+pub fn Request.new(goal: Goal, seed: u64) -> Request { Request { aim: Aim.of_goal(goal), seed } }
+
+const group_count = climb_count / lanes.count
+
+// Gives each search's `approach`. One search has only four groups of climbs, which take unequal
+// times, so running many together keeps the cores busier.
+pub fn approach_all(requests: [Request], effort: Int) -> List<List<Approach>> {
+  groups = parallel.filled_by(requests.size * group_count, at => {
+    Request { aim, seed } = requests[at / group_count]
+    climb_in_lanes(aim, seed, u8(at % group_count * lanes.count), effort)
+      .map(end => measure(end, aim.cell.row))
   })
 
-  groups.flatten().sorted_by(end => (end.gap, end.step))
+  groups.chunks(group_count).map(ends => ends.flatten().sorted_by(end => (end.gap, end.step)))
 }
 
 // This and the functions that it calls define the climbs. The game runs them with `climb_in_lanes`.

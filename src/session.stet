@@ -10,7 +10,7 @@ import ./divider { Division }
 import ./game { Game }
 import ./model_reports
 import ./moves { Choice, Move }
-import ./search { Goal }
+import ./search { Approach, Goal, Request }
 import ./suspects
 
 const help: Str = embed "help.txt"
@@ -25,6 +25,7 @@ pub type Session {
   search_rng: random.Rng,  // This is apart from the game's, so searching changes nothing else.
   forecast: List<Int>,
   listed: List<Division> = [],
+  found_ahead: Deque<(Request, List<Approach>)> = Deque(),
   pub readonly has_shipped: Bool = false,
 }
 
@@ -70,6 +71,24 @@ pub fn Session.respond(edit self, line: Str) -> Text {
   }
 }
 
+// Runs together the searches among the lines that are expected next. A search depends only on its
+// line and on how many came before it. This changes no reply, even if other lines come instead.
+pub fn Session.look_ahead(edit self, lines: [Text]) {
+  var seeds = copy @search_rng, requests = List<Request>()
+  for line in lines {
+    match moves.parse(line) catch _ { continue } {
+      some(:look_for(goal)) => requests.push(Request(goal, seeds.next()) catch _ { continue })
+      some(:ship) => break
+      else => {}
+    }
+  }
+
+  @found_ahead.clear()
+  for at, found in search.approach_all(requests, @scale.search_effort) {
+    @found_ahead.push_back((requests[at], found))
+  }
+}
+
 pub fn Session.ship(edit self) -> Text {
   @has_shipped = true
   report = chip_reports.ending(@game.ship(@scale.market_size))
@@ -94,7 +113,14 @@ fn Session.play(edit self, move: Move) -> Text {
 }
 
 fn Session.look_for(edit self, goal: Goal) -> Text {
-  approaches = search.approach(goal, @search_rng.next(), @scale.search_effort)
+  seed = @search_rng.next()
+  request = Request(goal, seed)
+  approaches = if @found_ahead.pop_front() is some((expected, found)) and expected == request {
+    found
+  } else {
+    search.approach(goal, seed, @scale.search_effort)
+  }
+
   shortlist = model_reports.shortlist(approaches, @game.notebook)
   @listed = shortlist.map(approach => approach.division)
   model_reports.search_results(goal.cell, shortlist, @game.notebook)

@@ -112,3 +112,31 @@ test "the game's own messages fit an 80-column terminal" {
     expect reply.lines().all(line => line.size <= 80)
   }
 }
+
+test "looking ahead changes no reply, whether or not those lines come" (
+  seed: u64,
+  typed: List<Typed>,
+  other: List<Typed>,
+) {
+  lines =
+    ["search 80+20", "search B8+31 ? C", "search", "search 80+20"] + typed.map(move => move.line())
+  var plain = Session(seed, small), foreseeing = copy plain, misled = copy plain
+  foreseeing.look_ahead(lines)
+  misled.look_ahead(other.map(move => move.line()) + lines)
+  for line in lines {
+    if plain.has_shipped { break }
+    reply = plain.respond(line)
+    expect foreseeing.respond(line) == reply and misled.respond(line) == reply
+  }
+}
+
+test "looking ahead runs just the searches that will be asked for" {
+  var played = Session(1, small)
+  played.look_ahead(["search B8+31 ? C", "search 80+20", "junk", "ship", "search 80+19"])
+  expect played.found_ahead.size == 1
+
+  // An emptied result shows that it's used, and not worked out again.
+  played.found_ahead[0].1.clear()
+  _ = played.respond("search B8+31 ? C")
+  expect played.respond("search 80+20").contains("Nothing reached it")
+}

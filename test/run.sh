@@ -26,3 +26,22 @@ seed=$(sed -n 's/^DIVIDER RECALL, seed //p' first)
 timeout 10 "$PROGRAM" --seed "$seed" < moves > second
 diff first second
 expect_text first "That isn't a command."
+
+# Each reply comes before the next line is needed, even if part of that line has arrived.
+mkfifo typed
+timeout 20 "$PROGRAM" --seed 7 < typed > live &
+exec 3> typed
+printf 'search B8+30\ntra' >&3
+timeout 10 sh -c 'until grep -q "at step" live; do sleep 0.01; done'
+printf 'ce 1\nsearch B8+30\n' >&3
+exec 3>&-
+wait $!
+printf 'search B8+30\ntrace 1\nsearch B8+30' | "$PROGRAM" --seed 7 | diff live -
+
+# A file of several batches is played in order, up to the line that ships.
+awk 'BEGIN { for (i = 0; i < 700; i++) print (i == 600 ? "ship" : i % 50 ? "# " i : "s 80+20") }' > moves
+timeout 20 "$PROGRAM" --seed 7 < moves > long
+sed -n 's/^day 1, 3 tests left> //p' long > echoed
+head -n 601 moves | diff - echoed
+grep -v -e '^#' moves | "$PROGRAM" --seed 7 | grep 'at step' > short
+grep 'at step' long | diff short -
