@@ -4,7 +4,7 @@ import ./divider { Division }
 import ./notebook { Notebook }
 import ./reference
 import ./search { Approach }
-import ./suspects { Suspect }
+import ./suspects
 import ./words
 
 const most_listed = 6
@@ -52,11 +52,16 @@ fn strip(cell: Cell) -> Text {
 
 // Keeps the best approach for each set of open suspects, since two with the same set test the same.
 pub fn shortlist(approaches: [Approach], notes: Notebook) -> List<Approach> {
-  var listed = List<Approach>(), seen = Set<List<Suspect>>()
+  var listed = List<Approach>(), seen = List<u64>()
   for approach in approaches {
-    open = notes.open_on_path(approach.division).sorted()
-    if listed.size < most_listed and not seen.has(open) {
-      seen.add(open)
+    if listed.size == most_listed { break }
+    var open: u64 = 0
+    for suspect in suspects.crossed_by(approach.division) {
+      if notes.may_be_blank(suspect) { open |= u64(1) << suspect }
+    }
+
+    if not seen.has(open) {
+      seen.push(open)
       listed.push(approach)
     }
   }

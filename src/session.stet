@@ -23,7 +23,8 @@ pub type Session {
   scale: Scale,
   game: Game,
   search_rng: random.Rng,  // This is apart from the game's, so searching changes nothing else.
-  forecast: List<Int>,
+  forecast_seed: u64,
+  forecast: List<Int>? = none,  // It waits for the first board, since nothing else shows it.
   listed: List<Division> = [],
   found_ahead: Deque<(Request, List<Approach>)> = Deque(),
   pub readonly has_shipped: Bool = false,
@@ -36,7 +37,7 @@ pub fn Session.new(seed: u64, scale: Scale = Scale {}) -> Session {
     scale,
     game: Game(seeds.next()),
     search_rng: random.new(seeds.next()),
-    forecast: customers.forecast(seeds.next(), scale.market_size.ceil_div(2)),
+    forecast_seed: seeds.next(),
   }
 }
 
@@ -104,12 +105,18 @@ fn Session.play(edit self, move: Move) -> Text {
       chip_reports.bench(division, @game.bench_test(division))
     }
     :fix(cell) => @fix(cell)
-    :board => board.suspect_list(@game.notebook, @game.tips, @forecast)
+    :board => @show_board()
     :map => board.map(@game.notebook)
     :next => if @game.next_day() { @morning() } else { "This is the last day. Type ship.\n" }
     :ship => @ship()
     :help => help
   }
+}
+
+fn Session.show_board(edit self) -> Text {
+  forecast = @forecast else customers.forecast(@forecast_seed, @scale.market_size.ceil_div(2))
+  @forecast = forecast
+  board.suspect_list(@game.notebook, @game.tips, forecast)
 }
 
 fn Session.look_for(edit self, goal: Goal) -> Text {

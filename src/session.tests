@@ -140,3 +140,11 @@ test "looking ahead runs just the searches that will be asked for" {
   _ = played.respond("search B8+31 ? C")
   expect played.respond("search 80+20").contains("Nothing reached it")
 }
+
+test "the forecast is the same whenever the board is first asked for" {
+  scale = Scale { ..small, market_size: 6 }
+  var early = Session(3, scale), late = Session(3, scale)
+  first = early.respond("board")
+  _ = late.respond("search 80+20")
+  expect late.respond("board") == first and early.respond("board") == first
+}

@@ -1,7 +1,6 @@
 // The seldom-visited cells, which are the only ones that may have been left blank.
 import ./cells { Cell, Column, Row }
 import ./divider { Division, Operand }
-import ./reference
 
 pub const count = 50
 
@@ -104,9 +103,9 @@ pub fn in_column(column: Column) -> List<Suspect> {
 // The suspects that an intact divider visits, in the order that it first reaches them.
 pub fn crossed_by(division: Division) -> List<Suspect> {
   var crossed = List<Suspect>()
-  for step in reference.trace(division).steps {
-    if at(step.cell) is some(suspect) { crossed.push_unique(suspect) }
-  }
+  _ = divider.divide_visiting(cells.intact, division, (_, row, _) => {
+    if at(Cell { column: division.column(), row }) is some(suspect) { crossed.push_unique(suspect) }
+  })
 
   crossed
 }
