@@ -69,10 +69,11 @@ pub inline fn walk<n>(
     (minus_one[k], minus_two[k]) = (~plus_one[k], ~plus_two[k])
   }
 
-  for step in 0..divider.step_count {
+  last_step = divider.step_count - 1
+  for step in 0..last_step {
     for k in 0..n {
       (sum, carry) = (sums[k], carries[k])
-      estimate = i32.wrap((sum & 0xfe00_0000) +% carry)
+      estimate = estimate_of(sum, carry)
       visit(step, k, estimate, i32.wrap(sum +% carry))
 
       var addend = if estimate < thresholds.zero[k] { plus_one[k] } else { 0 }
@@ -86,4 +87,11 @@ pub inline fn walk<n>(
       carries[k] = (majority <<% 3) | (addend & 4)
     }
   }
+
+  // Nothing needs the last digit.
+  for k in 0..n {
+    visit(last_step, k, estimate_of(sums[k], carries[k]), i32.wrap(sums[k] +% carries[k]))
+  }
 }
+
+inline fn estimate_of(sum: u32, carry: u32) -> i32 { i32.wrap((sum & 0xfe00_0000) +% carry) }

@@ -7,7 +7,7 @@
 // 65,536ths of a turn.
 import masks
 import ./cells { Column }
-import ./lanes { Operands }
+import ./lanes { Operands, Words }
 
 // A remainder or a distance between two, at an operand's scale, where 2^23 stands for 1.
 pub type Amount = i32 where -(1 << 28) <= it <= 1 << 28
@@ -36,15 +36,18 @@ pub inline fn Sieve.new(middle: Amount, radii: [Amount; lanes.count], column: Co
   Sieve { mirror: if middle < 0 { 1 << 31 } else { 0 }, starts, widths }
 }
 
-// Adding one of these to a float rounds it to a fixed step, and leaves the number of steps in the
-// sum's low bits. Their steps are 1, 2^-20 and 2^-42.
-const whole_steps: F32 = 12_582_912.0
-const coarse_steps: F32 = 12.0
-const fine_steps: F32 = 1.5 / 524_288.0
+// Adding one of these to a float rounds it to a fixed step, and adds the number of steps to the
+// constant's bits. Their steps are 1, 2^-20 and 2^-42.
+const whole_steps: F32 = 1.5 * 8_388_608.0
+const coarse_steps = F32.from_bits(F32(12).bits() - (fine_base >> 22))
+const fine_steps = F32.from_bits(fine_base + 1)
 
-// The last eight steps' phases can be 17 too low or 4 too high, so their windows are wider.
-const late_slack_below: [u16; 2] = [18, 0]
-const late_slack: [u16; 2] = [18 + 5, 0]
+// When the two parts of a quotient are joined, `coarse_steps` cancels these bits of `fine_steps`.
+// That leaves one fine step extra, which is more than the rounding error, so no phase is too low.
+const fine_base = F32(1.5 / 524_288.0).bits()
+
+// The last step's phase can be 8 too high. So the low half of each word gets that much slack.
+const slack: [u16; 2] = [8, 0]
 
 // An operand is a float's significand already. Flipping these bits gives it the exponent of 2^23.
 const to_float: u32 = 0x4b80_0000
@@ -75,48 +78,52 @@ pub inline fn Sieve.prepare(self, dividends: Operands, divisors: Operands) -> Pr
 // Returns a bit for each lane. It's set if some remainder of that lane's division is in the lane's
 // window, and seldom otherwise.
 pub inline fn Sieve.sift(self, prepared: Prepared) -> u16 {
-  var coarse = [u32(0); lanes.count], fine = [i32(0); lanes.count]
+  var high_words = [u32(0); lanes.count], low_words = [u32(0); lanes.count]
   var starts = [u32(0); lanes.count], widths = [i32(0); lanes.count]
   for k in 0..lanes.count {
-    (dividend, divisor, reciprocal) =
-      (prepared.dividends[k], prepared.divisors[k], prepared.reciprocals[k])
+    (dividend, reciprocal) = (prepared.dividends[k], prepared.reciprocals[k])
 
-    // A float is too short for the quotient, so what its first part leaves is divided again.
-    first_part = dividend.mul_add(reciprocal, coarse_steps)
-    left = (coarse_steps - first_part).mul_add(divisor, dividend)
-    coarse[k] = first_part.bits()
-    fine[k] = i32.wrap(left.mul_add(reciprocal, fine_steps).bits() -% fine_steps.bits())
+    // A float is too short for the 44 bits that are needed, so what it leaves is divided again.
+    coarse = dividend.mul_add(reciprocal, coarse_steps)
+    left = (coarse_steps - coarse).mul_add(prepared.divisors[k], dividend)
+    fine = left.mul_add(reciprocal, fine_steps).bits()
+    (high_words[k], low_words[k]) = ((coarse.bits() <<% 10) +% (fine >> 12), fine <<% 20)
 
     starts[k] = @starts[k].mul_add(reciprocal, whole_steps).bits()
     widths[k] = min(@widths[k], i32.wrap((whole_steps.bits() + rim + 1) -% starts[k]))
   }
 
-  // A word of the quotient has step j's phase in its high half, and step j + 8's in its low half.
+  // The 32 bits from bit 2j have step j's phase in their high half, and step j + 8's in the low.
   var start_pairs = [u16(0); 2 * lanes.count], nearest = [u16(0); 2 * lanes.count]
   for k in 0..2 * lanes.count { start_pairs[k] = u16.wrap(starts[k / 2]) }
-  for k in 0..2 * lanes.count { start_pairs[k] -%= late_slack_below[k % 2] }
+  for k in 0..2 * lanes.count { nearest[k] = half(high_words, k) -% start_pairs[k] }
   var words = [[u32(0); lanes.count]; 8]
-  for step in 0..8 {
+  for step in 1..8 {
     for k in 0..lanes.count {
-      // It's quicker to assemble every third word, and shift that for the next two.
-      words[step][k] = if step % 3 == 0 {
-        (coarse[k] <<% (10 + 2 * step)) +% u32.wrap(fine[k] >> (12 - 2 * step))
-      } else {
-        words[step - 1][k] <<% 2
-      }
+      words[step][k] = (high_words[k] <<% (2 * step)) | (low_words[k] >> (32 - 2 * step))
     }
 
     for k in 0..2 * lanes.count {
-      past_start = u16.wrap(words[step][k / 2] >> (16 * (k % 2))) -% start_pairs[k]
-      nearest[k] = if step == 0 { past_start } else { min(nearest[k], past_start) }
+      nearest[k] = min(nearest[k], half(words[step], k) -% start_pairs[k])
     }
   }
 
-  for k in 0..2 * lanes.count { nearest[k] = nearest[k].saturating_sub(late_slack[k % 2]) }
-  var pairs = [u32(0); lanes.count]
+  for k in 0..2 * lanes.count { nearest[k] = nearest[k].saturating_sub(slack[k % 2]) }
+  var early = joined(nearest)
+  for k in 0..lanes.count { early[k] >>= 16 }
+  for k in 0..2 * lanes.count { nearest[k] = min(nearest[k], half(early, k)) }
+  least = joined(nearest)
+  masks.bitmask_x16(k => i32.wrap(least[k]) < widths[k])
+}
+
+// These two look at one vector as words or as half words, and take no instruction.
+inline fn half(words: Words, at: Int) -> u16 { u16.wrap(words[at / 2] >> (16 * (at % 2))) }
+
+inline fn joined(halves: [u16; 2 * lanes.count]) -> Words {
+  var words = [u32(0); lanes.count]
   for k in 0..lanes.count {
-    pairs[k] = u32(nearest[2 * k]) | (u32(nearest[2 * k + 1]) << 16)
+    words[k] = u32(halves[2 * k]) | (u32(halves[2 * k + 1]) << 16)
   }
 
-  masks.bitmask_x16(k => i32(min(pairs[k] & 0xffff, pairs[k] >> 16)) < widths[k])
+  words
 }
