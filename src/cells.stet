@@ -80,7 +80,7 @@ pub fn Table.with_blanks(blanks: [Cell]) -> Table {
     result.digit(cell) == if blanks.has(cell) { 0 } else { cell.designed_digit() }
   }
 
-  var flawed = intact
+  var flawed = designed_table()
   for cell in blanks { flawed.digits[cell.position()] = 0 }
   flawed
 }
