@@ -1,4 +1,3 @@
-import arrays
 import ./reference
 
 test "an intact chip costs nothing" (seed: u64) {
@@ -66,10 +65,9 @@ test "the lanes count each customer's wrong answers, over more than one block" (
 
 test "each customer's result is listed under their own market and number" (market_size: u8) {
   results = for_each_customer(market_size, group => {
-    arrays.map(
-      [0, 1, 2, 3, 4, 5, 6, 7, 8, 9, 10, 11, 12, 13, 14, 15],
-      k => (group.market, Int(group.first) + k),
-    )
+    var names = [(group.market, 0); lanes.count]
+    for k in 0..lanes.count { names[k].1 = Int(group.first) + k }
+    names
   })
 
   expect results

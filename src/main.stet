@@ -43,7 +43,8 @@ fn play(seed: u64) {
   }
 }
 
-// Waits for one line, and takes any whole lines that came with it. Returns none at the input's end.
+// Waits for one line, and takes any whole lines that came with it. The list is empty at the input's
+// end.
 fn read_moves(edit input: io.Reader) -> List<Text> {
   var lines = List<Text>()
   while lines.size < most_at_once and (lines.is_empty() or input.buffered().has('\n')) {

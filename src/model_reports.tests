@@ -1,3 +1,5 @@
+import ./suspects { Suspect }
+
 const famous = Division { dividend: 0x80_0bf6, divisor: 0xbf_fffc }
 const harmless = Division { dividend: 0xc0_0000, divisor: 0xb8_0000 }
 const corner = Cell { column: 7, row: 31 }
@@ -40,4 +42,21 @@ test "a search that falls short says so" {
   short = [Approach { division: harmless, gap: 19, step: 0 }]
   expect search_results(corner, short, Notebook()).contains("Try other patterns")
   expect search_results(Cell { column: 7, row: 40 }, short, Notebook()).contains("isn't a suspect")
+}
+
+test "the shortlist has the first six approaches whose open suspects differ" (
+  aims: List<Suspect>,
+  cleared: List<Suspect>,
+) {
+  var notes = Notebook()
+  notes.record_test(cleared, true)
+  approaches = aims.map(aim => Approach { division: suspects.witness(aim), gap: 0, step: aim })
+  var expected = List<Approach>(), seen = Set<List<Suspect>>()
+  for approach in approaches {
+    open = notes.open_on_path(approach.division).sorted()
+    if not seen.has(open) { expected.push(approach) }
+    seen.add(open)
+  }
+
+  expect shortlist(approaches, notes)[..] == expected.first_items(6)
 }

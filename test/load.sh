@@ -9,7 +9,8 @@ for seed in 1 2 3 4 5 6 7 8 9 10; do
   # A stride of 17 takes the ten games through all 50 suspects three times.
   awk -v seed="$seed" '
     { name[NR - 1] = $0 }
-    END { for (i = 0; i < 15; i++) print "search", name[(15 * seed + i) * 17 % NR] }' suspects > aims
+    END { for (i = 0; i < 15; i++) print "search", name[(15 * seed + i) * 17 % NR] }
+  ' suspects > aims
 
   # As the help advises, one search tries the top of the column, and one keeps a result's start.
   "$1" --seed "$seed" < aims | awk '

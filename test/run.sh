@@ -39,7 +39,8 @@ wait $!
 printf 'search B8+30\ntrace 1\nsearch B8+30' | "$PROGRAM" --seed 7 | diff live -
 
 # A file of several batches is played in order, up to the line that ships.
-awk 'BEGIN { for (i = 0; i < 700; i++) print (i == 600 ? "ship" : i % 50 ? "# " i : "s 80+20") }' > moves
+awk 'BEGIN { for (i = 0; i < 700; i++) print (i == 600 ? "ship" : i % 50 ? "# " i : "s 80+20") }' \
+  > moves
 timeout 20 "$PROGRAM" --seed 7 < moves > long
 sed -n 's/^day 1, 3 tests left> //p' long > echoed
 head -n 601 moves | diff - echoed
