@@ -31,5 +31,7 @@ None. SPEC.md leaves operand width, table design, commands and scoring to the bu
 - `next` on day five is refused. `quit` and the end of the input both ship the chip.
 - Moves ignore case and anything after `#`. Most can be shortened to their first letter, but `trace`
   is `r`, and `ship` has to be typed in full.
+- Moves that have already arrived, as from a file, are answered in batches of up to 256. The game
+  never waits for more input before it answers a whole line.
 - With no `--seed`, the game picks one and prints it. Nothing is saved.
 - It exits with 0 after any game, 2 for a bad option, and 1 if it can't read or write.

@@ -33,7 +33,18 @@ four bits of the divisor and a seven-bit estimate of the carry-save remainder, t
 and remainder of dividend × 2^30 / divisor. A blank cell reads as 0. With B8+31 blank, 800BF6 /
 BFFFFC is the Pentium's 4195835 / 3145727, and gives the same wrong digits, 1.333739, halved.
 
-On four cores, a search of a million divisions takes about 40 ms, and the recall about 15 ms.
+## Speed
+On four cores with AVX-512, a search of a million divisions takes about 1 ms, and the recall under
+2 ms. The ten whole games that test/load.sh writes take about 0.3 s in all, or 0.5 s with only AVX2,
+and each needs 2.5 MB.
+
+- A search runs sixteen climbs in a vector (src/climbing.stet). The quotient's own bits rule out
+  nine tries in ten (src/sieve.stet), and the divider measures the rest.
+- The recall draws all four million divisions, sixteen customers to a vector. Those in a column
+  with a blank are followed on a vector divider, and those that get as far out as the blank are
+  divided on the chip and compared with long division (src/screening.stet). The forecast is
+  screened in the same way.
+- Moves that arrive together, as from a file, have their searches run together.
 
 ## What's proved
 - In any column of the table without a blank, and so everywhere in an intact one, the divider's
@@ -53,8 +64,9 @@ On four cores, a search of a million divisions takes about 40 ms, and the recall
 - A blank spoils every division that crosses it, so a cell that's called clear isn't blank.
 - The fab's tips are true, the search reports its results truthfully, and neither a search nor a
   trace gives a blank away.
-- Customers' divisions run on a vector version of the divider, which is compared with the proved
-  one. The refunds, the forecast and the score are tested too.
-- The same seed and moves replay the same game, and a search or a recall takes seconds at most.
+- The search, the recall and the forecast run as vector code. Each is compared with a plain version
+  that runs every division on the proved divider. The refunds and the score are tested too.
+- The same seed and moves replay the same game, whether they arrive together or one at a time, and
+  a search or a recall takes seconds at most.
 
 Arithmetic and indexes that the compiler couldn't prove safe are checked as the program runs.
