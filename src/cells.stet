@@ -60,6 +60,14 @@ pub spec fn Table.is_intact_in(self, column: Column) -> Bool {
   }
 }
 
+// Whether each flaw is a blank in a cell that should hold 2 or -2.
+pub spec fn Table.has_only_outer_blanks(self) -> Bool {
+  every cell: Cell {
+    @digit(cell) == cell.designed_digit()
+      or (@digit(cell) == 0 and cell.designed_digit().abs() == 2)
+  }
+}
+
 pub const intact: Table = designed_table()
 
 claim every column: Column { intact.is_intact_in(column) }

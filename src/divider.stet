@@ -1,4 +1,6 @@
 // The radix-four SRT divider, modeled bit for bit.
+part proofs/divider
+
 import ./cells { Cell, Column, Digit, Row, Table }
 
 // A 24-bit significand, as in a single-precision float: 0x800000 stands for 1.
@@ -19,7 +21,7 @@ pub const padding = 5
 pub const one = 1 << 28
 
 // The remainder in carry-save form. Its value is the sum of the two words, in two's complement.
-data Remainder { sum: u32, carry: u32 }
+pub data Remainder { sum: u32, carry: u32 }
 
 inline fn Remainder.value(self) -> Int { Int(i32.wrap(@sum +% @carry)) }
 
@@ -48,22 +50,32 @@ pub inline fn Division.column(self) -> Column { column_of(@divisor) }
 // exact remainder, in which `one` stands for 1.
 pub inline fn divide_visiting(chip: Table, division: Division, visit: fn(Int, Row, Int)) -> Answer {
   claim if chip.is_intact_in(division.column()) { is_right(division, result) }
+  claim if reads_as_designed(chip, division, step_count) { is_right(division, result) }
+  claim if chip.has_only_outer_blanks() and not reads_as_designed(chip, division, step_count) {
+    not is_right_quotient(division, result.quotient)
+  }
 
   var remainder = Remainder { sum: division.dividend << padding, carry: 0 }, quotient = 0
   for step in 0..step_count {
-    // The remainder stays within 8/3 of the divisor, and is exactly what the digits leave over.
-    invariant if chip.is_intact_in(division.column()) {
-      3 * remainder.value().abs() <= 8 * padded(division.divisor)
-        and padded(division.dividend) * (1 << (2 * step))
-          == 4 * quotient * padded(division.divisor) + remainder.value()
+    invariant if reads_as_designed(chip, division, step) {
+      remainder == division.register_at(step) and quotient == division.quotient_at(step)
     }
 
+    invariant if chip.has_only_outer_blanks() and not reads_as_designed(chip, division, step) {
+      has_run_away(division, step, quotient)
+    }
+
+    invariant quotient.abs() < 1 << (2 * step)
+
+    proof step_on_chip(chip, division, step, remainder, quotient)
     row = remainder.estimate()
     visit(step, row, remainder.value())
     digit = chip.digit(Cell { column: division.column(), row })
     quotient = 4 * quotient + digit
     remainder = remainder.after(digit, division.divisor)
   }
+
+  proof path_is_exact(division, step_count)
 
   // Signed digits can overshoot by one, which leaves a negative remainder.
   left = remainder.value() >> (padding + 2)
@@ -73,6 +85,14 @@ pub inline fn divide_visiting(chip: Table, division: Division, visit: fn(Int, Ro
 
 pub fn divide(chip: Table, division: Division) -> Answer {
   claim if chip.is_intact_in(division.column()) { result == long_division(division) }
+
+  // A flaw that's off the division's path does no harm, however the table is miswired.
+  claim if reads_as_designed(chip, division, step_count) { result == long_division(division) }
+
+  // A blank on its path always spoils the quotient, at whichever step it's read.
+  claim if chip.has_only_outer_blanks() and not reads_as_designed(chip, division, step_count) {
+    result.quotient != long_division(division).quotient
+  }
 
   divide_visiting(chip, division, (_, _, _) => {})
 }
@@ -91,4 +111,37 @@ spec fn padded(operand: Operand) -> Int { Int(operand) * (1 << padding) }
 pub spec fn is_right(division: Division, answer: Answer) -> Bool {
   division.dividend * (1 << 30) == answer.quotient * division.divisor + answer.remainder
     and 0 <= answer.remainder < division.divisor
+}
+
+spec fn is_right_quotient(division: Division, quotient: Int) -> Bool {
+  0 <= division.dividend * (1 << 30) - quotient * division.divisor < division.divisor
+}
+
+// A division's *path* is what an intact divider does with it. This is the register as a step
+// begins.
+pub spec fn Division.register_at(self, step: Int) -> Remainder {
+  opaque
+
+  if step <= 0 { return Remainder { sum: @dividend << padding, carry: 0 } }
+  before = @register_at(step - 1)
+  before.after(Cell { column: @column(), row: before.estimate() }.designed_digit(), @divisor)
+}
+
+pub spec fn Division.remainder_at(self, step: Int) -> Int { @register_at(step).value() }
+
+pub spec fn Division.row_at(self, step: Int) -> Row { @register_at(step).estimate() }
+
+pub spec fn Division.cell_at(self, step: Int) -> Cell {
+  Cell { column: @column(), row: @row_at(step) }
+}
+
+pub spec fn Division.crosses(self, cell: Cell) -> Bool {
+  any step in 0..step_count { @cell_at(step) == cell }
+}
+
+// Whether the chip has the designed digit in each cell that the path's first `steps` steps read.
+pub spec fn reads_as_designed(chip: Table, division: Division, steps: Int) -> Bool {
+  every step in 0..steps {
+    chip.digit(division.cell_at(step)) == division.cell_at(step).designed_digit()
+  }
 }
