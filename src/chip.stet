@@ -1,6 +1,6 @@
 // The chip under test, with its secret blank cells.
 import random
-import ./cells { Column, Table }
+import ./cells { Cell, Column, Table }
 import ./divider { Division }
 import ./suspects { Suspect }
 
@@ -12,23 +12,63 @@ pub data Fault { suspect: Suspect, witness: Division, is_fixed: Bool = false }
 // No two faults share a column. A division keeps to one column, so no blank can hide behind
 // another.
 pub type Chip { pub readonly faults: List<Fault> }
+  claim @faults.size == blank_count
+  claim are_in_different_columns(@faults)
+  claim every fault in @faults { fault.witness == suspects.witness(fault.suspect) }
+
+pub spec fn Fault.cell(self) -> Cell { suspects.cell(@suspect) }
+
+spec fn are_in_different_columns(faults: [Fault]) -> Bool {
+  every j in 0..faults.size {
+    every i in 0..j { faults[i].cell().column != faults[j].cell().column }
+  }
+}
+
+spec fn columns_of(faults: [Fault]) -> [Int] { faults.map(fault => fault.cell().column) }
+
+pub spec fn Chip.is_blank(self, suspect: Suspect) -> Bool {
+  any fault in @faults { fault.suspect == suspect and not fault.is_fixed }
+}
+
+pub spec fn Chip.has_blank_on_path(self, division: Division) -> Bool {
+  any fault in @faults { not fault.is_fixed and division.crosses(fault.cell()) }
+}
 
 pub fn Chip.make(edit rng: random.Rng) -> Chip {
+  claim every fault in result.faults { not fault.is_fixed }
+
   var order = suspects.all, faults = List<Fault>()
   rng.shuffle(edit order)
-  for suspect in order {
+  for at, suspect in order {
+    invariant faults.size <= blank_count and are_in_different_columns(faults)
+    invariant every fault in faults {
+      fault.witness == suspects.witness(fault.suspect) and not fault.is_fixed
+    }
+
+    invariant faults.size == blank_count
+      or every earlier in 0..at { columns_of(faults).has(suspects.cell(order[earlier]).column) }
+
     column = suspects.cell(suspect).column
+    prove every fault in faults { columns_of(faults).has(fault.cell().column) }
     if faults.size < blank_count
         and not faults.any(fault => suspects.cell(fault.suspect).column == column) {
+      spec before = faults
       faults.push(Fault { suspect, witness: suspects.witness(suspect) })
+      prove columns_of(faults) == columns_of(before) + [column]
     }
   }
 
+  // These five are in five columns, so fewer faults would have left room for one of them.
+  prove every suspect in [0, 3, 6, 8, 9] { order.has(suspect) }
+  prove faults.size == blank_count or every column in 0..5 { columns_of(faults).has(column) }
+  prove faults.size == blank_count
   faults.sort_by(fault => fault.suspect)
   Chip { faults }
 }
 
 pub fn Chip.blanks(self) -> List<Suspect> {
+  claim every suspect: Suspect { result.has(suspect) == @is_blank(suspect) }
+
   @faults.filter(fault => not fault.is_fixed).map(fault => fault.suspect)
 }
 
@@ -43,13 +83,66 @@ pub fn Chip.table(self) -> Table {
     if @is_sound_in(column) { result.is_intact_in(column) }
   }
 
-  Table.with_blanks(@blanks().map(suspect => suspects.cell(suspect)))
+  claim every cell: Cell {
+    result.digit(cell)
+      == if any fault in @faults { not fault.is_fixed and fault.cell() == cell } {
+        0
+      } else {
+        cell.designed_digit()
+      }
+  }
+
+  blank_cells = @blanks().map(suspect => suspects.cell(suspect))
+  prove every fault in @faults { fault.is_fixed or @blanks().has(fault.suspect) }
+  prove every fault in @faults { fault.is_fixed or blank_cells.has(fault.cell()) }
+  prove every cell in blank_cells {
+    any fault in @faults { not fault.is_fixed and fault.cell() == cell }
+  }
+
+  Table.with_blanks(blank_cells)
 }
 
 // Writes the designed digit into a cell, and returns whether it was blank.
 pub fn Chip.fix(edit self, suspect: Suspect) -> Bool {
+  claim result == (old self).is_blank(suspect)
+  claim every at in 0..blank_count {
+    before = (old @faults)[at]
+    @faults[at] == Fault { ..before, is_fixed: before.is_fixed or before.suspect == suspect }
+  }
+
   edit fault =
     @faults.first_where(fault => fault.suspect == suspect and not fault.is_fixed) else return false
   fault.is_fixed = true
   true
+}
+
+// The chip gets a division wrong exactly when its path has a blank.
+pub proof fn only_a_blank_spoils(chip: Chip, division: Division) {
+  spec (found, expected) = (divider.divide(chip.table(), division), divider.long_division(division))
+  claim if chip.has_blank_on_path(division) {
+    found.quotient != expected.quotient
+  } else {
+    found == expected
+  }
+
+  prove every fault in chip.faults { fault.cell().designed_digit().abs() == 2 } by {
+    suspects.can_be_exposed(fault.suspect)
+  }
+
+  prove chip.table().has_only_outer_blanks()
+  prove divider.reads_as_designed(chip.table(), division, divider.step_count)
+    == not chip.has_blank_on_path(division)
+}
+
+// A witness goes wrong because of its own blank: until that's fixed, and no longer.
+pub proof fn every_blank_can_be_exposed(chip: Chip, at: Int) {
+  require 0 <= at < chip.faults.size
+
+  spec fault = chip.faults[at]
+  claim (divider.divide(chip.table(), fault.witness) == divider.long_division(fault.witness))
+    == fault.is_fixed
+
+  suspects.can_be_exposed(fault.suspect)
+  prove chip.has_blank_on_path(fault.witness) == not fault.is_fixed
+  only_a_blank_spoils(chip, fault.witness)
 }

@@ -23,7 +23,27 @@ pub fn Launch.new(
   seed: u64,
   market_size: Size,
 ) -> Launch {
+  // Every blank is revealed, fixed or not, with a quotient that really is wrong.
+  claim result.exposures.size == chip.blank_count
+  claim every at, exposure in result.exposures {
+    exposure.fault == shipped.faults[at]
+      and exposure.wrong_answer.quotient != divider.long_division(exposure.fault.witness).quotient
+  }
+
   as_made = Table.with_blanks(shipped.faults.map(fault => suspects.cell(fault.suspect)))
+  prove every fault in shipped.faults {
+    as_made.digit(fault.cell()) == 0
+      and fault.cell().designed_digit().abs() == 2
+      and fault.witness.crosses(fault.cell())
+  } by {
+    suspects.can_be_exposed(fault.suspect)
+  }
+
+  prove as_made.has_only_outer_blanks()
+  prove every fault in shipped.faults {
+    not divider.reads_as_designed(as_made, fault.witness, divider.step_count)
+  }
+
   Launch {
     exposures: shipped.faults.map(fault => Exposure {
       fault,

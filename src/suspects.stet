@@ -1,15 +1,22 @@
 // The seldom-visited cells, which are the only ones that may have been left blank.
 import ./cells { Cell, Column, Row }
 import ./divider { Division, Operand }
+import ./reference
 
 pub const count = 50
 
 pub type Suspect = Int where 0 <= it < count
 
-data Entry { cell: Cell, witness: Division }
+type Entry { cell: Cell, witness: Division }
+  claim @witness.crosses(@cell)
+  claim @cell.designed_digit().abs() == 2
 
+// This only runs in the build, so a suspect that couldn't be exposed is a compile error.
 fn entry(column: Column, row: Row, dividend: Operand, divisor: Operand) -> Entry {
-  Entry { cell: Cell { column, row }, witness: Division { dividend, divisor } }
+  (place, division) = (Cell { column, row }, Division { dividend, divisor })
+  if not reference.trace(division).crosses(place) { panic("a witness must cross its suspect") }
+  if place.designed_digit().abs() != 2 { panic("a suspect must hold 2 or -2") }
+  Entry { cell: place, witness: division }
 }
 
 // Cells on the rim of the table that fewer than one random division in 2,000 visits. Cells that
@@ -70,40 +77,75 @@ const entries: [Entry; count] = [
 
 pub const all: List<Suspect> = List.filled_by(count, suspect => suspect)
 
+claim all.size == count and every suspect: Suspect { all[suspect] == suspect }
+
 pub fn cell(suspect: Suspect) -> Cell { entries[suspect].cell }
 
 // A division that goes wrong if this is the one blank cell in its column.
 pub fn witness(suspect: Suspect) -> Division { entries[suspect].witness }
 
+pub proof fn can_be_exposed(suspect: Suspect) {
+  claim witness(suspect).crosses(cell(suspect))
+  claim cell(suspect).designed_digit().abs() == 2
+}
+
 // A cell's suspect, or `count` if it isn't one.
 type Number = u8 where it <= count
 
-const numbers: [[Number; 128]; cells.column_count] = number_cells()
-
-fn number_cells() -> [[Number; 128]; cells.column_count] {
-  var grid: [[Number; 128]; cells.column_count] = [[count; 128]; cells.column_count]
-  for suspect in all {
-    grid[cell(suspect).column][cell(suspect).row + 64] = u8(suspect)
+type Numbering { grid: [[Number; 128]; cells.column_count] }
+  claim every place: Cell {
+    every suspect: Suspect {
+      (@grid[place.column][place.row + 64] == suspect) == (cell(suspect) == place)
+    }
   }
 
-  grid
+const numbers = number_cells()
+
+fn number_cells() -> Numbering {
+  var grid: [[Number; 128]; cells.column_count] = [[count; 128]; cells.column_count]
+  for suspect in 0..count {
+    invariant every place: Cell {
+      every other: Suspect {
+        (grid[place.column][place.row + 64] == other) == (other < suspect and cell(other) == place)
+      }
+    }
+
+    edit number = grid[cell(suspect).column][cell(suspect).row + 64]
+    if number != count { panic("two suspects can't share a cell") }
+    number = u8(suspect)
+  }
+
+  Numbering { grid }
 }
 
-pub fn at(place: Cell) -> Suspect? { Suspect.of(numbers[place.column][place.row + 64]) }
+pub fn at(place: Cell) -> Suspect? {
+  claim every suspect: Suspect { (result == suspect) == (cell(suspect) == place) }
+
+  Suspect.of(numbers.grid[place.column][place.row + 64])
+}
 
 // Has bit s set if the cell is suspect s, and is otherwise 0. It takes no branch.
 pub inline fn bit_at(place: Cell) -> u64 {
-  (u64(1) << numbers[place.column][place.row + 64]) & ((1 << count) - 1)
+  (u64(1) << numbers.grid[place.column][place.row + 64]) & ((1 << count) - 1)
 }
 
 pub fn in_column(column: Column) -> List<Suspect> {
+  claim every suspect: Suspect { result.has(suspect) == (cell(suspect).column == column) }
+
   all.filter(suspect => cell(suspect).column == column)
 }
 
 // The suspects that an intact divider visits, in the order that it first reaches them.
 pub fn crossed_by(division: Division) -> List<Suspect> {
+  claim every suspect: Suspect { result.has(suspect) == division.crosses(cell(suspect)) }
+
+  proof divider.intact_keeps_to_path(division)
   var crossed = List<Suspect>()
-  _ = divider.divide_visiting(cells.intact, division, (_, row, _) => {
+  _ = divider.divide_visiting(cells.intact, division, (step, row, _) => {
+    invariant every suspect: Suspect {
+      crossed.has(suspect) == any earlier in 0..step { division.cell_at(earlier) == cell(suspect) }
+    }
+
     if at(Cell { column: division.column(), row }) is some(suspect) { crossed.push_unique(suspect) }
   })
 
