@@ -30,6 +30,10 @@ pub spec fn Chip.is_blank(self, suspect: Suspect) -> Bool {
   any fault in @faults { fault.suspect == suspect and not fault.is_fixed }
 }
 
+pub spec fn Chip.was_fixed(self, suspect: Suspect) -> Bool {
+  any fault in @faults { fault.suspect == suspect and fault.is_fixed }
+}
+
 pub spec fn Chip.has_blank_on_path(self, division: Division) -> Bool {
   any fault in @faults { not fault.is_fixed and division.crosses(fault.cell()) }
 }
@@ -105,6 +109,11 @@ pub fn Chip.table(self) -> Table {
 // Writes the designed digit into a cell, and returns whether it was blank.
 pub fn Chip.fix(edit self, suspect: Suspect) -> Bool {
   claim result == (old self).is_blank(suspect)
+  claim every other: Suspect {
+    @is_blank(other) == ((old self).is_blank(other) and other != suspect)
+      and @was_fixed(other) == ((old self).was_fixed(other) or (result and other == suspect))
+  }
+
   claim every at in 0..blank_count {
     before = (old @faults)[at]
     @faults[at] == Fault { ..before, is_fixed: before.is_fixed or before.suspect == suspect }

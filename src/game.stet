@@ -27,6 +27,19 @@ pub type Game {
 }
   claim 1 <= @day <= last_day
   claim 0 <= @tests_today <= tests_per_day
+  // A cell that's called clear, or fixed, isn't blank.
+  claim every suspect: Suspect {
+    @notebook.may_be_blank(suspect) or not @chip.is_blank(suspect)
+  }
+  claim every suspect: Suspect {
+    (@notebook.status(suspect) is :fixed) == @chip.was_fixed(suspect)
+  }
+  // A suspect is only implicated while its column still has a blank to find.
+  claim every suspect: Suspect {
+    if @notebook.status(suspect) is :implicated {
+      not @chip.is_sound_in(suspects.cell(suspect).column)
+    }
+  }
   // Nothing turns the calendar back, or returns a test that was used today.
   claim every method {
     @day > old @day or (@day == old @day and @tests_today >= old @tests_today)
@@ -58,7 +71,21 @@ pub fn Game.bench_test(edit self, division: Division) -> BenchResult {
   // A test never raises a false alarm.
   claim if succeeds and @chip.is_sound_in(division.column()) { result.has_passed() }
 
+  // It fails exactly when it crosses a blank, which is then among the suspects that it lists.
+  claim if succeeds { result.has_passed() == not @chip.has_blank_on_path(division) }
+  claim if succeeds {
+    every suspect: Suspect {
+      is_crossed = division.crosses(suspects.cell(suspect))
+      result.crossed.has(suspect) == (is_crossed and (old @notebook).may_be_blank(suspect))
+        and @notebook.status(suspect)
+          == (old @notebook).status_after_test(suspect, is_crossed, result.has_passed())
+    }
+  }
+
+  claim identical(@chip, old @chip) and @fixes == old @fixes
+
   if @tests_left() == 0 { fail Refusal.out_of_tests }
+  proof chip.only_a_blank_spoils(@chip, division)
   outcome = BenchResult {
     found: divider.divide(@chip.table(), division),
     expected: divider.long_division(division),
@@ -76,6 +103,17 @@ pub fn Game.fix(edit self, suspect: Suspect) -> Bool {
   claim succeeds == ((old @notebook).status(suspect) is :implicated)
   claim if fails { identical(self, old self) }
 
+  // It's paid for once, says truly whether the cell was blank, and mends that cell alone.
+  claim if succeeds {
+    result == (old @chip).is_blank(suspect) and @fixes == old @fixes + 1
+  }
+
+  claim if succeeds {
+    every other: Suspect {
+      @chip.is_blank(other) == ((old @chip).is_blank(other) and other != suspect)
+    }
+  }
+
   match @notebook.status(suspect) {
     :implicated => {}
     :untested => fail Refusal.no_evidence
@@ -92,6 +130,7 @@ pub fn Game.fix(edit self, suspect: Suspect) -> Bool {
 pub fn Game.next_day(edit self) -> Bool {
   claim result == (old @day < last_day)
   claim if result { @day == old @day + 1 and @tests_today == 0 } else { identical(self, old self) }
+  claim identical(@chip, old @chip) and @notebook == old @notebook and @fixes == old @fixes
 
   if @day == last_day { return false }
   @day += 1
