@@ -40,14 +40,31 @@ pub type Game {
       not @chip.is_sound_in(suspects.cell(suspect).column)
     }
   }
+  claim every tip in @tips { tip.day <= @day }
   // Nothing turns the calendar back, or returns a test that was used today.
   claim every method {
     @day > old @day or (@day == old @day and @tests_today >= old @tests_today)
   }
 
+// Today has a tip unless every blank is fixed, and just one of that tip's columns has a blank.
+pub spec fn Game.has_true_tip(self) -> Bool {
+  (any tip in @tips { tip.day == @day }) == (any fault in @chip.faults { not fault.is_fixed })
+    and every tip in @tips { tip.day != @day or is_true_of(@chip, tip) }
+}
+
+// The columns are in order, so that a column's place doesn't give it away.
+spec fn is_true_of(secret: Chip, tip: Tip) -> Bool {
+  tip.columns.size <= 4
+    and tip.columns.is_sorted()
+    and tip.columns.count(column => not secret.is_sound_in(column)) == 1
+}
+
 pub type Refusal = out_of_tests | no_evidence | not_blank
 
 pub fn Game.new(seed: u64) -> Game {
+  claim result.day == 1 and result.tests_today == 0 and result.fixes == 0
+  claim result.has_true_tip()
+
   var rng = random.new(seed)
   secret = Chip.make(edit rng)
   customer_seed = rng.next()  // Drawn first, so that no move changes who the customers are.
@@ -131,6 +148,7 @@ pub fn Game.next_day(edit self) -> Bool {
   claim result == (old @day < last_day)
   claim if result { @day == old @day + 1 and @tests_today == 0 } else { identical(self, old self) }
   claim identical(@chip, old @chip) and @notebook == old @notebook and @fixes == old @fixes
+  claim if result { @has_true_tip() }
 
   if @day == last_day { return false }
   @day += 1
@@ -145,6 +163,9 @@ pub fn Game.ship(self, market_size: Size) -> Launch {
 
 // Each morning's tip is about a blank that no tip has pointed to, while there's such a one left.
 fn Game.hear_from_fab(edit self) {
+  proved require every tip in @tips { tip.day < @day }
+  claim @has_true_tip()
+
   blanks = @chip.blanks()
   fresh = blanks.filter(blank => not @tipped.has(blank))
   blank = @rng.choice(if fresh.is_empty() { blanks } else { fresh }) else return
@@ -152,12 +173,17 @@ fn Game.hear_from_fab(edit self) {
   // A column that the tester has settled would fool nobody.
   var decoys = List<Column>()
   for column in 0..cells.column_count {
+    invariant every decoy in decoys { @chip.is_sound_in(decoy) }
+
     is_sound = not suspects.in_column(column).any(suspect => blanks.has(suspect))
     if is_sound and not @notebook.is_settled(column) { decoys.push(column) }
   }
 
   var columns = @rng.sample(decoys, decoys_per_tip)
+  prove columns.count(column => not @chip.is_sound_in(column)) == 0
+  prove @chip.is_blank(blank)
   columns.push(suspects.cell(blank).column)
+  prove columns.count(column => not @chip.is_sound_in(column)) == 1
   @tipped.push(blank)
   @tips.push(Tip { day: @day, columns: columns.sorted() })
 }
