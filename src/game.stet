@@ -82,6 +82,7 @@ pub fn BenchResult.has_passed(self) -> Bool { @found == @expected }
 
 pub fn Game.bench_test(edit self, division: Division) -> BenchResult {
   claim fails == (old @tests_today == tests_per_day)
+  claim if fails { fails :out_of_tests }
   claim if succeeds { @tests_today == old @tests_today + 1 and @day == old @day }
   claim if fails { identical(self, old self) }
 
@@ -118,6 +119,10 @@ pub fn Game.bench_test(edit self, division: Division) -> BenchResult {
 pub fn Game.fix(edit self, suspect: Suspect) -> Bool {
   // Guessing is no way to find a blank.
   claim succeeds == ((old @notebook).status(suspect) is :implicated)
+  claim if fails {
+    if (old @notebook).status(suspect) is :untested { fails :no_evidence } else { fails :not_blank }
+  }
+
   claim if fails { identical(self, old self) }
 
   // It's paid for once, says truly whether the cell was blank, and mends that cell alone.

@@ -1,16 +1,18 @@
 // A game as a conversation: each line that the player types gets a reply. It uses no ports, so the
 // seed and the lines decide everything.
+part proofs/secrecy
+
 import random
 import ./board
 import ./cells { Cell }
 import ./chip
 import ./chip_reports
 import ./customers
-import ./divider { Division }
+import ./desk { Desk }
 import ./game { Game }
 import ./model_reports
-import ./moves { Choice, Move }
-import ./search { Approach, Goal, Request }
+import ./moves { Move }
+import ./search
 import ./suspects
 
 const help: Str = embed "help.txt"
@@ -22,23 +24,13 @@ pub type Session {
   seed: u64,
   scale: Scale,
   game: Game,
-  search_rng: random.Rng,  // This is apart from the game's, so searching changes nothing else.
-  forecast_seed: u64,
-  forecast: List<Int>? = none,  // It waits for the first board, since nothing else shows it.
-  listed: List<Division> = [],
-  found_ahead: Deque<(Request, List<Approach>)> = Deque(),
+  desk: Desk,
   pub readonly has_shipped: Bool = false,
 }
 
 pub fn Session.new(seed: u64, scale: Scale = Scale {}) -> Session {
   var seeds = random.new(seed)
-  Session {
-    seed,
-    scale,
-    game: Game(seeds.next()),
-    search_rng: random.new(seeds.next()),
-    forecast_seed: seeds.next(),
-  }
+  Session { seed, scale, game: Game(seeds.next()), desk: Desk(seeds.next(), seeds.next()) }
 }
 
 pub fn Session.opening(self) -> Text {
@@ -67,27 +59,14 @@ pub fn Session.respond(edit self, line: Str) -> Text {
     match e {
       game.Refusal(refusal) => "{explanation(refusal)}\n"
       search.WrongColumn(_) => "No divisor that fits that pattern is in that cell's column.\n"
-      NotListed(_) => "The last search's list has no division with that number.\n"
+      desk.NotListed(_) => "The last search's list has no division with that number.\n"
     }
   }
 }
 
-// Runs together the searches among the lines that are expected next. A search depends only on its
-// line and on how many came before it. This changes no reply, even if other lines come instead.
+// Gets ready for the lines that are expected next. This changes no reply.
 pub fn Session.look_ahead(edit self, lines: [Text]) {
-  var seeds = copy @search_rng, requests = List<Request>()
-  for line in lines {
-    match moves.parse(line) catch _ { continue } {
-      some(:look_for(goal)) => requests.push(Request(goal, seeds.next()) catch _ { continue })
-      some(:ship) => break
-      else => {}
-    }
-  }
-
-  @found_ahead.clear()
-  for at, found in search.approach_all(requests, @scale.search_effort) {
-    @found_ahead.push_back((requests[at], found))
-  }
+  @desk.look_ahead(lines, @scale.search_effort)
 }
 
 pub fn Session.ship(edit self) -> Text {
@@ -98,50 +77,18 @@ pub fn Session.ship(edit self) -> Text {
 
 fn Session.play(edit self, move: Move) -> Text {
   match move {
-    :look_for(goal) => @look_for(goal)
-    :follow(choice) => model_reports.trace(@chosen(choice), @game.notebook)
+    :look_for(goal) => @desk.look_for(goal, @game.notebook, @scale.search_effort)
+    :follow(choice) => model_reports.trace(@desk.chosen(choice), @game.notebook)
     :bench(choice) => {
-      division = @chosen(choice)
+      division = @desk.chosen(choice)
       chip_reports.bench(division, @game.bench_test(division))
     }
     :fix(cell) => @fix(cell)
-    :board => @show_board()
+    :board => @desk.show_board(@game.notebook, @game.tips, @scale.market_size)
     :map => board.map(@game.notebook)
     :next => if @game.next_day() { @morning() } else { "This is the last day. Type ship.\n" }
     :ship => @ship()
     :help => help
-  }
-}
-
-fn Session.show_board(edit self) -> Text {
-  forecast = @forecast else customers.forecast(@forecast_seed, @scale.market_size.ceil_div(2))
-  @forecast = forecast
-  board.suspect_list(@game.notebook, @game.tips, forecast)
-}
-
-fn Session.look_for(edit self, goal: Goal) -> Text {
-  seed = @search_rng.next()
-  request = Request(goal, seed)
-  approaches = if @found_ahead.pop_front() is some((expected, found)) and expected == request {
-    found
-  } else {
-    search.approach(goal, seed, @scale.search_effort)
-  }
-
-  shortlist = model_reports.shortlist(approaches, @game.notebook)
-  @listed = shortlist.map(approach => approach.division)
-  model_reports.search_results(goal.cell, shortlist, @game.notebook)
-}
-
-type NotListed {}
-
-fn Session.chosen(self, choice: Choice) -> Division {
-  match choice {
-    :typed(division) => division
-    :listed(number) => {
-      if not 1 <= number <= @listed.size { fail NotListed {} }
-      @listed[Int(number) - 1]
-    }
   }
 }
 

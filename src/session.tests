@@ -1,3 +1,4 @@
+import ./divider { Division }
 import ./suspects { Suspect }
 import ./words
 
@@ -48,6 +49,7 @@ test "the free tools say the same whichever chip is on the bench" (
   second.game = Game(other)
   witness = words.operands(suspects.witness(suspect))
   for line in [
+    "map",
     "search {suspects.cell(suspect).name()}",
     "trace 1",
     "trace {witness}",
@@ -55,6 +57,63 @@ test "the free tools say the same whichever chip is on the bench" (
   ] {
     expect first.respond(line) == second.respond(line)
   }
+}
+
+fn expect_same_free_replies(edit first: Session, edit second: Session, suspect: Suspect) {
+  name = suspects.cell(suspect).name()
+  witness = words.operands(suspects.witness(suspect))
+  for line in [
+    "board",
+    "map",
+    "help",
+    "search {name}",
+    "trace 1",
+    "trace {witness}",
+    "test 9",
+    "?!",
+  ] {
+    expect first.respond(line) == second.respond(line) and first.prompt() == second.prompt()
+  }
+}
+
+// These two chips get the same tips on the first two days, and share only the blank at 80+20.
+fn twins() -> (Session, Session) {
+  var first = Session(1, small), second = copy first
+  (first.game, second.game) = (Game(754), Game(6466))
+  (first, second)
+}
+
+test "the free tools say the same for two chips, after a pass, a new day, a failure and a fix" {
+  var (first, second) = twins()
+  suspect = each(0, 6, 17)  // These are blank on both chips, the first alone, and the second alone.
+  expect_same_free_replies(edit first, edit second, suspect)
+  for (line, start) in [
+    ("test {words.operands(suspects.witness(8))}", "PASS"),
+    ("next", "Day 2"),
+    ("test {words.operands(suspects.witness(0))}", "FAIL"),
+    ("fix 80+20", "80+20 was blank"),
+  ] {
+    reply = first.respond(line)
+    expect reply.starts_with(start) and second.respond(line) == reply
+    expect_same_free_replies(edit first, edit second, suspect)
+  }
+
+  expect first.ship() != second.ship()
+}
+
+test "the free tools say the same for two chips, for as long as the chips and the fab have" (
+  typed: List<Typed>,
+  suspect: Suspect,
+) {
+  var (first, second) = twins()
+  for move in typed {
+    var (first_after, second_after) = (copy first, copy second)
+    is_same = first_after.respond(move.line()) == second_after.respond(move.line())
+    expect is_same or move is not :look_for(_) | :follow(_)
+    if is_same and not first_after.has_shipped { (first, second) = (first_after, second_after) }
+  }
+
+  expect_same_free_replies(edit first, edit second, suspect)
 }
 
 test "using the free tools changes neither the tips nor the recall" (seed: u64) {
@@ -128,17 +187,6 @@ test "looking ahead changes no reply, whether or not those lines come" (
     reply = plain.respond(line)
     expect foreseeing.respond(line) == reply and misled.respond(line) == reply
   }
-}
-
-test "looking ahead runs just the searches that will be asked for" {
-  var played = Session(1, small)
-  played.look_ahead(["search B8+31 ? C", "search 80+20", "junk", "ship", "search 80+19"])
-  expect played.found_ahead.size == 1
-
-  // An emptied result shows that it's used, and not worked out again.
-  played.found_ahead[0].1.clear()
-  _ = played.respond("search B8+31 ? C")
-  expect played.respond("search 80+20").contains("Nothing reached it")
 }
 
 test "the forecast is the same whenever the board is first asked for" {

@@ -1,0 +1,73 @@
+// The tester's desk, which has the free tools and all that they remember. It's given the notebook
+// and the tips, and never the game, so it has no way to the chip.
+import random
+import ./board
+import ./customers
+import ./divider { Division }
+import ./game { Tip }
+import ./model_reports
+import ./moves { Choice }
+import ./notebook { Notebook }
+import ./search { Approach, Goal, Request }
+
+pub type Desk {
+  search_rng: random.Rng,  // This is apart from the game's, so searching changes nothing else.
+  forecast_seed: u64,
+  forecast: List<Int>? = none,  // It waits for the first board, since nothing else shows it.
+  pub readonly listed: List<Division> = [],
+  found_ahead: Deque<(Request, List<Approach>)> = Deque(),
+}
+
+pub fn Desk.new(search_seed: u64, forecast_seed: u64) -> Desk {
+  Desk { search_rng: random.new(search_seed), forecast_seed }
+}
+
+// Runs together the searches among the lines that are expected next. A search depends only on its
+// line and on how many came before it. This changes no reply, even if other lines come instead.
+pub fn Desk.look_ahead(edit self, lines: [Text], effort: Int) {
+  var seeds = copy @search_rng, requests = List<Request>()
+  for line in lines {
+    match moves.parse(line) catch _ { continue } {
+      some(:look_for(goal)) => requests.push(Request(goal, seeds.next()) catch _ { continue })
+      some(:ship) => break
+      else => {}
+    }
+  }
+
+  @found_ahead.clear()
+  for at, found in search.approach_all(requests, effort) {
+    @found_ahead.push_back((requests[at], found))
+  }
+}
+
+pub fn Desk.show_board(edit self, notes: Notebook, tips: [Tip], market_size: Size) -> Text {
+  forecast = @forecast else customers.forecast(@forecast_seed, market_size.ceil_div(2))
+  @forecast = forecast
+  board.suspect_list(notes, tips, forecast)
+}
+
+pub fn Desk.look_for(edit self, goal: Goal, notes: Notebook, effort: Int) -> Text {
+  seed = @search_rng.next()
+  request = Request(goal, seed)
+  approaches = if @found_ahead.pop_front() is some((expected, found)) and expected == request {
+    found
+  } else {
+    search.approach(goal, seed, effort)
+  }
+
+  shortlist = model_reports.shortlist(approaches, notes)
+  @listed = shortlist.map(approach => approach.division)
+  model_reports.search_results(goal.cell, shortlist, notes)
+}
+
+pub type NotListed {}
+
+pub fn Desk.chosen(self, choice: Choice) -> Division {
+  match choice {
+    :typed(division) => division
+    :listed(number) => {
+      if not 1 <= number <= @listed.size { fail NotListed {} }
+      @listed[Int(number) - 1]
+    }
+  }
+}
