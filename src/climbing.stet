@@ -189,6 +189,8 @@ inline fn distances<n>(
   divisors: [Operand; n],
   target: Cell,
 ) -> [Distance; n] {
+  proved require every k in 0..n { divider.column_of(divisors[k]) == target.column }
+
   row = i32(target.row)
   middle = middle_of(target.row)
   var least: [Distance; n] = [1 << 30; n]

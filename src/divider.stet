@@ -29,7 +29,7 @@ inline fn Remainder.value(self) -> Int { Int(i32.wrap(@sum +% @carry)) }
 inline fn Remainder.estimate(self) -> Row { Int(i32.wrap((@sum & 0xfe00_0000) +% @carry) >> 25) }
 
 // Subtracts digit * divisor with one row of full adders, and shifts left by one radix-four place.
-inline fn Remainder.after(self, digit: Digit, divisor: Operand) -> Remainder {
+pub inline fn Remainder.after(self, digit: Digit, divisor: Operand) -> Remainder {
   // The adders lose nothing, as long as the exact result fits in the register.
   spec exact = 4 * (@value() - digit * padded(divisor))
   claim if -(1 << 31) <= exact < 1 << 31 { result.value() == exact } by bits

@@ -3,9 +3,9 @@
 // The cells that matter are near the rim of the table. So each column has a band of rows, around
 // row 0, that has none of them, and a division is a *stray* if an intact divider leaves that band.
 import masks
-import ./cells { Cell, Row, Table }
+import ./cells { Cell, Column, Row, Table }
 import ./divider { Division, Operand }
-import ./lane_divider { Thresholds, row_shift }
+import ./lane_divider { Thresholds, in_lane, row_shift }
 import ./lanes { Lane }
 import ./picks { Picks, batch_size, most_places, most_rounds }
 
@@ -15,6 +15,21 @@ pub type Bands {
   lowest: [i32; cells.column_count],
   highest: [i32; cells.column_count],
   narrowed: [u32; cells.column_count],
+}
+  claim every column: Column {
+    @narrowed[column] != 0
+      or (@lowest[column] == i32.min_value() and @highest[column] == i32.max_value())
+  }
+
+// Whether the band has any estimate in the cell's row.
+pub spec fn Bands.touches(self, cell: Cell) -> Bool {
+  @lowest[cell.column] >> row_shift <= cell.row <= @highest[cell.column] >> row_shift
+}
+
+pub spec fn Bands.keep(self, division: Division) -> Bool {
+  opaque
+
+  every step in 0..divider.step_count { @touches(division.cell_at(step)) }
 }
 
 // The widest bands that leave out every cell that `matters`.
@@ -141,8 +156,24 @@ inline fn Bands.strays(
   divisors: [Operand; batch_size],
   edit estimates: [[i32; batch_size]; divider.step_count],
 ) -> u32 {
+  claim every k in 0..batch_size { has_bit(result, k) or @keep(in_lane(dividends, divisors, k)) }
+  claim every k in 0..batch_size {
+    every step in 0..divider.step_count {
+      estimates[step][k] >> row_shift == in_lane(dividends, divisors, k).row_at(step)
+    }
+  }
+
   var lowest = [i32.max_value(); batch_size], highest = [i32.min_value(); batch_size]
   lane_divider.walk(dividends, divisors, Thresholds.for_each(divisors), (step, k, estimate, _) => {
+    invariant every j in 0..batch_size {
+      every earlier in 0..divider.step_count {
+        if earlier < step or (earlier == step and j < k) {
+          estimates[earlier][j] >> row_shift == in_lane(dividends, divisors, j).row_at(earlier)
+            and lowest[j] <= estimates[earlier][j] <= highest[j]
+        }
+      }
+    }
+
     estimates[step][k] = estimate
     (lowest[k], highest[k]) = (min(lowest[k], estimate), max(highest[k], estimate))
   })
