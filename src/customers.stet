@@ -144,14 +144,16 @@ simd fn suspects_visited(group: Group, seed: u64, size: Workload) -> [u64; lanes
   simd.enable_gathers()
   var visited = [u64(0); lanes.count]
   group.each_block(seed, size, (edit block, rounds) => {
-    block.each_stray(rounds, unsuspected, (lane, division, rows) => {
+    var scan = block.start_scan(rounds, unsuspected)
+    while block.next_stray(unsuspected, edit scan) is some(stray) {
+      lane = picks.lane_of(stray.place)
       var bits = visited[lane]
-      for row in rows {
-        bits |= suspects.bit_at(Cell { column: division.column(), row })
+      for row in stray.rows {
+        bits |= suspects.bit_at(Cell { column: stray.division.column(), row })
       }
 
       visited[lane] = bits
-    })
+    }
   })
 
   visited

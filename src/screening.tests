@@ -45,9 +45,10 @@ test "a band reaches right up to the cells that matter" (cell: Cell, division: D
   for edge in rows + [cell.row] {
     strays = 0
     bands = Bands.avoiding(other => other == Cell { column: division.column(), row: edge })
-    block.each_stray(1, bands, (_, stray, path) => {
-      strays += Int(stray == division and path[..] == rows)
-    })
+    var scan = block.start_scan(1, bands)
+    while block.next_stray(bands, edit scan) is some(stray) {
+      strays += Int(stray.division == division and stray.rows[..] == rows)
+    }
 
     is_stray = rows.any(row => if edge < 0 { row <= edge } else { row >= edge })
     expect strays == if is_stray { lanes.count } else { 0 }
