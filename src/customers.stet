@@ -1,4 +1,6 @@
 // The people who buy the chip, and the divisions that they do.
+part proofs/customers
+
 import masks
 import parallel
 import random
@@ -6,7 +8,7 @@ import cpu/simd
 import cpu/simd512
 import ./cells { Cell, Table }
 import ./divider { Division, Operand }
-import ./lanes { Streams }
+import ./lanes { Lane, Streams }
 import ./picks
 import ./screening { Bands, Block }
 import ./suspects
@@ -39,6 +41,27 @@ pub fn simulate(chip: Table, seed: u64, market_size: Size) -> List<Outcome> {
   })
 }
 
+// A customer's divisions depend only on these.
+pub spec data Customer { market: Market, number: Int, seed: u64 } where 0 <= number < 1 << 33
+
+// The customer's division at a position in their workload.
+spec fn Customer.division(self, at: Int) -> Division {
+  opaque
+
+  @market.division(@state_after(at).noise())
+}
+
+// How many of the customer's first `size` divisions the chip gets wrong.
+pub spec fn Customer.wrong_answers(self, chip: Table, size: Int) -> Int {
+  claim 0 <= result <= max(size, 0)
+
+  if size <= 0 {
+    0
+  } else {
+    @wrong_answers(chip, size - 1) + Int(screening.is_wrong(chip, @division(size - 1)))
+  }
+}
+
 // Sixteen customers of one market, who are numbered from `first`, and each get a vector lane.
 data Group { market: Market, first: u32 }
 
@@ -65,52 +88,122 @@ inline fn for_each_customer<T: Plain>(
 
 // Counts each customer's wrong answers.
 simd fn count_wrong(chip: Table, group: Group, seed: u64, size: Workload) -> [Int; lanes.count] {
-  tested claim same as plain_count_wrong
+  claim same as plain_count_wrong
+  claim every k: Lane {
+    result[k] == group.customer(k, seed).wrong_answers(chip, size)
+  }
 
   simd512.enable()
   simd.enable_gathers()
   sound = Bands.sound_in(chip)
-  var counts = [0; lanes.count]
-  group.each_block(
-    seed,
-    size,
-    (edit block, rounds) => block.count_wrong(rounds, chip, sound, edit counts),
-  )
+  var counts = [0; lanes.count], streams = group.streams(seed), block = Block(), done = 0
+  while done < size {
+    invariant 0 <= done <= size and group.has_drawn(seed, streams, done)
+    invariant every k: Lane {
+      counts[k] == group.customer(k, seed).wrong_answers(chip, done)
+    }
+
+    rounds = min(size - done, picks.most_rounds)
+    group.draw(rounds, edit streams, edit block, proof_only(seed), proof_only(done))
+    prove every k: Lane {
+      group.customer(k, seed).wrong_answers(chip, done + rounds)
+        == counts[k] + block.wrong_before(chip, k, rounds * lanes.count)
+    } by {
+      block_adds_up(chip, group, seed, block, done, rounds, k)
+    }
+
+    block.count_wrong(rounds, chip, sound, edit counts)
+    done += rounds
+  }
+
   counts
 }
 
 fn plain_count_wrong(chip: Table, group: Group, seed: u64, size: Workload) -> [Int; lanes.count] {
+  claim every k: Lane {
+    result[k] == group.customer(k, seed).wrong_answers(chip, size)
+  }
+
   var counts = [0; lanes.count]
   for k in 0..lanes.count {
-    counts[k] = workload(group.market, Int(group.first) + k, seed, size)
-      .count(division => divider.divide(chip, division) != divider.long_division(division))
+    invariant every j in 0..k {
+      counts[j] == group.customer(j, seed).wrong_answers(chip, size)
+    }
+
+    divisions = workload(group.market, Int(group.first) + k, seed, size)
+    proof workload_adds_up(chip, group.customer(k, seed), divisions)
+    counts[k] =
+      divisions.count(division => divider.divide(chip, division) != divider.long_division(division))
   }
 
   counts
 }
 
-// Draws the same divisions as `workload` does, for a whole group, a block of rounds at a time.
-inline fn Group.each_block(self, seed: u64, size: Workload, visit: fn(edit Block, Int)) {
-  var streams = Streams(seed, stream_of(@market, @first), Market.all.size), block = Block()
-  for done in 0..size by picks.most_rounds {
-    rounds = min(size - done, picks.most_rounds)
+inline fn Group.streams(self, seed: u64) -> Streams {
+  claim @has_drawn(seed, result, 0)
 
-    // Each market gets a loop of its own, with no choice left inside it.
-    match @market {
-      :labs => draw(:labs, rounds, edit streams, edit block)
-      :shops => draw(:shops, rounds, edit streams, edit block)
-      :drafters => draw(:drafters, rounds, edit streams, edit block)
-      :theorists => draw(:theorists, rounds, edit streams, edit block)
-    }
+  Streams(seed, stream_of(@market, @first), u8(Market.all.size))
+}
 
-    visit(edit block, rounds)
+// Fills a block with the next divisions of each customer's `workload`, after the `done` that
+// they've drawn so far.
+inline fn Group.draw(
+  self,
+  rounds: Int,
+  edit streams: Streams,
+  edit block: Block,
+  seed: ProofOnly<u64>,
+  done: ProofOnly<Int>,
+) {
+  require 0 <= rounds <= picks.most_rounds
+  proved require done >= 0 and @has_drawn(seed, streams, done)
+  claim @has_drawn(seed, streams, done + rounds) and @is_in(block, seed, done, rounds)
+
+  // Each market gets a loop of its own, with no choice left inside it.
+  match @market {
+    :labs => @draw_as(:labs, rounds, edit streams, edit block, seed, done)
+    :shops => @draw_as(:shops, rounds, edit streams, edit block, seed, done)
+    :drafters => @draw_as(:drafters, rounds, edit streams, edit block, seed, done)
+    :theorists => @draw_as(:theorists, rounds, edit streams, edit block, seed, done)
   }
 }
 
-inline fn draw(market: Market, rounds: Int, edit streams: Streams, edit block: Block) {
+inline fn Group.draw_as(
+  self,
+  market: Market,
+  rounds: Int,
+  edit streams: Streams,
+  edit block: Block,
+  seed: ProofOnly<u64>,
+  done: ProofOnly<Int>,
+) {
+  require 0 <= rounds <= picks.most_rounds
+  proved require market == @market and done >= 0 and @has_drawn(seed, streams, done)
+  claim @has_drawn(seed, streams, done + rounds) and @is_in(block, seed, done, rounds)
+
   for round in 0..rounds {
+    invariant @has_drawn(seed, streams, done + round) and @is_in(block, seed, done, round)
+
     noise = streams.next()
+    prove every k: Lane {
+      streams.state(k) == @customer(k, seed).state_after(done + round + 1)
+    } by {
+      lanes.draws_once(seed, @customer(k, seed).stream(), done + round)
+    }
+
+    prove every k: Lane {
+      market.division(noise[k]) == @customer(k, seed).division(done + round)
+    } by {
+      unfold @customer(k, seed).division(done + round)
+    }
+
+    spec before = block
     block.set_round(round, k => market.division(noise[k]))
+    prove every k: Lane {
+      block.division_at(round * lanes.count + k) == @customer(k, seed).division(done + round)
+    }
+
+    proof round_is_added(self, before, block, seed, done, round)
   }
 }
 
@@ -142,10 +235,16 @@ simd fn suspects_visited(group: Group, seed: u64, size: Workload) -> [u64; lanes
 
   simd512.enable()
   simd.enable_gathers()
-  var visited = [u64(0); lanes.count]
-  group.each_block(seed, size, (edit block, rounds) => {
+  var visited = [u64(0); lanes.count], streams = group.streams(seed), block = Block(), done = 0
+  while done < size {
+    invariant 0 <= done <= size and group.has_drawn(seed, streams, done)
+
+    rounds = min(size - done, picks.most_rounds)
+    group.draw(rounds, edit streams, edit block, proof_only(seed), proof_only(done))
     var scan = block.start_scan(rounds, unsuspected)
     while block.next_stray(unsuspected, edit scan) is some(stray) {
+      invariant scan.is_sound(block, unsuspected)
+
       lane = picks.lane_of(stray.place)
       var bits = visited[lane]
       for row in stray.rows {
@@ -154,7 +253,9 @@ simd fn suspects_visited(group: Group, seed: u64, size: Workload) -> [u64; lanes
 
       visited[lane] = bits
     }
-  })
+
+    done += rounds
+  }
 
   visited
 }
@@ -185,8 +286,32 @@ fn workload(
   seed: u64,
   size: Workload = divisions_each,
 ) -> List<Division> {
+  require 0 <= customer < 1 << 33
+  claim result.size == size
+  claim every at, division in result {
+    division == Customer { market, number: customer, seed }.division(at)
+  }
+
   var rng = random.stream(seed, stream_of(market, customer))
-  List.filled_by(size, _ => market.division(rng.next()))
+  spec index = stream_of(market, customer)
+  proof unfold lanes.state_after(seed, index, 0)
+  var divisions = List<Division>()
+  for at in 0..size {
+    invariant lanes.State.of(rng) == lanes.state_after(seed, index, at) and divisions.size == at
+    invariant every earlier, division in divisions {
+      division == Customer { market, number: customer, seed }.division(earlier)
+    }
+
+    proof {
+      lanes.draws_once(seed, index, at)
+      unfold lanes.State.of(rng).advanced()
+      unfold Customer { market, number: customer, seed }.division(at)
+    }
+
+    divisions.push(market.division(rng.next()))
+  }
+
+  divisions
 }
 
 inline fn Market.division(self, noise: u64) -> Division {
