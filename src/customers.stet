@@ -62,6 +62,25 @@ pub spec fn Customer.wrong_answers(self, chip: Table, size: Int) -> Int {
   }
 }
 
+// A bit for each suspect that one of the customer's first `size` divisions crosses.
+spec fn Customer.suspect_bits(self, size: Int) -> u64 {
+  if size <= 0 {
+    0
+  } else {
+    @suspect_bits(size - 1) | path_bits(@division(size - 1), divider.step_count)
+  }
+}
+
+spec fn path_bits(division: Division, steps: Int) -> u64 {
+  if steps <= 0 { return 0 }
+  earlier = path_bits(division, steps - 1)
+  if suspects.at(division.cell_at(steps - 1)) is some(suspect) {
+    earlier | (u64(1) <<% suspect)
+  } else {
+    earlier
+  }
+}
+
 // Sixteen customers of one market, who are numbered from `first`, and each get a vector lane.
 data Group { market: Market, first: u32 }
 
@@ -227,52 +246,100 @@ pub fn forecast(seed: u64, sample_size: Size) -> List<Int> {
   refunds.map(sampled => sampled * full_size / sample_size)
 }
 
-const unsuspected = Bands.avoiding(cell => suspects.at(cell) is not none)
+type Unsuspected { bands: Bands }
+  claim every cell: Cell { not (@bands.touches(cell) and suspects.at(cell) is not none) }
+
+const unsuspected = Unsuspected { bands: Bands.avoiding(cell => suspects.at(cell) is not none) }
 
 // For each customer, a bit for each suspect that one of their divisions visits.
 simd fn suspects_visited(group: Group, seed: u64, size: Workload) -> [u64; lanes.count] {
-  tested claim same as plain_suspects_visited
+  claim same as plain_suspects_visited
+  claim every k: Lane { result[k] == group.customer(k, seed).suspect_bits(size) }
 
   simd512.enable()
   simd.enable_gathers()
   var visited = [u64(0); lanes.count], streams = group.streams(seed), block = Block(), done = 0
   while done < size {
     invariant 0 <= done <= size and group.has_drawn(seed, streams, done)
+    invariant every k: Lane { visited[k] == group.customer(k, seed).suspect_bits(done) }
 
     rounds = min(size - done, picks.most_rounds)
     group.draw(rounds, edit streams, edit block, proof_only(seed), proof_only(done))
-    var scan = block.start_scan(rounds, unsuspected)
-    while block.next_stray(unsuspected, edit scan) is some(stray) {
-      invariant scan.is_sound(block, unsuspected)
+    var scan = block.start_scan(rounds, unsuspected.bands)
+    spec var from = 0
+    while block.next_stray(unsuspected.bands, edit scan) is some(stray) {
+      invariant scan.is_sound(block, unsuspected.bands)
+        and scan.done == from
+        and scan.end == rounds * lanes.count
+      invariant group.has_visited(seed, visited, done, from)
+      decreases picks.most_places - from
 
-      lane = picks.lane_of(stray.place)
-      var bits = visited[lane]
-      for row in stray.rows {
-        bits |= suspects.bit_at(Cell { column: stray.division.column(), row })
-      }
-
-      visited[lane] = bits
+      proof kept_visit_nothing(group, seed, block, visited, done, rounds, from, stray.place)
+      spec before = visited
+      visited[picks.lane_of(stray.place)] |= bits_on_path(stray)
+      proof stray_is_added(group, seed, block, before, visited, done, rounds, stray.place)
+      spec from = Int(stray.place) + 1
     }
 
+    proof kept_visit_nothing(group, seed, block, visited, done, rounds, from, rounds * lanes.count)
+    prove every k: Lane { rounds_below(k, rounds * lanes.count) == rounds }
     done += rounds
   }
 
   visited
 }
 
+inline fn bits_on_path(stray: screening.Stray) -> u64 {
+  proved require every step in 0..divider.step_count {
+    stray.rows[step] == stray.division.row_at(step)
+  }
+
+  claim result == path_bits(stray.division, divider.step_count)
+
+  var bits: u64 = 0
+  for step, row in stray.rows {
+    invariant bits == path_bits(stray.division, step)
+
+    bits |= suspects.bit_at(Cell { column: stray.division.column(), row })
+  }
+
+  bits
+}
+
 fn plain_suspects_visited(group: Group, seed: u64, size: Workload) -> [u64; lanes.count] {
+  claim every k: Lane { result[k] == group.customer(k, seed).suspect_bits(size) }
+
   var visited = [u64(0); lanes.count]
   for k in 0..lanes.count {
-    for division in workload(group.market, Int(group.first) + k, seed, size) {
-      _ = divider.divide_visiting(cells.intact, division, (_, row, _) => {
-        if suspects.at(Cell { column: division.column(), row }) is some(suspect) {
-          visited[k] |= u64(1) << suspect
-        }
-      })
+    invariant every j in 0..k { visited[j] == group.customer(j, seed).suspect_bits(size) }
+
+    var bits: u64 = 0
+    for at, division in workload(group.market, Int(group.first) + k, seed, size) {
+      invariant bits == group.customer(k, seed).suspect_bits(at)
+
+      bits |= plain_bits_on_path(division)
     }
+
+    visited[k] = bits
   }
 
   visited
+}
+
+fn plain_bits_on_path(division: Division) -> u64 {
+  claim result == path_bits(division, divider.step_count)
+
+  proof divider.intact_keeps_to_path(division)
+  var bits: u64 = 0
+  _ = divider.divide_visiting(cells.intact, division, (step, row, _) => {
+    invariant bits == path_bits(division, step)
+
+    if suspects.at(Cell { column: division.column(), row }) is some(suspect) {
+      bits |= u64(1) << suspect
+    }
+  })
+
+  bits
 }
 
 // Each customer has a random stream of their own, so the number of cores makes no difference.

@@ -126,6 +126,8 @@ pub fn at(place: Cell) -> Suspect? {
 
 // Has bit s set if the cell is suspect s, and is otherwise 0. It takes no branch.
 pub inline fn bit_at(place: Cell) -> u64 {
+  claim result == if at(place) is some(suspect) { u64(1) <<% suspect } else { 0 }
+
   (u64(1) << numbers.grid[place.column][place.row + 64]) & ((1 << count) - 1)
 }
 

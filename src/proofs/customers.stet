@@ -89,3 +89,82 @@ proof fn workload_adds_up(chip: Table, customer: Customer, divisions: [Division]
     workload_adds_up(chip, customer, divisions[..divisions.size - 1])
   }
 }
+
+// Whether each lane has its suspects up to the place `end`, in the block that follows `done`
+// rounds.
+spec fn Group.has_visited(
+  self,
+  seed: u64,
+  visited: [u64; lanes.count],
+  done: Int,
+  end: Int,
+) -> Bool {
+  every k: Lane {
+    visited[k] == @customer(k, seed).suspect_bits(done + rounds_below(k, end))
+  }
+}
+
+proof fn stray_is_added(
+  group: Group,
+  seed: u64,
+  block: Block,
+  before: [u64; lanes.count],
+  after: [u64; lanes.count],
+  done: Int,
+  rounds: Int,
+  place: Int,
+) {
+  spec lane = place % lanes.count
+
+  require done >= 0,
+    0 <= place < rounds * lanes.count <= picks.most_places,
+    group.is_in(block, seed, done, rounds)
+  require group.has_visited(seed, before, done, place)
+  require after[lane] == before[lane] | path_bits(block.division_at(place), divider.step_count)
+  require every k: Lane { k == lane or after[k] == before[k] }
+
+  claim group.has_visited(seed, after, done, place + 1)
+
+  prove every k: Lane {
+    rounds_below(k, place + 1) == rounds_below(k, place) + Int(k == lane)
+  }
+
+  prove rounds_below(lane, place) == place / lanes.count
+  unfold group.customer(lane, seed).suspect_bits(done + place / lanes.count + 1)
+}
+
+proof fn kept_has_no_bits(division: Division, steps: Int) {
+  require unsuspected.bands.keep(division), 0 <= steps <= divider.step_count
+  claim path_bits(division, steps) == 0
+
+  unfold unsuspected.bands.keep(division)
+  if steps > 0 {
+    kept_has_no_bits(division, steps - 1)
+    prove unsuspected.bands.touches(division.cell_at(steps - 1))
+  }
+}
+
+proof fn kept_visit_nothing(
+  group: Group,
+  seed: u64,
+  block: Block,
+  visited: [u64; lanes.count],
+  done: Int,
+  rounds: Int,
+  from: Int,
+  to: Int,
+) {
+  require done >= 0,
+    0 <= from <= to <= rounds * lanes.count <= picks.most_places,
+    group.is_in(block, seed, done, rounds)
+  require group.has_visited(seed, visited, done, from)
+  require every place in from..to { unsuspected.bands.keep(block.division_at(place)) }
+  claim group.has_visited(seed, visited, done, to)
+  decreases to - from
+
+  if from < to {
+    kept_visit_nothing(group, seed, block, visited, done, rounds, from, to - 1)
+    kept_has_no_bits(block.division_at(to - 1), divider.step_count)
+    stray_is_added(group, seed, block, visited, visited, done, rounds, to - 1)
+  }
+}
