@@ -6,7 +6,7 @@ import parallel
 import random
 import cpu/simd
 import cpu/simd512
-import ./cells { Cell, Table }
+import ./cells { Cell, Column, Table }
 import ./divider { Division, Operand }
 import ./lanes { Lane, Streams }
 import ./picks
@@ -29,10 +29,55 @@ pub data Outcome { market: Market, divisions: Int, wrong_answers: Int, refunded:
 
 pub fn Outcome.cost(self) -> Int { @refunded * @market.refund }
 
+// Whether it refunds just the customers who got a wrong answer, each of them once.
+pub spec fn Outcome.is_true_of(self, chip: Table, seed: u64, market_size: Int) -> Bool {
+  require 0 <= market_size <= full_size
+
+  wrong = wrong_answers_in(@market, chip, seed, market_size)
+  @divisions == market_size * divisions_each
+    and @wrong_answers == wrong.sum()
+    and @refunded == wrong.count(answers => answers > 0)
+}
+
+spec fn wrong_answers_in(market: Market, chip: Table, seed: u64, market_size: Int) -> [Int] {
+  require 0 <= market_size <= full_size
+
+  range_list(0, market_size)
+    .map(number => Customer { market, number, seed }.wrong_answers(chip, divisions_each))
+}
+
 // Draws every customer's divisions, and counts those whose answer on the chip isn't long
 // division's.
 pub fn simulate(chip: Table, seed: u64, market_size: Size) -> List<Outcome> {
+  require market_size <= full_size
+  claim result.size == Market.all.size
+  claim every at, outcome in result {
+    outcome.market == Market.all[at] and outcome.is_true_of(chip, seed, market_size)
+  }
+
+  // A chip with no flaw never costs a refund.
+  claim if every column: Column { chip.is_intact_in(column) } {
+    every outcome in result { outcome.wrong_answers == 0 and outcome.refunded == 0 }
+  }
+
   wrong = for_each_customer(market_size, group => count_wrong(chip, group, seed, divisions_each))
+  prove every market: Market {
+    every number in 0..market_size {
+      wrong[Int(market)][number]
+        == Customer { market, number, seed }.wrong_answers(chip, divisions_each)
+    }
+  }
+
+  prove every market: Market {
+    wrong[Int(market)] == wrong_answers_in(market, chip, seed, market_size)
+  }
+
+  prove if every column: Column { chip.is_intact_in(column) } {
+    every customer: Customer { customer.wrong_answers(chip, divisions_each) == 0 }
+  } by {
+    intact_is_never_wrong(chip, divisions_each)
+  }
+
   Market.all.map(market => Outcome {
     market,
     divisions: market_size * divisions_each,
@@ -92,6 +137,18 @@ inline fn for_each_customer<T: Plain>(
   market_size: Size,
   results_of: pure fn(Group) -> [T; lanes.count],
 ) -> List<List<T>> {
+  require market_size <= full_size
+  claim result.size == Market.all.size
+  claim every market: Market {
+    result[Int(market)].size == market_size and every number in 0..market_size {
+      identical(
+        result[Int(market)][number],
+        results_of(Group { market, first: u32(number / lanes.count * lanes.count) })[number
+          % lanes.count],
+      )
+    }
+  }
+
   group_count = market_size.ceil_div(lanes.count)
   results = parallel.filled_by(Market.all.size * group_count, at => {
     results_of(Group {
@@ -99,6 +156,15 @@ inline fn for_each_customer<T: Plain>(
       first: u32(at % group_count * lanes.count),
     })
   })
+
+  prove every market: Market {
+    every group in 0..group_count {
+      at = Int(market) * group_count + group
+      at / group_count == Int(market)
+        and at % group_count == group
+        and identical(results[at], results_of(Group { market, first: u32(group * lanes.count) }))
+    }
+  }
 
   Market.all.map(market => List.filled_by(market_size, customer => {
     results[Int(market) * group_count + customer / lanes.count][customer % lanes.count]

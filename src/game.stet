@@ -2,6 +2,7 @@
 import random
 import ./cells { Column }
 import ./chip { Chip }
+import ./customers
 import ./divider { Answer, Division }
 import ./launch { Launch }
 import ./notebook { Notebook }
@@ -163,6 +164,11 @@ pub fn Game.next_day(edit self) -> Bool {
 }
 
 pub fn Game.ship(self, market_size: Size) -> Launch {
+  require market_size <= customers.full_size
+  claim result.days_early == last_day - @day and result.fixes == @fixes
+  claim result.is_fair_to(@chip, @customer_seed, market_size)
+  claim result.exposures.map(exposure => exposure.fault) == @chip.faults
+
   Launch(@chip, last_day - @day, @fixes, @customer_seed, market_size)
 }
 

@@ -23,6 +23,10 @@ pub fn Launch.new(
   seed: u64,
   market_size: Size,
 ) -> Launch {
+  require market_size <= customers.full_size
+  claim result.days_early == days_early and result.fixes == fixes
+  claim result.is_fair_to(shipped, seed, market_size)
+
   // Every blank is revealed, fixed or not, with a quotient that really is wrong.
   claim result.exposures.size == chip.blank_count
   claim every at, exposure in result.exposures {
@@ -53,6 +57,17 @@ pub fn Launch.new(
     days_early,
     fixes,
   }
+}
+
+// A mask is charged for each blank that shipped, and the refunds are for the chip that shipped. So
+// with every blank fixed, there's no recall.
+pub spec fn Launch.is_fair_to(self, shipped: Chip, seed: u64, market_size: Int) -> Bool {
+  require 0 <= market_size <= customers.full_size
+
+  @missed() == shipped.faults.count(fault => not fault.is_fixed)
+    and @outcomes.map(outcome => outcome.market) == customers.Market.all
+    and (every outcome in @outcomes { outcome.is_true_of(shipped.table(), seed, market_size) })
+    and (@missed() > 0 or @refunds() == 0)
 }
 
 pub fn Launch.missed(self) -> Int { @exposures.count(exposure => not exposure.fault.is_fixed) }

@@ -168,3 +168,11 @@ proof fn kept_visit_nothing(
     stray_is_added(group, seed, block, visited, visited, done, rounds, to - 1)
   }
 }
+
+proof fn intact_is_never_wrong(chip: Table, size: Int) {
+  require every column: Column { chip.is_intact_in(column) }
+  claim every customer: Customer { customer.wrong_answers(chip, size) == 0 }
+  decreases max(size, 0)
+
+  if size > 0 { intact_is_never_wrong(chip, size - 1) }
+}
