@@ -62,7 +62,7 @@ inline fn Summits.start(aim: Aim, edit streams: Streams) -> Summits {
 inline fn Block.draw(edit self, rounds: Int, aim: Aim, summits: Summits, edit streams: Streams) {
   require 0 <= rounds <= most_rounds
 
-  var radii: [sieve.Amount; lanes.count] = [0; lanes.count]
+  var radii: [sieve.Radius; lanes.count] = [0; lanes.count]
   for k in 0..lanes.count { radii[k] = radius(summits.distances[k]) }
   near = Sieve(middle_of(aim.cell.row), radii, aim.cell.column)
 
@@ -99,7 +99,7 @@ inline fn middle_of(row: Row) -> sieve.Amount { i32((row + 1) * row_height) }
 
 // How far a remainder can be from the target's middle at a step that comes within this distance.
 // One that's over n eighths away is at least n rows away too, which adds four times as much again.
-inline fn radius(distance: Distance) -> sieve.Amount {
+inline fn radius(distance: Distance) -> sieve.Radius {
   rows = distance / (5 * row_height)
   i32(rows * row_height + min(distance % (5 * row_height), row_height))
 }

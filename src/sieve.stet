@@ -8,49 +8,31 @@
 import masks
 import ./cells { Column }
 import ./lanes { Operands, Words }
+import ./rounding
 
-// A remainder or a distance between two, at an operand's scale, where 2^23 stands for 1.
-pub type Amount = i32 where -(1 << 28) <= it <= 1 << 28
+pub type Amount = rounding.Amount
+pub type Radius = Amount where it >= 0
 
 // For each lane, a window of remainders to look for. If they're negative, everything is mirrored:
-// `mirror` is then a float's sign bit.
-pub type Sieve { mirror: u32, starts: [F32; lanes.count], widths: [i32; lanes.count] }
+// `mirror` is then set.
+pub type Sieve { mirror: rounding.Sign, starts: [F32; lanes.count], widths: [i32; lanes.count] }
 
 // No remainder is beyond 8/3 of the divisor, which is two thirds of a turn.
 const rim = 43_691
 
 // Lane k looks for remainders within `radii[k]` of `middle`. The divisors are all in one column.
-pub inline fn Sieve.new(middle: Amount, radii: [Amount; lanes.count], column: Column) -> Sieve {
-  // These are how much of a remainder one 65,536th of a turn is, across the column.
-  least_unit = F32(32 * (16 + column))
-  most_unit = F32(32 * (17 + column))
-
-  // A phase is rounded down, and a start to the nearest. So a start is moved back by over half a
-  // unit, and a width has room for that, for the start's rounding, and for the end itself.
+pub inline fn Sieve.new(middle: Amount, radii: [Radius; lanes.count], column: Column) -> Sieve {
   var starts = [F32(0); lanes.count], widths = [i32(0); lanes.count]
   for k in 0..lanes.count {
-    starts[k] = (F32(max(middle, -middle) - radii[k]) - 0.6 * most_unit) * 16_384.0
-    widths[k] = i32((F32(2 * radii[k]) / least_unit + 2.25).to_int_clamped(0, 65_536))
+    starts[k] = rounding.window_start(max(middle, -middle) - radii[k], column)
+    widths[k] = rounding.window_width(radii[k], column)
   }
 
   Sieve { mirror: if middle < 0 { 1 << 31 } else { 0 }, starts, widths }
 }
 
-// Adding one of these to a float rounds it to a fixed step, and adds the number of steps to the
-// constant's bits. Their steps are 1, 2^-20 and 2^-42.
-const whole_steps: F32 = 1.5 * 8_388_608.0
-const coarse_steps = F32.from_bits(F32(12).bits() - (fine_base >> 22))
-const fine_steps = F32.from_bits(fine_base + 1)
-
-// When the two parts of a quotient are joined, `coarse_steps` cancels these bits of `fine_steps`.
-// That leaves one fine step extra, which is more than the rounding error, so no phase is too low.
-const fine_base = F32(1.5 / 524_288.0).bits()
-
-// The last step's phase can be 8 too high. So the low half of each word gets that much slack.
-const slack: [u16; 2] = [8, 0]
-
-// An operand is a float's significand already. Flipping these bits gives it the exponent of 2^23.
-const to_float: u32 = 0x4b80_0000
+// The last step's phase can be 16 too high. So the low half of each word gets that much slack.
+const slack: [u16; 2] = [16, 0]
 
 // A division for each lane, with the slow part of its work done, which a caller can start early.
 pub type Prepared {
@@ -67,8 +49,8 @@ pub inline fn Sieve.prepare(self, dividends: Operands, divisors: Operands) -> Pr
   }
 
   for k in 0..lanes.count {
-    prepared.dividends[k] = F32.from_bits(dividends[k] ^ (to_float | @mirror))
-    prepared.divisors[k] = F32.from_bits(divisors[k] ^ to_float)
+    prepared.dividends[k] = rounding.as_float(dividends[k], @mirror)
+    prepared.divisors[k] = rounding.as_float(divisors[k])
     prepared.reciprocals[k] = 1.0 / prepared.divisors[k]
   }
 
@@ -81,16 +63,11 @@ pub inline fn Sieve.sift(self, prepared: Prepared) -> u16 {
   var high_words = [u32(0); lanes.count], low_words = [u32(0); lanes.count]
   var starts = [u32(0); lanes.count], widths = [i32(0); lanes.count]
   for k in 0..lanes.count {
-    (dividend, reciprocal) = (prepared.dividends[k], prepared.reciprocals[k])
-
-    // A float is too short for the 44 bits that are needed, so what it leaves is divided again.
-    coarse = dividend.mul_add(reciprocal, coarse_steps)
-    left = (coarse_steps - coarse).mul_add(prepared.divisors[k], dividend)
-    fine = left.mul_add(reciprocal, fine_steps).bits()
-    (high_words[k], low_words[k]) = ((coarse.bits() <<% 10) +% (fine >> 12), fine <<% 20)
-
-    starts[k] = @starts[k].mul_add(reciprocal, whole_steps).bits()
-    widths[k] = min(@widths[k], i32.wrap((whole_steps.bits() + rim + 1) -% starts[k]))
+    reciprocal = prepared.reciprocals[k]
+    (high_words[k], low_words[k]) =
+      rounding.quotient_words(prepared.dividends[k], prepared.divisors[k], reciprocal)
+    starts[k] = rounding.start_bits(@starts[k], reciprocal)
+    widths[k] = min(@widths[k], i32.wrap((rounding.zero_bits + rim + 1) -% starts[k]))
   }
 
   // The 32 bits from bit 2j have step j's phase in their high half, and step j + 8's in the low.
