@@ -190,16 +190,41 @@ inline fn distances<n>(
   target: Cell,
 ) -> [Distance; n] {
   proved require every k in 0..n { divider.column_of(divisors[k]) == target.column }
+  claim every k in 0..n {
+    32 * result[k] == distance_of(in_lane(dividends, divisors, k), target.row)
+  }
 
   row = i32(target.row)
   middle = middle_of(target.row)
   var least: [Distance; n] = [1 << 30; n]
   thresholds = Thresholds.in_column<n>(target.column)
-  lane_divider.walk(dividends, divisors, thresholds, (_, k, estimate, remainder) => {
+  lane_divider.walk(dividends, divisors, thresholds, (step, k, estimate, remainder) => {
+    invariant every j in 0..k {
+      is_least(least[j], in_lane(dividends, divisors, j), target.row, step + 1)
+    }
+
+    invariant every j in k..n {
+      is_least(least[j], in_lane(dividends, divisors, j), target.row, step)
+    }
+
+    proof step_is_measured(
+      in_lane(dividends, divisors, k),
+      target.row,
+      step,
+      least[k],
+      estimate,
+      remainder,
+    )
     rows_away = ((estimate >> lane_divider.row_shift) - row).abs()
     least[k] =
       min(least[k], rows_away * (4 * row_height) + ((remainder >> divider.padding) - middle).abs())
   })
+
+  prove every k in 0..n {
+    32 * least[k] == distance_of(in_lane(dividends, divisors, k), target.row)
+  } by {
+    unfold distance_of(in_lane(dividends, divisors, k), target.row)
+  }
 
   least
 }

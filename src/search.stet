@@ -2,7 +2,7 @@
 //
 // It runs many independent hill climbs. Each changes the operands a little at a time, and keeps a
 // change unless it takes the division's path further from the cell.
-part climbing
+part climbing, proofs/search
 
 import masks
 import parallel
@@ -11,8 +11,8 @@ import cpu/simd
 import cpu/simd512
 import ./cells { Cell, Column, Row }
 import ./divider { Division, Operand }
-import ./lane_divider { Thresholds }
-import ./lanes { Operands, Streams, Words }
+import ./lane_divider { Thresholds, in_lane }
+import ./lanes { Lane, Operands, Streams, Words }
 import ./picks { Picks, batch_size, most_rounds }
 import ./sieve { Sieve }
 
@@ -95,20 +95,46 @@ pub fn approach_all(requests: [Request], effort: Int) -> List<List<Approach>> {
 
 // This and the functions that it calls define the climbs. The game runs them with `climb_in_lanes`.
 fn plain_climbs(aim: Aim, seed: u64, first: u8, effort: Int) -> List<Division> {
-  List.filled_by(lanes.count, k => {
-    var rng = random.stream(seed, first + k)
-    climb(aim, effort, edit rng)
-  })
+  claim result.size == lanes.count
+  claim every k: Lane {
+    result[k] == Climb { aim, seed, number: first + k }.best_after(effort)
+  }
+
+  List.filled_by(lanes.count, k => climb(aim, seed, first + k, effort))
 }
 
-fn climb(aim: Aim, effort: Int, edit rng: random.Rng) -> Division {
+fn climb(aim: Aim, seed: u64, number: lanes.Index, effort: Int) -> Division {
+  spec model = Climb { aim, seed, number }
+  claim result == model.best_after(effort)
+
+  var rng = random.stream(seed, number)
+  proof {
+    unfold lanes.state_after(seed, number, 0)
+    draws_twice(model, 0)
+    unfold model.state_after(0).advanced()
+    unfold model.state_after(1).advanced()
+    unfold model.best_after(0)
+    unfold model.best_after(effort)
+  }
+
   var best = Division {
     dividend: aim.dividend.fit(u32.wrap(rng.next())),
     divisor: aim.divisor.fit(u32.wrap(rng.next())),
   }
 
   var least = distance(best, aim.cell.row)
-  for _ in 0..effort {
+  for tries in 0..effort {
+    invariant lanes.State.of(rng) == model.state_after(2 + 2 * tries)
+    invariant best == model.best_after(tries) and least == distance_of(best, aim.cell.row)
+
+    proof {
+      draws_twice(model, 2 + 2 * tries)
+      unfold model.state_after(2 + 2 * tries).advanced()
+      unfold model.state_after(3 + 2 * tries).advanced()
+      unfold model.best_after(tries + 1)
+      unfold model.tried(best, tries)
+    }
+
     next = Division {
       dividend: aim.dividend.fit(nudged(best.dividend, rng.next())),
       divisor: aim.divisor.fit(nudged(best.divisor, rng.next())),
@@ -129,9 +155,18 @@ inline fn nudged(operand: Operand, noise: u64) -> u32 {
 // How far the path stays from a row. Counting the exact remainder too gives a climb a slope to
 // follow between one row and the next.
 inline fn distance(division: Division, target: Row) -> Int {
+  claim result == distance_of(division, target)
+
+  proof {
+    divider.intact_keeps_to_path(division)
+    unfold distance_of(division, target)
+  }
+
   eighth = divider.one / 8
   var least = Int.max_value()
-  _ = divider.divide_visiting(cells.intact, division, (_, row, remainder) => {
+  _ = divider.divide_visiting(cells.intact, division, (step, row, remainder) => {
+    invariant least == least_distance(division, target, step)
+
     rows_away = (row - target).abs()
     least = min(least, 4 * eighth * rows_away + (remainder - (target + 1) * eighth).abs())
   })
