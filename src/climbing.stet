@@ -25,12 +25,18 @@ simd fn climb_in_lanes(aim: Aim, seed: u64, first: u8, effort: Int) -> List<Divi
   simd512.enable()
   simd.enable_gathers()
   var streams = Streams(seed, first)
-  var summits = Summits.start(aim, edit streams), block = Block {}
+  var summits = Summits.start(aim, edit streams, proof_only(Run { aim, seed, first, done: 0 }))
+  var block = Block {}
   var left = effort, block_size = 1
   while left > 0 {
+    spec run = Run { aim, seed, first, done: effort - left }
+
+    invariant 1 <= block_size <= most_rounds and left <= effort
+    invariant run.has_drawn(streams, 0) and summits.are_measured(aim)
+
     rounds = min(block_size, left)
-    block.draw(rounds, aim, summits, edit streams)
-    moves = block.settle(rounds, aim, edit summits)
+    block.draw(rounds, aim, summits, edit streams, proof_only(run))
+    moves = block.settle(rounds, aim, edit summits, proof_only(run))
     block_size = next_block_size(block_size, moves)
     left -= rounds
   }
@@ -46,7 +52,13 @@ fn next_block_size(size: Int, moves: Int) -> Int {
   if moves * size > 128 { max(size / 2, 1) } else { min(size + size / 8 + 1, most_rounds) }
 }
 
-inline fn Summits.start(aim: Aim, edit streams: Streams) -> Summits {
+inline fn Summits.start(aim: Aim, edit streams: Streams, run: ProofOnly<Run>) -> Summits {
+  proved require run.aim == aim and run.done == 0
+  proved require every k: Lane { streams.state(k) == run.climb(k).state_after(0) }
+  claim run.has_drawn(streams, 0) and result.are_measured(aim)
+  claim every k: Lane { result.division(k) == run.climb(k).best_after(0) }
+
+  prove every k: Lane { run.climb(k).draws_twice_from(0) } by { draws_twice(run.climb(k), 0) }
   dividend_noise = streams.next()
   divisor_noise = streams.next()
   var dividends: Operands = [0x80_0000; lanes.count], divisors = copy dividends
@@ -55,12 +67,32 @@ inline fn Summits.start(aim: Aim, edit streams: Streams) -> Summits {
     divisors[k] = aim.divisor.fit(u32.wrap(divisor_noise[k]))
   }
 
+  prove every k: Lane {
+    in_lane(dividends, divisors, k) == run.climb(k).best_after(0)
+  } by {
+    unfold run.climb(k).best_after(0)
+  }
+
   Summits { dividends, divisors, distances: distances(dividends, divisors, aim.cell) }
 }
 
 // Draws the block's nudges, and leaves pending the tries that the sieve can't rule out.
-inline fn Block.draw(edit self, rounds: Int, aim: Aim, summits: Summits, edit streams: Streams) {
+inline fn Block.draw(
+  edit self,
+  rounds: Int,
+  aim: Aim,
+  summits: Summits,
+  edit streams: Streams,
+  run: ProofOnly<Run>,
+) {
   require 0 <= rounds <= most_rounds
+  proved require run.aim == aim and run.has_drawn(streams, 0) and summits.are_measured(aim)
+  claim run.has_drawn(streams, rounds) and run.has_nudges(self, rounds)
+  claim @pending.are_in_order()
+    and every at in 0..@pending.count { @pending.places[at] < rounds * lanes.count }
+  claim every place in 0..rounds * lanes.count {
+    if run.moves(summits, place) { @pending.has(place) }
+  }
 
   var radii: [sieve.Radius; lanes.count] = [0; lanes.count]
   for k in 0..lanes.count { radii[k] = radius(summits.distances[k]) }
@@ -71,11 +103,25 @@ inline fn Block.draw(edit self, rounds: Int, aim: Aim, summits: Summits, edit st
   var waiting = near.prepare(summits.dividends, summits.divisors)
   var passed = [u16(0); most_rounds + 1]
   for round in 0..rounds {
+    invariant run.has_drawn(streams, round) and run.has_nudges(self, round)
+    invariant run.has_passed(summits, passed, round - 1)
+    invariant round == 0 or run.will_pass(summits, near, waiting, round - 1)
+
+    prove every k: Lane { run.climb(k).draws_twice_from(2 + 2 * (run.done + round)) } by {
+      draws_twice(run.climb(k), 2 + 2 * (run.done + round))
+    }
+
     at = round * lanes.count
     dividend_nudges = nudges(streams.next())
     divisor_nudges = nudges(streams.next())
-    for k in 0..lanes.count { @dividend_nudges[at + k] = dividend_nudges[k] }
-    for k in 0..lanes.count { @divisor_nudges[at + k] = divisor_nudges[k] }
+    prove run.has_drawn(streams, round + 1)
+    prove every k: Lane {
+      run.are_nudges(at + k, dividend_nudges[k], divisor_nudges[k])
+    } by {
+      unfold run.are_nudges(at + k, dividend_nudges[k], divisor_nudges[k])
+    }
+
+    @keep_nudges(round, dividend_nudges, divisor_nudges, run)
 
     var dividends: Operands = [0x80_0000; lanes.count], divisors = copy dividends
     for k in 0..lanes.count {
@@ -84,12 +130,54 @@ inline fn Block.draw(edit self, rounds: Int, aim: Aim, summits: Summits, edit st
     }
 
     next = near.prepare(dividends, divisors)
+    prove every k: Lane {
+      if run.moves(summits, at + k) { near.passes(next, k) }
+    } by {
+      nudges_give_try(run, summits.division(k), at + k, dividend_nudges[k], divisor_nudges[k])
+      move_is_in_window(run, summits, at + k, near.windows)
+      sieve.misses_nothing(near, next, dividends, divisors, k)
+    }
+
+    spec before = passed
     passed[round] = near.sift(waiting)
+    proof round_is_sifted(run, summits, near, waiting, before, passed, round)
     waiting = next
   }
 
+  spec before = passed
   passed[rounds] = near.sift(waiting)
+  proof round_is_sifted(run, summits, near, waiting, before, passed, rounds)
+  prove every place in 0..rounds * lanes.count {
+    if run.moves(summits, place) { picks.is_set(passed[1..rounds + 1], place) }
+  } by {
+    unfold picks.is_set(passed[1..rounds + 1], place)
+  }
+
   @pending.select(passed[1..rounds + 1])
+}
+
+inline fn Block.keep_nudges(
+  edit self,
+  round: Int,
+  for_dividends: Words,
+  for_divisors: Words,
+  run: ProofOnly<Run>,
+) {
+  require 0 <= round < most_rounds
+  proved require run.has_nudges(self, round)
+  proved require every k: Lane {
+    run.are_nudges(round * lanes.count + k, for_dividends[k], for_divisors[k])
+  }
+
+  claim run.has_nudges(self, round + 1)
+
+  at = round * lanes.count
+  for k in 0..lanes.count { @dividend_nudges[at + k] = for_dividends[k] }
+  for k in 0..lanes.count { @divisor_nudges[at + k] = for_divisors[k] }
+  prove every place in at..at + lanes.count {
+    @dividend_nudges[place] == for_dividends[place - at]
+      and @divisor_nudges[place] == for_divisors[place - at]
+  }
 }
 
 // The height of a row, at an operand's scale.
@@ -106,8 +194,13 @@ inline fn radius(distance: Distance) -> sieve.Radius {
 
 // What `nudged` adds to an operand, for each lane's noise.
 inline fn nudges(noise: [u64; lanes.count]) -> Words {
+  claim every k: Lane { result[k] == nudge_of(noise[k]) }
+
   var amounts = [u32(0); lanes.count]
   for k in 0..lanes.count {
+    invariant every j in 0..k { amounts[j] == nudge_of(noise[j]) }
+
+    proof shifts_add_up(noise[k])
     amounts[k] = u32.wrap((i32.wrap(noise[k] >> 32) >> 8) >> Int(modulo_24(u32.wrap(noise[k]))))
   }
 
@@ -115,19 +208,39 @@ inline fn nudges(noise: [u64; lanes.count]) -> Words {
 }
 
 // Multiplying by a third of 2^32 leaves the remainder by 3 in the top two bits.
-inline fn modulo_24(n: u32) -> u32 { ((((n >> 3) *% 0x5555_5556) >> 27) & 24) | (n & 7) }
+inline fn modulo_24(n: u32) -> u32 {
+  claim result == n % 24
+
+  prove ((n >> 3) *% 0x5555_5556) >> 30 == (n >> 3) % 3
+  prove every word: u32 { ((word >> 27) & 24) | (n & 7) == 8 * (word >> 30) + n % 8 }
+  ((((n >> 3) *% 0x5555_5556) >> 27) & 24) | (n & 7)
+}
 
 // Takes every climb to the end of the block, and returns how many moves they made.
-inline fn Block.settle(edit self, rounds: Int, aim: Aim, edit summits: Summits) -> Int {
+inline fn Block.settle(
+  edit self,
+  rounds: Int,
+  aim: Aim,
+  edit summits: Summits,
+  run: ProofOnly<Run>,
+) -> Int {
   require 0 <= rounds <= most_rounds
+  proved require run.aim == aim and summits.are_measured(aim)
+  claim summits.are_measured(aim)
 
   var moves = 0, moved_at = [0; lanes.count]
   while @pending.count > 0 {
+    invariant summits.are_measured(aim)
+
     var moved: u64 = 0
     for at in 0..@pending.count by batch_size {
+      invariant summits.are_measured(aim)
+
       batch = @measure_batch(at, aim, summits)
       var kept = batch.kept
       while kept != 0 {
+        invariant summits.are_measured(aim)
+
         k = masks.first_set_bit(kept)
         kept = masks.clear_first_set_bit(kept)
         lane = picks.lane_of(@pending.places[at + k])
@@ -164,10 +277,36 @@ type Batch {
 
 inline fn Block.measure_batch(self, at: Size, aim: Aim, summits: Summits) -> Batch {
   require at <= picks.most_places
+  claim every k in 0..64 {
+    if has_bit(result.kept, k) { k < batch_size }
+  }
+
+  claim every k in 0..batch_size {
+    place = @pending.places[at + k]
+    lane = picks.lane_of(place)
+    division = in_lane(result.dividends, result.divisors, k)
+    division == aim.nudged(summits.division(lane), @dividend_nudges[place], @divisor_nudges[place])
+      and 32 * result.distances[k] == distance_of(division, aim.cell.row)
+      and has_bit(result.kept, k)
+        == (division != summits.division(lane) and result.distances[k] <= summits.distances[lane])
+  }
 
   var dividends: [Operand; batch_size] = [0x80_0000; batch_size], divisors = copy dividends
   var to_beat = [u32(0); batch_size]
   for k in 0..batch_size {
+    invariant every j in 0..k {
+      earlier = @pending.places[at + j]
+      summit = summits.division(picks.lane_of(earlier))
+      in_lane(dividends, divisors, j)
+          == aim.nudged(summit, @dividend_nudges[earlier], @divisor_nudges[earlier])
+        and to_beat[j]
+          == if in_lane(dividends, divisors, j) == summit {
+            0
+          } else {
+            summits.distances[picks.lane_of(earlier)] + 1
+          }
+    }
+
     place = @pending.places[at + k]
     lane = picks.lane_of(place)
     (dividend, divisor) = (summits.dividends[lane], summits.divisors[lane])

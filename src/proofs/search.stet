@@ -55,12 +55,14 @@ spec fn Aim.allows(self, division: Division) -> Bool {
     and division.column() == @cell.column
 }
 
+spec fn Climb.draws_twice_from(self, draws: Int) -> Bool {
+  @state_after(draws + 1) == @state_after(draws).advanced()
+    and @state_after(draws + 2) == @state_after(draws + 1).advanced()
+}
+
 proof fn draws_twice(climb: Climb, draws: Int) {
-  spec (first, second) = (climb.state_after(draws), climb.state_after(draws + 1))
-
   require draws >= 0
-
-  claim second == first.advanced() and climb.state_after(draws + 2) == second.advanced()
+  claim climb.draws_twice_from(draws)
 
   lanes.draws_once(climb.seed, climb.number, draws)
   lanes.draws_once(climb.seed, climb.number, draws + 1)
