@@ -20,7 +20,11 @@ type Summits { dividends: Operands, divisors: Operands, distances: [Distance; la
 
 // Returns the ends of the sixteen climbs that are numbered from `first`.
 simd fn climb_in_lanes(aim: Aim, seed: u64, first: u8, effort: Int) -> List<Division> {
-  tested claim same as plain_climbs
+  claim same as plain_climbs
+  claim result.size == lanes.count
+  claim every k: Lane {
+    result[k] == Climb { aim, seed, number: first + k }.best_after(effort)
+  }
 
   simd512.enable()
   simd.enable_gathers()
@@ -32,13 +36,21 @@ simd fn climb_in_lanes(aim: Aim, seed: u64, first: u8, effort: Int) -> List<Divi
     spec run = Run { aim, seed, first, done: effort - left }
 
     invariant 1 <= block_size <= most_rounds and left <= effort
-    invariant run.has_drawn(streams, 0) and summits.are_measured(aim)
+    invariant run.has_drawn(streams, 0) and run.is_at(summits, 0)
+    invariant left >= min(effort, 0)
 
     rounds = min(block_size, left)
     block.draw(rounds, aim, summits, edit streams, proof_only(run))
     moves = block.settle(rounds, aim, edit summits, proof_only(run))
     block_size = next_block_size(block_size, moves)
     left -= rounds
+  }
+
+  prove every k: Lane {
+    summits.division(k) == Climb { aim, seed, number: first + k }.best_after(effort)
+  } by {
+    unfold Climb { aim, seed, number: first + k }.best_after(effort)
+    unfold Climb { aim, seed, number: first + k }.best_after(0)
   }
 
   List.filled_by(lanes.count, k => Division {
@@ -88,11 +100,7 @@ inline fn Block.draw(
   require 0 <= rounds <= most_rounds
   proved require run.aim == aim and run.has_drawn(streams, 0) and summits.are_measured(aim)
   claim run.has_drawn(streams, rounds) and run.has_nudges(self, rounds)
-  claim @pending.are_in_order()
-    and every at in 0..@pending.count { @pending.places[at] < rounds * lanes.count }
-  claim every place in 0..rounds * lanes.count {
-    if run.moves(summits, place) { @pending.has(place) }
-  }
+  claim run.has_moves_pending(self, summits, rounds)
 
   var radii: [sieve.Radius; lanes.count] = [0; lanes.count]
   for k in 0..lanes.count { radii[k] = radius(summits.distances[k]) }
@@ -225,46 +233,204 @@ inline fn Block.settle(
   run: ProofOnly<Run>,
 ) -> Int {
   require 0 <= rounds <= most_rounds
-  proved require run.aim == aim and summits.are_measured(aim)
-  claim summits.are_measured(aim)
+  proved require run.aim == aim and run.has_nudges(self, rounds)
+  proved require run.is_at(summits, 0) and run.has_moves_pending(self, summits, rounds)
+  claim run.is_at(summits, rounds) and 0 <= result <= 1 << 20
 
-  var moves = 0, moved_at = [0; lanes.count]
+  var moves = 0, moved_at: LastMoves = [-1; lanes.count]
+  spec var passes = 0
   while @pending.count > 0 {
-    invariant summits.are_measured(aim)
+    invariant run.has_nudges(self, rounds) and run.has_reached(summits, moved_at, rounds)
+    invariant run.is_pending(@pending, summits, moved_at, rounds)
+    invariant every at in 0..@pending.count {
+      moved_at[picks.lane_of(@pending.places[at])] >= passes - 1
+    }
 
-    var moved: u64 = 0
-    for at in 0..@pending.count by batch_size {
-      invariant summits.are_measured(aim)
+    invariant 0 <= passes <= picks.most_places and 0 <= moves <= 64 * passes
+    decreases picks.most_places - passes
 
-      batch = @measure_batch(at, aim, summits)
-      var kept = batch.kept
-      while kept != 0 {
-        invariant summits.are_measured(aim)
-
-        k = masks.first_set_bit(kept)
-        kept = masks.clear_first_set_bit(kept)
-        lane = picks.lane_of(@pending.places[at + k])
-        if at + k >= @pending.count or ((moved >> lane) & 1) == 1 { continue }
-        moved |= u64(1) << lane
-        moved_at[lane] = @pending.places[at + k]
-        summits.dividends[lane] = batch.dividends[k]
-        summits.divisors[lane] = batch.divisors[k]
-        summits.distances[lane] = batch.distances[k]
-      }
+    prove passes <= @pending.places[0]
+    moved = @make_moves(aim, edit summits, edit moved_at, run, proof_only(rounds))
+    prove every lane: Lane {
+      if has_bit(moved, lane) { moved_at[lane] >= passes }
     }
 
     moves += moved.count_ones()
-    @pending.clear()
-    while moved != 0 {
-      lane = masks.first_set_bit(moved)
-      moved = masks.clear_first_set_bit(moved)
-      for later in moved_at[lane] + lanes.count..rounds * lanes.count by lanes.count {
-        @pending.push(u16(later))
-      }
-    }
+    list_later_places(edit @pending, moved, moved_at, rounds)
+    spec passes += 1
+  }
+
+  prove every lane: Lane {
+    summits.division(lane) == run.climb(lane).best_after(run.done + rounds)
+  } by {
+    climb_stays(run, summits.division(lane), lane, moved_at[lane] + 1, rounds * lanes.count)
+    prove picks.rounds_below(lane, rounds * lanes.count) == rounds
   }
 
   moves
+}
+
+// The place of each lane's last move in the block, or -1.
+type LastMoves = [LastMove; lanes.count]
+type LastMove = Int where -1 <= it < picks.most_places
+
+// Measures the pending tries, and makes each lane's first move. Returns a bit for each that moved.
+inline fn Block.make_moves(
+  self,
+  aim: Aim,
+  edit summits: Summits,
+  edit moved_at: LastMoves,
+  run: ProofOnly<Run>,
+  rounds: ProofOnly<Int>,
+) -> u64 {
+  proved require run.aim == aim and 0 <= rounds <= most_rounds and run.has_nudges(self, rounds)
+  proved require run.has_reached(summits, moved_at, rounds)
+    and run.is_pending(@pending, summits, moved_at, rounds)
+  claim run.has_reached(summits, moved_at, rounds)
+  claim every lane in 0..64 {
+    if has_bit(result, lane) { lane < lanes.count }
+  }
+
+  claim every lane: Lane {
+    if has_bit(result, lane) {
+      @pending.has(moved_at[lane]) and moved_at[lane] % lanes.count == lane
+    }
+  }
+
+  claim every place in 0..rounds * lanes.count {
+    lane = place % lanes.count
+    if not has_bit(result, lane) and place > moved_at[lane] { not run.moves(summits, place) }
+  }
+
+  var moved: u64 = 0
+  spec pass = Pass { run, rounds, pending: @pending, summits, moved_at }
+  spec var from = 0
+  proof pass_begins(pass)
+  var at: Size = 0
+  while at < @pending.count {
+    invariant from == min(at, @pending.count) and pass.has_got_to(from, summits, moved_at, moved)
+
+    batch = @measure_batch(at, aim, summits)
+    prove every k in 0..min(batch_size, @pending.count - at) {
+      pass.is_measured(at + k, moved, batch, k)
+    } by {
+      try_is_measured(pass, self, from, summits, moved_at, moved, batch, at, k)
+    }
+
+    spec moved_before = moved
+    var kept = batch.kept
+    while kept != 0 {
+      invariant at <= from <= min(at + batch_size, @pending.count)
+        and pass.has_got_to(from, summits, moved_at, moved)
+      invariant every k in 0..64 {
+        if has_bit(kept, k) { has_bit(batch.kept, k) and at + k >= from }
+      }
+
+      invariant every pick in from..min(at + batch_size, @pending.count) {
+        has_bit(kept, pick - at) == has_bit(batch.kept, pick - at)
+      }
+
+      invariant every lane: Lane { has_bit(moved, lane) or not has_bit(moved_before, lane) }
+      decreases kept
+
+      k = masks.first_set_bit(kept)
+      kept = masks.clear_first_set_bit(kept)
+      if at + k >= @pending.count { continue }
+      place = @pending.places[at + k]
+      lane = picks.lane_of(place)
+      proof picks_are_passed(pass, from, at + k, summits, moved_at, moved, moved_before, batch, at)
+      spec from = at + k + 1
+      if ((moved >> lane) & 1) == 1 {
+        proof pick_is_passed(pass, at + k, summits, moved_at, moved)
+        continue
+      }
+
+      spec (summits_were, moved_at_was, moved_was) = (summits, moved_at, moved)
+      moved |= u64(1) << lane
+      moved_at[lane] = place
+      summits.dividends[lane] = batch.dividends[k]
+      summits.divisors[lane] = batch.divisors[k]
+      summits.distances[lane] = batch.distances[k]
+      prove every other in 0..64 {
+        has_bit(moved, other) == (has_bit(moved_was, other) or other == lane)
+      }
+
+      proof unfold pass.is_measured(at + k, moved_before, batch, k)
+      proof move_is_made(
+        pass,
+        at + k,
+        summits_were,
+        moved_at_was,
+        moved_was,
+        summits,
+        moved_at,
+        moved,
+      )
+    }
+
+    proof picks_are_passed(
+      pass,
+      from,
+      min(at + batch_size, @pending.count),
+      summits,
+      moved_at,
+      moved,
+      moved_before,
+      batch,
+      at,
+    )
+    spec from = min(at + batch_size, @pending.count)
+    at += batch_size
+  }
+
+  proof unfold pass.has_got_to(from, summits, moved_at, moved)
+  moved
+}
+
+// A lane that has moved has the rest of its tries measured again, since they start from elsewhere.
+inline fn list_later_places(edit pending: Picks, moved: u64, moved_at: LastMoves, rounds: Int) {
+  require 0 <= rounds <= most_rounds
+  proved require every lane in 0..64 {
+    if has_bit(moved, lane) {
+      lane < lanes.count and moved_at[lane] >= 0 and moved_at[lane] % lanes.count == lane
+    }
+  }
+
+  claim has_each_lane_in_order(pending, moved_at, rounds)
+  claim every at in 0..pending.count { has_bit(moved, picks.lane_of(pending.places[at])) }
+  claim every place in 0..rounds * lanes.count {
+    if has_bit(moved, place % lanes.count) and place > moved_at[place % lanes.count] {
+      pending.has(place)
+    }
+  }
+
+  pending.clear()
+  var left = moved
+  spec var next = 0
+  while left != 0 {
+    invariant 0 <= next <= lanes.count and pending.count <= next * most_rounds
+    invariant every lane in 0..64 {
+      has_bit(left, lane) == (lane >= next and has_bit(moved, lane))
+    }
+
+    invariant lists_later_places(pending, moved, moved_at, rounds, next, 0)
+    decreases left
+
+    lane = masks.first_set_bit(left)
+    left = masks.clear_first_set_bit(left)
+    first = min(moved_at[lane] / lanes.count + 1, rounds)
+    prove lists_later_places(pending, moved, moved_at, rounds, lane, first)
+    for round in first..rounds {
+      invariant pending.count <= lane * most_rounds + round
+      invariant lists_later_places(pending, moved, moved_at, rounds, lane, round)
+
+      spec before = pending
+      pending.push(u16(round * lanes.count + lane))
+      proof place_is_listed(before, pending, moved, moved_at, rounds, lane, round)
+    }
+
+    spec next = lane + 1
+  }
 }
 
 // `kept` has a bit for each try that would move its climb.

@@ -348,7 +348,7 @@ simd fn suspects_visited(group: Group, seed: u64, size: Workload) -> [u64; lanes
     }
 
     proof kept_visit_nothing(group, seed, block, visited, done, rounds, from, rounds * lanes.count)
-    prove every k: Lane { rounds_below(k, rounds * lanes.count) == rounds }
+    prove every k: Lane { picks.rounds_below(k, rounds * lanes.count) == rounds }
     done += rounds
   }
 

@@ -16,6 +16,11 @@ pub type Place = u16 where it < most_places
 
 pub inline fn lane_of(place: Place) -> lanes.Lane { Int(u32(place) & 15) }
 
+// How many of a lane's places are below `end`.
+pub spec fn rounds_below(lane: lanes.Lane, end: Int) -> Int {
+  (end + lanes.count - 1 - lane) / lanes.count
+}
+
 // The places beyond `count` are left over from before. They fill out the last batch.
 pub type Picks {
   pub readonly places: [Place; most_places + batch_size] = [0; most_places + batch_size],

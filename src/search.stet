@@ -2,7 +2,7 @@
 //
 // It runs many independent hill climbs. Each changes the operands a little at a time, and keeps a
 // change unless it takes the division's path further from the cell.
-part climbing, proofs/search, proofs/climbing
+part climbing, proofs/search, proofs/climbing, proofs/settling
 
 import masks
 import parallel

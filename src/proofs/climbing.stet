@@ -1,4 +1,4 @@
-// Why a block of tries takes each lane where its climb would go.
+// Why a block leaves pending every try that would move a climb.
 part of search
 
 // Sixteen climbs, numbered from `first`, at the start of a block. Each has made `done` tries.
@@ -173,4 +173,15 @@ proof fn round_is_sifted(
   } by {
     prove place == (round - 1) * lanes.count + place % lanes.count
   }
+}
+
+spec fn Run.has_moves_pending(self, block: Block, summits: Summits, rounds: Int) -> Bool {
+  require rounds <= most_rounds
+
+  pending = block.pending
+  pending.are_in_order()
+    and (every at in 0..pending.count { pending.places[at] < rounds * lanes.count })
+    and every place in 0..rounds * lanes.count {
+      if @moves(summits, place) { pending.has(place) }
+    }
 }

@@ -52,9 +52,6 @@ proof fn round_is_added(
   }
 }
 
-// How many of a lane's places are below `end`.
-spec fn rounds_below(lane: Lane, end: Int) -> Int { (end + lanes.count - 1 - lane) / lanes.count }
-
 proof fn block_adds_up(
   chip: Table,
   group: Group,
@@ -72,11 +69,11 @@ proof fn block_adds_up(
     == customer.wrong_answers(chip, done) + block.wrong_before(chip, lane, rounds * lanes.count)
 
   prove every end in 0..rounds * lanes.count + 1 {
-    customer.wrong_answers(chip, done + rounds_below(lane, end))
+    customer.wrong_answers(chip, done + picks.rounds_below(lane, end))
       == customer.wrong_answers(chip, done) + block.wrong_before(chip, lane, end)
   }
 
-  prove rounds_below(lane, rounds * lanes.count) == rounds
+  prove picks.rounds_below(lane, rounds * lanes.count) == rounds
 }
 
 proof fn workload_adds_up(chip: Table, customer: Customer, divisions: [Division]) {
@@ -100,7 +97,7 @@ spec fn Group.has_visited(
   end: Int,
 ) -> Bool {
   every k: Lane {
-    visited[k] == @customer(k, seed).suspect_bits(done + rounds_below(k, end))
+    visited[k] == @customer(k, seed).suspect_bits(done + picks.rounds_below(k, end))
   }
 }
 
@@ -126,10 +123,10 @@ proof fn stray_is_added(
   claim group.has_visited(seed, after, done, place + 1)
 
   prove every k: Lane {
-    rounds_below(k, place + 1) == rounds_below(k, place) + Int(k == lane)
+    picks.rounds_below(k, place + 1) == picks.rounds_below(k, place) + Int(k == lane)
   }
 
-  prove rounds_below(lane, place) == place / lanes.count
+  prove picks.rounds_below(lane, place) == place / lanes.count
   unfold group.customer(lane, seed).suspect_bits(done + place / lanes.count + 1)
 }
 
