@@ -89,23 +89,18 @@ pub inline fn walk<n>(
   var minus_one = [u32(0); n], minus_two = [u32(0); n]
   for k in 0..n {
     invariant every j in 0..k {
-      sums[j] == dividends[j] << divider.padding
+      is_on_path(in_lane(dividends, divisors, j), 0, sums[j], 0)
         and plus_one[j] == addend_for(-1, divisors[j])
         and plus_two[j] == addend_for(-2, divisors[j])
         and minus_one[j] == addend_for(1, divisors[j])
         and minus_two[j] == addend_for(2, divisors[j])
     }
 
+    proof starts_on_path(in_lane(dividends, divisors, k))
     sums[k] = dividends[k] << divider.padding
     plus_one[k] = divisors[k] << divider.padding
     plus_two[k] = plus_one[k] + plus_one[k]
     (minus_one[k], minus_two[k]) = (~plus_one[k], ~plus_two[k])
-  }
-
-  prove every k in 0..n {
-    is_on_path(in_lane(dividends, divisors, k), 0, sums[k], carries[k])
-  } by {
-    starts_on_path(in_lane(dividends, divisors, k))
   }
 
   last_step = divider.step_count - 1

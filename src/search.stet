@@ -69,6 +69,14 @@ fn Aim.of_goal(goal: Goal) -> Aim {
 // At `step`, counting from 0, the division comes within `gap` rows of the cell, and never nearer.
 pub data Approach { division: Division, gap: Int, step: Int }
 
+pub spec fn Approach.is_true_for(self, target: Row) -> Bool {
+  0 <= @step < divider.step_count
+    and (@division.row_at(@step) - target).abs() == @gap
+    and every step in 0..divider.step_count {
+      (@division.row_at(step) - target).abs() >= @gap + Int(step < @step)
+    }
+}
+
 // Returns where each climb ended: the nearest first, and among those the earliest to arrive.
 pub fn approach(goal: Goal, seed: u64, effort: Int = full_effort) -> List<Approach> {
   approach_all([Request(goal, seed)], effort)[0]
@@ -77,20 +85,56 @@ pub fn approach(goal: Goal, seed: u64, effort: Int = full_effort) -> List<Approa
 // A search that can be run.
 pub type Request { aim: Aim, seed: u64 }
 
-pub fn Request.new(goal: Goal, seed: u64) -> Request { Request { aim: Aim.of_goal(goal), seed } }
+pub fn Request.new(goal: Goal, seed: u64) -> Request {
+  claim if succeeds {
+    result.aim.cell == goal.cell
+      and result.aim.dividend == goal.dividend
+      and every divisor: Operand {
+        if result.aim.divisor.matches(divisor) { goal.divisor.matches(divisor) }
+      }
+  }
+
+  Request { aim: Aim.of_goal(goal), seed }
+}
+
+// Whether the division fits the patterns and is in the cell's column, and the rest is true of it.
+pub spec fn Request.is_answered_by(self, end: Approach) -> Bool {
+  opaque
+
+  @aim.allows(end.division) and end.is_true_for(@aim.cell.row)
+}
 
 const group_count = climb_count / lanes.count
 
 // Gives each search's `approach`. One search has only four groups of climbs, which take unequal
 // times, so running many together keeps the cores busier.
 pub fn approach_all(requests: [Request], effort: Int) -> List<List<Approach>> {
+  claim result.size == requests.size
+  claim every at, ends in result {
+    every end in ends { requests[at].is_answered_by(end) }
+  }
+
   groups = parallel.filled_by(requests.size * group_count, at => {
-    Request { aim, seed } = requests[at / group_count]
-    climb_in_lanes(aim, seed, u8(at % group_count * lanes.count), effort)
-      .map(end => measure(end, aim.cell.row))
+    requests[at / group_count].run_group(u8(at % group_count * lanes.count), effort)
   })
 
-  groups.chunks(group_count).map(ends => ends.flatten().sorted_by(end => (end.gap, end.step)))
+  List.filled_by(requests.size, at => ranked(groups[at * group_count..(at + 1) * group_count]))
+}
+
+fn Request.run_group(self, first: u8, effort: Int) -> List<Approach> {
+  claim result.size == lanes.count and every end in result { @is_answered_by(end) }
+
+  divisions = climb_in_lanes(@aim, @seed, first, effort)
+  prove every division in divisions { @aim.allows(division) }
+  divisions.map(end => measure(end, @aim.cell.row))
+}
+
+fn ranked(groups: [List<Approach>]) -> List<Approach> {
+  claim every end in result {
+    any group in groups { group.has(end) }
+  }
+
+  groups.flatten().sorted_by(end => (end.gap, end.step))
 }
 
 // This and the functions that it calls define the climbs. The game runs them with `climb_in_lanes`.
@@ -175,8 +219,22 @@ inline fn distance(division: Division, target: Row) -> Int {
 }
 
 fn measure(division: Division, target: Row) -> Approach {
+  claim result.division == division and result.is_true_for(target)
+
+  proof divider.intact_keeps_to_path(division)
   var nearest = Approach { division, gap: Int.max_value(), step: 0 }
   _ = divider.divide_visiting(cells.intact, division, (step, row, _) => {
+    invariant nearest.division == division
+      and if step == 0 {
+        nearest.gap == Int.max_value()
+      } else {
+        0 <= nearest.step < step and (division.row_at(nearest.step) - target).abs() == nearest.gap
+      }
+
+    invariant every earlier in 0..step {
+      (division.row_at(earlier) - target).abs() >= nearest.gap + Int(earlier < nearest.step)
+    }
+
     gap = (row - target).abs()
     if gap < nearest.gap { nearest = Approach { division, gap, step } }
   })
