@@ -196,3 +196,65 @@ test "the forecast is the same whenever the board is first asked for" {
   _ = late.respond("search 80+20")
   expect late.respond("board") == first and early.respond("board") == first
 }
+
+// The proofs stop at the game's state, so this checks the words that the player reads, against the
+// blanks that the ending reveals.
+type Turn = expose(u8) | probe_and_fix(Suspect) | rest
+
+fn cells_named(line: Str) -> List<Text> {
+  line.words().list().filter(word => word.has('@')).map(word => "{word.cut('@').0}")
+}
+
+fn expect_true_tip(morning: Str, blanks: [Text]) {
+  expect morning.contains("no more blanks") == blanks.is_empty()
+  if morning.cut_last(':').1 is some(columns) {
+    expect columns.words().list().count(column => blanks.any(blank => blank.starts_with(column)))
+      == 1
+  }
+}
+
+fn expect_true_bench(reply: Str, blanks: [Text]) {
+  named = reply.lines().flat_map(line => cells_named(line))
+  expect named.any(cell => blanks.has(cell)) == reply.starts_with("FAIL")
+}
+
+test "what the game prints is true of the blanks that it reveals at the end" (
+  seed: u64,
+  turns: List<Turn>,
+) {
+  revealed = transcript(seed, [])[1]
+    .lines()
+    .filter(line => line.contains("MISSED"))
+    .map(line => line.words().list().map(word => "{word}"))
+  var played = Session(seed, small), blanks = revealed.map(parts => parts[0]), tests_today = 0
+  expect_true_tip(played.morning(), blanks)
+  for turn in turns {
+    (cell, operands) = match turn {
+      :expose(which) => (revealed[which % 5][0], revealed[which % 5][2..5].join(" "))
+      :probe_and_fix(suspect) =>
+        (suspects.cell(suspect).name(), words.operands(suspects.witness(suspect)))
+      :rest => {
+        morning = played.respond("next")
+        if morning.starts_with("Day") {
+          expect_true_tip(morning, blanks)
+          tests_today = 0
+        }
+
+        continue
+      }
+    }
+
+    bench = played.respond("test {operands}")
+    expect bench.starts_with("The bench is booked") == (tests_today == 3)
+    if tests_today == 3 { continue }
+    tests_today += 1
+    expect_true_bench(bench, blanks)
+    expect played.respond("fix {cell}").starts_with("{cell} was blank") == blanks.has(cell)
+    blanks.retain(blank => blank != cell)
+  }
+
+  ending = played.ship()
+  expect ending.lines().filter(line => line.contains("MISSED")).map(line => "{line.cut(' ').0}")
+    == blanks
+  expect ending.contains("No recall.") == blanks.is_empty()
+}
