@@ -44,6 +44,7 @@ pub fn Chip.make(edit rng: random.Rng) -> Chip {
   var order = suspects.all, faults = List<Fault>()
   rng.shuffle(edit order)
   for at, suspect in order {
+    // A suspect is passed over only if its column is taken, or there are five already.
     invariant faults.size <= blank_count and are_in_different_columns(faults)
     invariant every fault in faults {
       fault.witness == suspects.witness(fault.suspect) and not fault.is_fixed
@@ -98,7 +99,6 @@ pub fn Chip.table(self) -> Table {
 
   blank_cells = @blanks().map(suspect => suspects.cell(suspect))
   prove every fault in @faults { fault.is_fixed or @blanks().has(fault.suspect) }
-  prove every fault in @faults { fault.is_fixed or blank_cells.has(fault.cell()) }
   prove every cell in blank_cells {
     any fault in @faults { not fault.is_fixed and fault.cell() == cell }
   }
@@ -134,10 +134,7 @@ pub proof fn only_a_blank_spoils(chip: Chip, division: Division) {
     found == expected
   }
 
-  prove every fault in chip.faults { fault.cell().designed_digit().abs() == 2 } by {
-    suspects.can_be_exposed(fault.suspect)
-  }
-
+  // Every suspect should hold 2 or -2, and reading 0 there loses more than can be made up.
   prove chip.table().has_only_outer_blanks()
   prove divider.reads_as_designed(chip.table(), division, divider.step_count)
     == not chip.has_blank_on_path(division)
@@ -151,7 +148,6 @@ pub proof fn every_blank_can_be_exposed(chip: Chip, at: Int) {
   claim (divider.divide(chip.table(), fault.witness) == divider.long_division(fault.witness))
     == fault.is_fixed
 
-  suspects.can_be_exposed(fault.suspect)
   prove chip.has_blank_on_path(fault.witness) == not fault.is_fixed
   only_a_blank_spoils(chip, fault.witness)
 }

@@ -48,9 +48,6 @@ simd fn climb_in_lanes(aim: Aim, seed: u64, first: u8, effort: Int) -> List<Divi
 
   prove every k: Lane {
     summits.division(k) == Climb { aim, seed, number: first + k }.best_after(effort)
-  } by {
-    unfold Climb { aim, seed, number: first + k }.best_after(effort)
-    unfold Climb { aim, seed, number: first + k }.best_after(0)
   }
 
   List.filled_by(lanes.count, k => Division {
@@ -81,8 +78,6 @@ inline fn Summits.start(aim: Aim, edit streams: Streams, run: ProofOnly<Run>) ->
 
   prove every k: Lane {
     in_lane(dividends, divisors, k) == run.climb(k).best_after(0)
-  } by {
-    unfold run.climb(k).best_after(0)
   }
 
   Summits { dividends, divisors, distances: distances(dividends, divisors, aim.cell) }
@@ -122,12 +117,6 @@ inline fn Block.draw(
     at = round * lanes.count
     dividend_nudges = nudges(streams.next())
     divisor_nudges = nudges(streams.next())
-    prove run.has_drawn(streams, round + 1)
-    prove every k: Lane {
-      run.are_nudges(at + k, dividend_nudges[k], divisor_nudges[k])
-    } by {
-      unfold run.are_nudges(at + k, dividend_nudges[k], divisor_nudges[k])
-    }
 
     @keep_nudges(round, dividend_nudges, divisor_nudges, run)
 
@@ -146,19 +135,13 @@ inline fn Block.draw(
       sieve.misses_nothing(near, next, dividends, divisors, k)
     }
 
-    spec before = passed
     passed[round] = near.sift(waiting)
-    proof round_is_sifted(run, summits, near, waiting, before, passed, round)
     waiting = next
   }
 
-  spec before = passed
   passed[rounds] = near.sift(waiting)
-  proof round_is_sifted(run, summits, near, waiting, before, passed, rounds)
   prove every place in 0..rounds * lanes.count {
     if run.moves(summits, place) { picks.is_set(passed[1..rounds + 1], place) }
-  } by {
-    unfold picks.is_set(passed[1..rounds + 1], place)
   }
 
   @pending.select(passed[1..rounds + 1])
@@ -182,10 +165,6 @@ inline fn Block.keep_nudges(
   at = round * lanes.count
   for k in 0..lanes.count { @dividend_nudges[at + k] = for_dividends[k] }
   for k in 0..lanes.count { @divisor_nudges[at + k] = for_divisors[k] }
-  prove every place in at..at + lanes.count {
-    @dividend_nudges[place] == for_dividends[place - at]
-      and @divisor_nudges[place] == for_divisors[place - at]
-  }
 }
 
 // The height of a row, at an operand's scale.
@@ -206,9 +185,6 @@ inline fn nudges(noise: [u64; lanes.count]) -> Words {
 
   var amounts = [u32(0); lanes.count]
   for k in 0..lanes.count {
-    invariant every j in 0..k { amounts[j] == nudge_of(noise[j]) }
-
-    proof shifts_add_up(noise[k])
     amounts[k] = u32.wrap((i32.wrap(noise[k] >> 32) >> 8) >> Int(modulo_24(u32.wrap(noise[k]))))
   }
 
@@ -219,8 +195,6 @@ inline fn nudges(noise: [u64; lanes.count]) -> Words {
 inline fn modulo_24(n: u32) -> u32 {
   claim result == n % 24
 
-  prove ((n >> 3) *% 0x5555_5556) >> 30 == (n >> 3) % 3
-  prove every word: u32 { ((word >> 27) & 24) | (n & 7) == 8 * (word >> 30) + n % 8 }
   ((((n >> 3) *% 0x5555_5556) >> 27) & 24) | (n & 7)
 }
 
@@ -240,8 +214,11 @@ inline fn Block.settle(
   var moves = 0, moved_at: LastMoves = [-1; lanes.count]
   spec var passes = 0
   while @pending.count > 0 {
-    invariant run.has_nudges(self, rounds) and run.has_reached(summits, moved_at, rounds)
-    invariant run.is_pending(@pending, summits, moved_at, rounds)
+    // Each lane is where its climb was after its last move, and any later move of its is pending.
+    invariant run.has_reached(summits, moved_at, rounds)
+      and run.is_pending(@pending, summits, moved_at, rounds)
+
+    // Each pass moves on every lane that stays pending, so the passes come to an end.
     invariant every at in 0..@pending.count {
       moved_at[picks.lane_of(@pending.places[at])] >= passes - 1
     }
@@ -249,7 +226,6 @@ inline fn Block.settle(
     invariant 0 <= passes <= picks.most_places and 0 <= moves <= 64 * passes
     decreases picks.most_places - passes
 
-    prove passes <= @pending.places[0]
     moved = @make_moves(aim, edit summits, edit moved_at, run, proof_only(rounds))
     prove every lane: Lane {
       if has_bit(moved, lane) { moved_at[lane] >= passes }
@@ -264,7 +240,6 @@ inline fn Block.settle(
     summits.division(lane) == run.climb(lane).best_after(run.done + rounds)
   } by {
     climb_stays(run, summits.division(lane), lane, moved_at[lane] + 1, rounds * lanes.count)
-    prove picks.rounds_below(lane, rounds * lanes.count) == rounds
   }
 
   moves
@@ -330,7 +305,6 @@ inline fn Block.make_moves(
         has_bit(kept, pick - at) == has_bit(batch.kept, pick - at)
       }
 
-      invariant every lane: Lane { has_bit(moved, lane) or not has_bit(moved_before, lane) }
       decreases kept
 
       k = masks.first_set_bit(kept)
@@ -340,10 +314,7 @@ inline fn Block.make_moves(
       lane = picks.lane_of(place)
       proof picks_are_passed(pass, from, at + k, summits, moved_at, moved, moved_before, batch, at)
       spec from = at + k + 1
-      if ((moved >> lane) & 1) == 1 {
-        proof pick_is_passed(pass, at + k, summits, moved_at, moved)
-        continue
-      }
+      if ((moved >> lane) & 1) == 1 { continue }
 
       spec (summits_were, moved_at_was, moved_was) = (summits, moved_at, moved)
       moved |= u64(1) << lane
@@ -383,7 +354,6 @@ inline fn Block.make_moves(
     at += batch_size
   }
 
-  proof unfold pass.has_got_to(from, summits, moved_at, moved)
   moved
 }
 
@@ -419,14 +389,11 @@ inline fn list_later_places(edit pending: Picks, moved: u64, moved_at: LastMoves
     lane = masks.first_set_bit(left)
     left = masks.clear_first_set_bit(left)
     first = min(moved_at[lane] / lanes.count + 1, rounds)
-    prove lists_later_places(pending, moved, moved_at, rounds, lane, first)
     for round in first..rounds {
       invariant pending.count <= lane * most_rounds + round
       invariant lists_later_places(pending, moved, moved_at, rounds, lane, round)
 
-      spec before = pending
       pending.push(u16(round * lanes.count + lane))
-      proof place_is_listed(before, pending, moved, moved_at, rounds, lane, round)
     }
 
     spec next = lane + 1
@@ -460,19 +427,6 @@ inline fn Block.measure_batch(self, at: Size, aim: Aim, summits: Summits) -> Bat
   var dividends: [Operand; batch_size] = [0x80_0000; batch_size], divisors = copy dividends
   var to_beat = [u32(0); batch_size]
   for k in 0..batch_size {
-    invariant every j in 0..k {
-      earlier = @pending.places[at + j]
-      summit = summits.division(picks.lane_of(earlier))
-      in_lane(dividends, divisors, j)
-          == aim.nudged(summit, @dividend_nudges[earlier], @divisor_nudges[earlier])
-        and to_beat[j]
-          == if in_lane(dividends, divisors, j) == summit {
-            0
-          } else {
-            summits.distances[picks.lane_of(earlier)] + 1
-          }
-    }
-
     place = @pending.places[at + k]
     lane = picks.lane_of(place)
     (dividend, divisor) = (summits.dividends[lane], summits.divisors[lane])

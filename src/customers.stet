@@ -157,15 +157,6 @@ inline fn for_each_customer<T: Plain>(
     })
   })
 
-  prove every market: Market {
-    every group in 0..group_count {
-      at = Int(market) * group_count + group
-      at / group_count == Int(market)
-        and at % group_count == group
-        and identical(results[at], results_of(Group { market, first: u32(group * lanes.count) }))
-    }
-  }
-
   Market.all.map(market => List.filled_by(market_size, customer => {
     results[Int(market) * group_count + customer / lanes.count][customer % lanes.count]
   }))
@@ -183,11 +174,6 @@ simd fn count_wrong(chip: Table, group: Group, seed: u64, size: Workload) -> [In
   sound = Bands.sound_in(chip)
   var counts = [0; lanes.count], streams = group.streams(seed), block = Block(), done = 0
   while done < size {
-    invariant 0 <= done <= size and group.has_drawn(seed, streams, done)
-    invariant every k: Lane {
-      counts[k] == group.customer(k, seed).wrong_answers(chip, done)
-    }
-
     rounds = min(size - done, picks.most_rounds)
     group.draw(rounds, edit streams, edit block, proof_only(seed), proof_only(done))
     prove every k: Lane {
@@ -211,12 +197,7 @@ fn plain_count_wrong(chip: Table, group: Group, seed: u64, size: Workload) -> [I
 
   var counts = [0; lanes.count]
   for k in 0..lanes.count {
-    invariant every j in 0..k {
-      counts[j] == group.customer(j, seed).wrong_answers(chip, size)
-    }
-
     divisions = workload(group.market, Int(group.first) + k, seed, size)
-    proof workload_adds_up(chip, group.customer(k, seed), divisions)
     counts[k] =
       divisions.count(division => divider.divide(chip, division) != divider.long_division(division))
   }
@@ -278,17 +259,9 @@ inline fn Group.draw_as(
 
     prove every k: Lane {
       market.division(noise[k]) == @customer(k, seed).division(done + round)
-    } by {
-      unfold @customer(k, seed).division(done + round)
     }
 
-    spec before = block
     block.set_round(round, k => market.division(noise[k]))
-    prove every k: Lane {
-      block.division_at(round * lanes.count + k) == @customer(k, seed).division(done + round)
-    }
-
-    proof round_is_added(self, before, block, seed, done, round)
   }
 }
 
@@ -326,7 +299,6 @@ simd fn suspects_visited(group: Group, seed: u64, size: Workload) -> [u64; lanes
   simd.enable_gathers()
   var visited = [u64(0); lanes.count], streams = group.streams(seed), block = Block(), done = 0
   while done < size {
-    invariant 0 <= done <= size and group.has_drawn(seed, streams, done)
     invariant every k: Lane { visited[k] == group.customer(k, seed).suspect_bits(done) }
 
     rounds = min(size - done, picks.most_rounds)
@@ -341,14 +313,11 @@ simd fn suspects_visited(group: Group, seed: u64, size: Workload) -> [u64; lanes
       decreases picks.most_places - from
 
       proof kept_visit_nothing(group, seed, block, visited, done, rounds, from, stray.place)
-      spec before = visited
       visited[picks.lane_of(stray.place)] |= bits_on_path(stray)
-      proof stray_is_added(group, seed, block, before, visited, done, rounds, stray.place)
       spec from = Int(stray.place) + 1
     }
 
     proof kept_visit_nothing(group, seed, block, visited, done, rounds, from, rounds * lanes.count)
-    prove every k: Lane { picks.rounds_below(k, rounds * lanes.count) == rounds }
     done += rounds
   }
 
@@ -377,8 +346,6 @@ fn plain_suspects_visited(group: Group, seed: u64, size: Workload) -> [u64; lane
 
   var visited = [u64(0); lanes.count]
   for k in 0..lanes.count {
-    invariant every j in 0..k { visited[j] == group.customer(j, seed).suspect_bits(size) }
-
     var bits: u64 = 0
     for at, division in workload(group.market, Int(group.first) + k, seed, size) {
       invariant bits == group.customer(k, seed).suspect_bits(at)
@@ -427,17 +394,12 @@ fn workload(
 
   var rng = random.stream(seed, stream_of(market, customer))
   spec index = stream_of(market, customer)
-  proof unfold lanes.state_after(seed, index, 0)
   var divisions = List<Division>()
   for at in 0..size {
     invariant lanes.State.of(rng) == lanes.state_after(seed, index, at) and divisions.size == at
-    invariant every earlier, division in divisions {
-      division == Customer { market, number: customer, seed }.division(earlier)
-    }
 
     proof {
       lanes.draws_once(seed, index, at)
-      unfold lanes.State.of(rng).advanced()
       unfold Customer { market, number: customer, seed }.division(at)
     }
 

@@ -56,8 +56,6 @@ pub inline fn Thresholds.for_each<n>(divisors: [Operand; n]) -> Thresholds<n> {
 
   var thresholds = Thresholds.in_column<n>(0)
   for k in 0..n {
-    invariant every j in 0..k { thresholds.are_for(j, divider.column_of(divisors[j])) }
-
     column = divider.column_of(divisors[k])
     thresholds.two[k] = lowest_for_two[column]
     thresholds.one[k] = lowest_for_one[column]

@@ -62,11 +62,6 @@ pub inline fn Streams.new(seed: u64, first: Index, stride: u8 = 1) -> Streams {
 
     for k in 0..count {
       invariant every j in 0..k { state[word][j] == seed_word(seed, first + j * stride, word) }
-      invariant every earlier in 0..word {
-        every j: Lane {
-          state[earlier][j] == seed_word(seed, first + j * stride, earlier)
-        }
-      }
 
       state[word][k] = seed_word(seed, first + k * stride, word)
     }
@@ -117,17 +112,12 @@ pub inline fn Streams.next(edit self) -> [u64; count] {
       noise[j] == (old self).state(j).noise() and @state(j) == (old self).state(j).advanced()
     }
 
-    invariant every j in k..count { @state(j) == (old self).state(j) }
-
     (a, b, c, d) = (@a[k], @b[k], @c[k], @d[k])
     noise[k] = (b *% 5).rotate_left(7) *% 9
-    spec before = self
     @a[k] = a ^ d ^ b
     @b[k] = b ^ c ^ a
     @c[k] = c ^ a ^ (b <<% 17)
     @d[k] = (d ^ b).rotate_left(45)
-    prove @state(k) == before.state(k).advanced()
-    prove every j: Lane { j == k or @state(j) == before.state(j) }
   }
 
   noise
@@ -136,6 +126,4 @@ pub inline fn Streams.next(edit self) -> [u64; count] {
 pub proof fn draws_once(seed: u64, index: Index, draws: Int) {
   require draws >= 0
   claim state_after(seed, index, draws + 1) == state_after(seed, index, draws).advanced()
-
-  unfold state_after(seed, index, draws + 1)
 }

@@ -54,11 +54,7 @@ pub fn Notebook.record_test(edit self, crossed: [Suspect], has_passed: Bool) {
     @status(suspect) == (old self).status_after_test(suspect, crossed.has(suspect), has_passed)
   }
 
-  for at, suspect in crossed {
-    invariant every other: Suspect {
-      @status(other) == (old self).status_after_test(other, crossed[..at].has(other), has_passed)
-    }
-
+  for suspect in crossed {
     if @may_be_blank(suspect) {
       @statuses[suspect] = if has_passed { :clear } else { :implicated }
     }

@@ -65,22 +65,11 @@ pub inline fn Picks.select(edit self, rounds: [u16]) {
 
   var count = 0
   for round, mask in rounds {
-    invariant lists_bits(@places, count, rounds, round * lanes.count)
-
     for half in 0..2 {
-      invariant lists_bits(@places, count, rounds, round * lanes.count + 8 * half)
-
       byte = u8.wrap(mask >> (8 * half))
       first = u16(round * lanes.count + 8 * half)
       spec before = @places
-      for k in 0..8 {
-        invariant every at in 0..count { @places[at] == before[at] }
-        invariant every at in count..count + k {
-          @places[at] == first + set_bits.of[byte][at - count]
-        }
-
-        @places[count + k] = first + set_bits.of[byte][k]
-      }
+      for k in 0..8 { @places[count + k] = first + set_bits.of[byte][k] }
 
       proof byte_is_listed(before, @places, count, rounds, round, half)
       count += byte.count_ones()
@@ -100,11 +89,7 @@ const set_bits = list_set_bits()
 
 fn list_set_bits() -> BitLists {
   var lists: [[Bit; 8]; 256] = [[0; 8]; 256]
-  for byte in 0..256 {
-    invariant every earlier in 0..byte { lists_ones(lists[earlier], u8(earlier)) }
-
-    lists[byte] = ones_of(u8(byte))
-  }
+  for byte in 0..256 { lists[byte] = ones_of(u8(byte)) }
 
   BitLists { of: lists }
 }

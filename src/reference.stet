@@ -20,9 +20,6 @@ pub fn trace(division: Division) -> Trace {
   proof divider.intact_keeps_to_path(division)
   var steps = List<Step>()
   answer = divider.divide_visiting(cells.intact, division, (at, row, remainder) => {
-    invariant steps.size == at
-    invariant every earlier, step in steps { step.is_on_path(division, earlier) }
-
     cell = Cell { column: division.column(), row }
     steps.push(Step { cell, remainder: F64(remainder) / F64(divider.one) })
   })

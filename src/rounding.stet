@@ -129,9 +129,7 @@ pub proof fn start_is_close(amount: Amount, divisor: Operand) {
 pub inline fn window_width(radius: Amount, column: Column) -> i32 {
   require radius >= 0
   claim 0 < result <= 65_536
-  claim result == 65_536 or 200 * radius <= (100 * result - 157) * 32 * (16 + column) by {
-    cases column
-  }
+  claim result == 65_536 or 200 * radius <= (100 * result - 157) * 32 * (16 + column)
 
   i32((F32(2 * radius) / least_unit(column) + 2.6).to_int_clamped(0, 65_536))
 }

@@ -77,9 +77,7 @@ pub inline fn Bands.avoiding(matters: fn(Cell) -> Bool) -> Bands {
 pub inline fn Bands.sound_in(chip: Table) -> Bands {
   claim result.are_sound_in(chip)
 
-  prove every cell: Cell { cells.intact.digit(cell) == cell.designed_digit() } by {
-    prove cells.intact.is_intact_in(cell.column)
-  }
+  prove every cell: Cell { cells.intact.digit(cell) == cell.designed_digit() }
 
   Bands.avoiding(cell => chip.digit(cell) != cells.intact.digit(cell))
 }
@@ -201,13 +199,6 @@ pub inline fn Block.start_scan(edit self, rounds: Int, bands: Bands) -> Scan {
     })
   }
 
-  prove every place in 0..rounds * lanes.count {
-    picks.is_set(narrowed[..rounds], place) or bands.keep(@division_at(place))
-  } by {
-    unfold picks.is_set(narrowed[..rounds], place)
-    unfold bands.keep(@division_at(place))
-  }
-
   @picked.select(narrowed[..rounds])
   Scan { end: rounds * lanes.count }
 }
@@ -292,7 +283,6 @@ inline fn Block.strays_in_batch(
   size = min(@picked.count - at, batch_size)
   prove every k in 0..size { in_lane(dividends, divisors, k) == @picked_at(at + k) }
   strays = u64(bands.strays(dividends, divisors, edit estimates))
-  proof low_bits(strays, size)
   strays & ((u64(1) << size) - 1)
 }
 

@@ -125,7 +125,6 @@ fn Request.run_group(self, first: u8, effort: Int) -> List<Approach> {
   claim result.size == lanes.count and every end in result { @is_answered_by(end) }
 
   divisions = climb_in_lanes(@aim, @seed, first, effort)
-  prove every division in divisions { @aim.allows(division) }
   divisions.map(end => measure(end, @aim.cell.row))
 }
 
@@ -157,8 +156,6 @@ fn climb(aim: Aim, seed: u64, number: lanes.Index, effort: Int) -> Division {
     draws_twice(model, 0)
     unfold model.state_after(0).advanced()
     unfold model.state_after(1).advanced()
-    unfold model.best_after(0)
-    unfold model.best_after(effort)
   }
 
   var best = Division {
@@ -175,7 +172,6 @@ fn climb(aim: Aim, seed: u64, number: lanes.Index, effort: Int) -> Division {
       draws_twice(model, 2 + 2 * tries)
       unfold model.state_after(2 + 2 * tries).advanced()
       unfold model.state_after(3 + 2 * tries).advanced()
-      unfold model.best_after(tries + 1)
       unfold model.tried(best, tries)
     }
 
@@ -201,10 +197,7 @@ inline fn nudged(operand: Operand, noise: u64) -> u32 {
 inline fn distance(division: Division, target: Row) -> Int {
   claim result == distance_of(division, target)
 
-  proof {
-    divider.intact_keeps_to_path(division)
-    unfold distance_of(division, target)
-  }
+  proof { divider.intact_keeps_to_path(division) }
 
   eighth = divider.one / 8
   var least = Int.max_value()

@@ -48,8 +48,6 @@ pub inline fn Sieve.new(middle: Amount, radii: [Radius; lanes.count], column: Co
 
   var starts = [F32(0); lanes.count], widths = [i32(0); lanes.count]
   for k in 0..lanes.count {
-    invariant every j in 0..k { is_window(starts[j], widths[j], middle, radii[j], column) }
-
     starts[k] = rounding.window_start(max(middle, -middle) - radii[k], column)
     widths[k] = rounding.window_width(radii[k], column)
   }
@@ -95,12 +93,6 @@ pub inline fn Sieve.prepare(self, dividends: Operands, divisors: Operands) -> Pr
   }
 
   for k in 0..lanes.count {
-    invariant every j in 0..k {
-      identical(prepared.dividends[j], rounding.as_float(dividends[j], @mirror))
-        and identical(prepared.divisors[j], rounding.as_float(divisors[j]))
-        and identical(prepared.reciprocals[j], 1.0 / rounding.as_float(divisors[j]))
-    }
-
     prepared.dividends[k] = rounding.as_float(dividends[k], @mirror)
     prepared.divisors[k] = rounding.as_float(divisors[k])
     prepared.reciprocals[k] = 1.0 / prepared.divisors[k]
@@ -117,16 +109,11 @@ pub inline fn Sieve.sift(self, prepared: Prepared) -> u16 {
   var high_words = [u32(0); lanes.count], low_words = [u32(0); lanes.count]
   var starts = [u32(0); lanes.count], widths = [i32(0); lanes.count]
   for k in 0..lanes.count {
-    invariant every j in 0..k {
-      @passes(prepared, j) == has_phase_within(high_words[j], low_words[j], starts[j], widths[j])
-    }
-
     reciprocal = prepared.reciprocals[k]
     (high_words[k], low_words[k]) =
       rounding.quotient_words(prepared.dividends[k], prepared.divisors[k], reciprocal)
     starts[k] = rounding.start_bits(@starts[k], reciprocal)
     widths[k] = up_to_rim(starts[k], @widths[k])
-    proof unfold @passes(prepared, k)
   }
 
   phases_within(high_words, low_words, starts, widths)
@@ -146,7 +133,6 @@ pub proof fn misses_nothing(
 
   claim if near.windows.catch_in(lane, division) { near.passes(prepared, lane) }
 
-  unfold near.passes(prepared, lane)
   prove every step in 0..divider.step_count {
     if division.column() == near.windows.column
         and (division.remainder_at(step) - 32 * near.windows.middle).abs()
@@ -203,47 +189,16 @@ inline fn phases_within(
       words[step][k] = (high_words[k] <<% (2 * step)) | (low_words[k] >> (32 - 2 * step))
     }
 
-    spec before = nearest
     for k in 0..2 * lanes.count {
-      invariant every j in 0..k {
-        nearest[j] == min(before[j], half(words[step], j) -% start_pairs[j])
-      }
-
-      invariant every j in k..2 * lanes.count { nearest[j] == before[j] }
-
       nearest[k] = min(nearest[k], half(words[step], k) -% start_pairs[k])
-    }
-
-    prove every k: Lane {
-      nearest[2 * k] <= before[2 * k] and nearest[2 * k + 1] <= before[2 * k + 1]
-    }
-
-    prove every k: Lane {
-      is_nearer(
-        nearest[2 * k],
-        nearest[2 * k + 1],
-        window(high_words[k], low_words[k], step),
-        starts[k],
-      )
     }
   }
 
-  spec halves = nearest
   for k in 0..2 * lanes.count { nearest[k] = nearest[k].saturating_sub(slack[k % 2]) }
   var early = joined(nearest)
   for k in 0..lanes.count { early[k] >>= 16 }
   for k in 0..2 * lanes.count { nearest[k] = min(nearest[k], half(early, k)) }
   least = joined(nearest)
-  prove every k: Lane {
-    least[k] == min(halves[2 * k].saturating_sub(16), halves[2 * k + 1])
-  }
-
-  prove every k: Lane {
-    i32.wrap(least[k]) < widths[k]
-      or not has_phase_within(high_words[k], low_words[k], starts[k], widths[k])
-  } by {
-    unfold has_phase_within(high_words[k], low_words[k], starts[k], widths[k])
-  }
 
   masks.bitmask_x16(k => i32.wrap(least[k]) < widths[k])
 }

@@ -134,7 +134,12 @@ pub inline fn bit_at(place: Cell) -> u64 {
 pub fn in_column(column: Column) -> List<Suspect> {
   claim every suspect: Suspect { result.has(suspect) == (cell(suspect).column == column) }
 
-  all.filter(suspect => cell(suspect).column == column)
+  var found = List<Suspect>()
+  for suspect in 0..count {
+    if cell(suspect).column == column { found.push(suspect) }
+  }
+
+  found
 }
 
 // The suspects that an intact divider visits, in the order that it first reaches them.

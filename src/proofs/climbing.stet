@@ -20,16 +20,6 @@ spec fn nudge_of(noise: u64) -> u32 {
   u32.wrap(i32.wrap(noise >> 32) >> (8 + Int(u32.wrap(noise) % 24)))
 }
 
-proof fn shifts_add_up(noise: u64) {
-  spec shift = Int(u32.wrap(noise) % 24)
-  claim nudge_of(noise) == u32.wrap((i32.wrap(noise >> 32) >> 8) >> shift)
-
-  unfold nudge_of(noise)
-  prove (i32.wrap(noise >> 32) >> 8) >> shift == i32.wrap(noise >> 32) >> (8 + shift) by {
-    cases shift
-  }
-}
-
 spec fn Run.are_nudges(self, place: Size, for_dividend: u32, for_divisor: u32) -> Bool {
   opaque
 
@@ -70,7 +60,6 @@ proof fn nudges_give_try(
   unfold run.are_nudges(place, for_dividend, for_divisor)
   unfold climb.tried(summit, tries)
   unfold nudge_of(climb.noise(2 + 2 * tries))
-  unfold nudge_of(climb.noise(3 + 2 * tries))
 }
 
 // Whether the try at this place would take a climb away from its summit.
@@ -113,7 +102,6 @@ proof fn move_is_in_window(run: Run, summits: Summits, place: Size, windows: sie
   claim if run.moves(summits, place) { windows.catch_in(lane, next) }
 
   unfold run.is_move(summits.division(lane), place)
-  unfold distance_of(next, target)
   prove every step in 0..divider.step_count {
     if distance_at(next, target, step) <= 32 * summits.distances[lane] {
       windows.catch_in(lane, next)
@@ -150,28 +138,6 @@ spec fn Run.will_pass(
 
   every k: Lane {
     if @moves(summits, round * lanes.count + k) { near.passes(waiting, k) }
-  }
-}
-
-proof fn round_is_sifted(
-  run: Run,
-  summits: Summits,
-  near: Sieve,
-  waiting: sieve.Prepared,
-  before: [u16; most_rounds + 1],
-  after: [u16; most_rounds + 1],
-  round: Int,
-) {
-  require 0 <= round <= most_rounds, run.has_passed(summits, before, round - 1)
-  require round == 0 or run.will_pass(summits, near, waiting, round - 1)
-  require every earlier in 0..round { after[earlier] == before[earlier] }
-  require every k: Lane { has_bit(after[round], k) or not near.passes(waiting, k) }
-  claim run.has_passed(summits, after, round)
-
-  prove every place in max(round - 1, 0) * lanes.count..round * lanes.count {
-    if run.moves(summits, place) { has_bit(after[round], place % lanes.count) }
-  } by {
-    prove place == (round - 1) * lanes.count + place % lanes.count
   }
 }
 

@@ -25,33 +25,6 @@ spec fn Group.is_in(self, block: Block, seed: u64, done: Int, rounds: Int) -> Bo
   }
 }
 
-proof fn round_is_added(
-  group: Group,
-  before: Block,
-  after: Block,
-  seed: u64,
-  done: Int,
-  round: Int,
-) {
-  require 0 <= round < picks.most_rounds, group.is_in(before, seed, done, round)
-  require every place in 0..round * lanes.count {
-    after.division_at(place) == before.division_at(place)
-  }
-
-  require every k: Lane {
-    after.division_at(round * lanes.count + k) == group.customer(k, seed).division(done + round)
-  }
-
-  claim group.is_in(after, seed, done, round + 1)
-
-  prove every place in round * lanes.count..(round + 1) * lanes.count {
-    after.division_at(place)
-      == group.customer(place % lanes.count, seed).division(done + place / lanes.count)
-  } by {
-    prove place / lanes.count == round and place == round * lanes.count + place % lanes.count
-  }
-}
-
 proof fn block_adds_up(
   chip: Table,
   group: Group,
@@ -71,19 +44,6 @@ proof fn block_adds_up(
   prove every end in 0..rounds * lanes.count + 1 {
     customer.wrong_answers(chip, done + picks.rounds_below(lane, end))
       == customer.wrong_answers(chip, done) + block.wrong_before(chip, lane, end)
-  }
-
-  prove picks.rounds_below(lane, rounds * lanes.count) == rounds
-}
-
-proof fn workload_adds_up(chip: Table, customer: Customer, divisions: [Division]) {
-  require every at, division in divisions { division == customer.division(at) }
-  claim divisions.count(
-    division => divider.divide(chip, division) != divider.long_division(division)
-  ) == customer.wrong_answers(chip, divisions.size)
-
-  if divisions.size > 0 {
-    workload_adds_up(chip, customer, divisions[..divisions.size - 1])
   }
 }
 
@@ -121,24 +81,13 @@ proof fn stray_is_added(
   require every k: Lane { k == lane or after[k] == before[k] }
 
   claim group.has_visited(seed, after, done, place + 1)
-
-  prove every k: Lane {
-    picks.rounds_below(k, place + 1) == picks.rounds_below(k, place) + Int(k == lane)
-  }
-
-  prove picks.rounds_below(lane, place) == place / lanes.count
-  unfold group.customer(lane, seed).suspect_bits(done + place / lanes.count + 1)
 }
 
 proof fn kept_has_no_bits(division: Division, steps: Int) {
   require unsuspected.bands.keep(division), 0 <= steps <= divider.step_count
   claim path_bits(division, steps) == 0
 
-  unfold unsuspected.bands.keep(division)
-  if steps > 0 {
-    kept_has_no_bits(division, steps - 1)
-    prove unsuspected.bands.touches(division.cell_at(steps - 1))
-  }
+  if steps > 0 { kept_has_no_bits(division, steps - 1) }
 }
 
 proof fn kept_visit_nothing(

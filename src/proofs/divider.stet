@@ -32,13 +32,6 @@ proof fn left_over_after(division: Division, step: Int, quotient: Int, digit: Di
     == 4 * (left_over(division, step, quotient) - digit * padded(division.divisor))
 }
 
-proof fn row_holds_remainder(remainder: Remainder) {
-  require remainder.value().abs() <= 6 * one
-  claim remainder.estimate() * (1 << 25)
-    <= remainder.value()
-    < (remainder.estimate() + 2) * (1 << 25)
-}
-
 proof fn designed_digit_is_safe(divisor: Operand, row: Row, value: Int) {
   spec cell = Cell { column: column_of(divisor), row }
 
@@ -56,11 +49,8 @@ pub proof fn path_is_exact(division: Division, step: Int) {
   claim 3 * division.remainder_at(step).abs() <= 8 * padded(division.divisor)
   claim division.remainder_at(step) == left_over(division, step, division.quotient_at(step))
 
-  unfold division.register_at(step)
-  unfold division.quotient_at(step)
   if step > 0 {
     path_is_exact(division, step - 1)
-    row_holds_remainder(division.register_at(step - 1))
     designed_digit_is_safe(
       division.divisor,
       division.row_at(step - 1),
@@ -84,8 +74,6 @@ pub proof fn path_is_in_use(division: Division, step: Int) {
   claim row * (1 << 25) <= division.remainder_at(step) < (row + 2) * (1 << 25)
 
   path_is_exact(division, step)
-  row_holds_remainder(division.register_at(step))
-  designed_digit_is_safe(division.divisor, row, division.remainder_at(step))
 }
 
 // One pass of `divide_visiting`'s loop keeps its invariants.
@@ -116,11 +104,8 @@ proof fn step_on_chip(
     has_run_away(division, step + 1, 4 * quotient + digit)
   }
 
-  unfold division.register_at(step + 1)
-  unfold division.quotient_at(step + 1)
   path_is_exact(division, step)
   path_is_in_use(division, step)
-  designed_digit_is_safe(division.divisor, division.row_at(step), division.remainder_at(step))
   left_over_after(division, step, quotient, digit)
 }
 

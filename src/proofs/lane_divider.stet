@@ -32,13 +32,11 @@ spec fn digit_by_thresholds(column: Column, estimate: i32) -> Digit {
 
 proof fn thresholds_give_design(cell: Cell, estimate: i32) {
   require cell.is_in_use(), estimate >> row_shift == cell.row
-  claim digit_by_thresholds(cell.column, estimate) == cell.designed_digit() by { cases cell.column }
+  claim digit_by_thresholds(cell.column, estimate) == cell.designed_digit()
 }
 
 proof fn starts_on_path(division: Division) {
   claim is_on_path(division, 0, division.dividend << divider.padding, 0)
-
-  unfold division.register_at(0)
 }
 
 proof fn reports_path(division: Division, step: Int, sum: u32, carry: u32) {
@@ -72,9 +70,7 @@ proof fn stays_on_path(division: Division, step: Int, sum: u32, carry: u32, adde
     (majority <<% 3) | (addend & 4),
   )
 
-  reports_path(division, step, sum, carry)
   divider.path_is_in_use(division, step)
   thresholds_give_design(division.cell_at(step), estimate_of(sum, carry))
   adders_agree(sum, carry, division.cell_at(step).designed_digit(), division.divisor)
-  unfold division.register_at(step + 1)
 }

@@ -49,13 +49,9 @@ proof fn byte_is_listed(
 
   ones = set_bits.of[byte]
   prove lists_ones(ones, byte)
-  prove every bit in 0..8 { is_set(rounds, first + bit) == has_bit(byte, bit) }
-  prove every k in 0..byte.count_ones() { after[count + k] == first + ones[k] }
   prove every place in first..first + 8 {
     if is_set(rounds, place) {
       any at in 0..count + byte.count_ones() { after[at] == place }
     }
-  } by {
-    prove has_bit(byte, place - first)
   }
 }

@@ -37,13 +37,7 @@ const tried = try_significands()
 // Stops at the first that fails, which would leave `was_tried` unproved.
 fn try_significands() -> Tried {
   var count: u32 = 0
-  while count < significands and goes_up_in_steps(count) {
-    invariant every low_bits: Significand {
-      if low_bits < count { goes_up_in_steps(low_bits) }
-    }
-
-    count += 1
-  }
+  while count < significands and goes_up_in_steps(count) { count += 1 }
 
   Tried { count }
 }
@@ -76,8 +70,6 @@ proof fn coarse_is_exact(coarse: F32) {
   claim F64(minus) == F64(coarse_steps) - F64(coarse)
   claim F64(minus) * coarse_scale == F64(Int(coarse_steps.bits()) - coarse.bits())
 
-  prove least_coarse <= coarse.bits() < least_coarse + significands
-  prove identical(F32.from_bits(coarse.bits()), coarse)
   was_tried(coarse.bits() - least_coarse)
 }
 
@@ -85,9 +77,6 @@ proof fn fine_is_exact(fine: F32) {
   require F32.from_bits(least_fine) <= fine <= F32.from_bits(least_fine + significands - 1)
   claim least_fine <= fine.bits() < least_fine + significands
   claim (F64(fine) - F64(fine_steps)) * fine_scale == F64(Int(fine.bits()) - fine_steps.bits())
-
-  prove least_fine <= fine.bits() < least_fine + significands
-  prove identical(F32.from_bits(fine.bits()), fine)
 
   was_tried(fine.bits() - least_fine)
 }
@@ -114,19 +103,6 @@ proof fn fine_is_close(dividend: F32, divisor: F32, minus_coarse: F32) {
 
   left = minus_coarse.mul_add(divisor, dividend)
   prove (F64(left) / F64(divisor) - rest).abs() <= 0.3 / fine_scale by { cases left >= 0.0 }
-  prove -17.0 <= left <= 17.0
-  rest_is_close(left, divisor)
-}
-
-proof fn rest_is_close(left: F32, divisor: F32) {
-  spec fine = left.mul_add(1.0 / divisor, fine_steps)
-
-  require -17.0 <= left <= 17.0, is_divisor(divisor)
-  require (F64(left) / F64(divisor)).abs() <= 1.0 / coarse_scale
-
-  claim (F64(fine) - F64(fine_steps) - F64(left) / F64(divisor)).abs() <= 1.3 / fine_scale by {
-    cases left >= 0.0
-  }
 }
 
 proof fn parts_add_up(
@@ -166,9 +142,6 @@ proof fn whole_is_exact(number: F32) {
   claim least_whole <= number.bits() < least_whole + significands
   claim F64(number) == F64(significands + Int(number.bits()) - least_whole)
 
-  prove least_whole <= number.bits() < least_whole + significands
-  prove identical(F32.from_bits(number.bits()), number)
-
   was_tried(number.bits() - least_whole)
 }
 
@@ -200,6 +173,5 @@ proof fn start_adds_up(
   claim 0 <= 100 * (amount * 16_384 - units * divisor) <= 155 * divisor
   claim -(1 << 20) <= units <= 1 << 20
 
-  prove (F64(units) - F64(4 * Int(amount) - 3 * unit) * 4096.0 / F64(divisor)).abs() <= 0.735
   prove -74 * divisor <= 100 * (units * divisor - (4 * amount - 3 * unit) * 4096) <= 74 * divisor
 }

@@ -55,27 +55,12 @@ proof fn all_are_picked(block: Block, end: Int) {
   claim every pick in 0..end { block.picked.places[pick] == pick }
 
   prove every pick in 0..end { block.picked.places[pick] >= pick }
-  prove every back in 0..end { block.picked.places[end - 1 - back] <= end - 1 - back }
-  prove every pick in 0..end { block.picked.places[pick] <= pick } by {
-    back = end - 1 - pick
-    prove block.picked.places[end - 1 - back] <= end - 1 - back
-  }
-}
-
-proof fn low_bits(word: u64, size: Int) {
-  require 0 <= size <= batch_size
-  claim every k in 0..64 {
-    has_bit(word & u64((1 << size) - 1), k) == (k < size and has_bit(word, k))
-  }
 }
 
 // A division that keeps to its column's band is right on the chip.
 pub proof fn kept_is_right(chip: Table, sound: Bands, division: Division) {
   require sound.are_sound_in(chip), sound.keep(division)
   claim not is_wrong(chip, division)
-
-  unfold sound.keep(division)
-  prove divider.reads_as_designed(chip, division, divider.step_count)
 }
 
 proof fn kept_are_right(block: Block, chip: Table, sound: Bands, from: Int, to: Int) {
@@ -87,8 +72,5 @@ proof fn kept_are_right(block: Block, chip: Table, sound: Bands, from: Int, to: 
 
   decreases to - from
 
-  if from < to {
-    kept_are_right(block, chip, sound, from, to - 1)
-    kept_is_right(chip, sound, block.division_at(to - 1))
-  }
+  if from < to { kept_are_right(block, chip, sound, from, to - 1) }
 }

@@ -63,9 +63,6 @@ spec fn Climb.draws_twice_from(self, draws: Int) -> Bool {
 proof fn draws_twice(climb: Climb, draws: Int) {
   require draws >= 0
   claim climb.draws_twice_from(draws)
-
-  lanes.draws_once(climb.seed, climb.number, draws)
-  lanes.draws_once(climb.seed, climb.number, draws + 1)
 }
 
 spec fn distance_at(division: Division, target: Row, step: Int) -> Int {

@@ -57,11 +57,7 @@ proof fn climb_takes_try(run: Run, lane: Lane, place: Size) {
 
   prove picks.rounds_below(lane, place + 1)
     == picks.rounds_below(lane, place) + Int(place % lanes.count == lane)
-  if place % lanes.count == lane {
-    prove picks.rounds_below(lane, place) == place / lanes.count
-    unfold run.is_move(best, place)
-    unfold run.climb(lane).best_after(run.done + place / lanes.count + 1)
-  }
+  if place % lanes.count == lane { prove picks.rounds_below(lane, place) == place / lanes.count }
 }
 
 proof fn climb_stays(run: Run, summit: Division, lane: Lane, from: Int, to: Int) {
@@ -113,8 +109,6 @@ spec fn Pass.has_got_to(self, end: Int, summits: Summits, moved_at: LastMoves, m
 proof fn pass_begins(pass: Pass) {
   require pass.is_ready()
   claim pass.has_got_to(0, pass.summits, pass.moved_at, 0)
-
-  unfold pass.has_got_to(0, pass.summits, pass.moved_at, 0)
 }
 
 // Whether the batch's try k is right about a pending one, unless that lane has moved already.
@@ -160,8 +154,6 @@ proof fn try_is_measured(
   claim pass.is_measured(at + k, moved, batch, k)
 
   unfold pass.has_got_to(end, summits, moved_at, moved)
-  unfold pass.is_measured(at + k, moved, batch, k)
-  unfold pass.run.is_move(summits.division(lane), place)
   nudges_give_try(
     pass.run,
     summits.division(lane),
@@ -169,16 +161,6 @@ proof fn try_is_measured(
     block.dividend_nudges[place],
     block.divisor_nudges[place],
   )
-}
-
-proof fn pick_is_passed(pass: Pass, at: Int, summits: Summits, moved_at: LastMoves, moved: u64) {
-  require 0 <= at < pass.pending.count, pass.has_got_to(at, summits, moved_at, moved)
-  require has_bit(moved, picks.lane_of(pass.pending.places[at]))
-    or not pass.run.moves(pass.summits, pass.pending.places[at])
-  claim pass.has_got_to(at + 1, summits, moved_at, moved)
-
-  unfold pass.has_got_to(at, summits, moved_at, moved)
-  unfold pass.has_got_to(at + 1, summits, moved_at, moved)
 }
 
 // The tries that the batch didn't keep are no moves.
@@ -208,7 +190,6 @@ proof fn picks_are_passed(
     k = to - 1 - at
     picks_are_passed(pass, from, to - 1, summits, moved_at, moved, moved_before, batch, at)
     unfold pass.is_measured(at + k, moved_before, batch, k)
-    pick_is_passed(pass, to - 1, summits, moved_at, moved)
   }
 }
 
@@ -246,14 +227,12 @@ proof fn move_is_made(
 
   claim pass.has_got_to(at + 1, summits, moved_at, moved)
 
-  unfold pass.has_got_to(at, summits_were, moved_at_was, moved_was)
   prove every earlier in pass.moved_at[lane] + 1..place {
     earlier % lanes.count != lane or not pass.run.is_move(summit, earlier)
   }
 
   climb_stays(pass.run, summit, lane, pass.moved_at[lane] + 1, place)
   climb_takes_try(pass.run, lane, place)
-  unfold pass.has_got_to(at + 1, summits, moved_at, moved)
 }
 
 // Whether `list_later_places` has listed the lanes before this one, and this one's first rounds.
@@ -283,31 +262,4 @@ spec fn lists_later_places(
 
 spec fn is_before(place: Int, lane: Int, round: Int) -> Bool {
   place % lanes.count < lane or (place % lanes.count == lane and place < round * lanes.count)
-}
-
-proof fn place_is_listed(
-  before: Picks,
-  after: Picks,
-  moved: u64,
-  moved_at: LastMoves,
-  rounds: Int,
-  lane: Lane,
-  round: Int,
-) {
-  spec place = round * lanes.count + lane
-
-  require 0 <= round < rounds <= most_rounds, has_bit(moved, lane), moved_at[lane] < place
-  require lists_later_places(before, moved, moved_at, rounds, lane, round)
-  require after.count == before.count + 1,
-    after.count <= picks.most_places,
-    after.places[before.count] == place
-  require every at in 0..before.count { after.places[at] == before.places[at] }
-
-  claim lists_later_places(after, moved, moved_at, rounds, lane, round + 1)
-
-  prove every other in 0..picks.most_places {
-    if before.has(other) { after.has(other) }
-  }
-
-  prove after.has(place)
 }

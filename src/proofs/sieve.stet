@@ -56,13 +56,13 @@ proof fn window_has_phases(high: u32, low: u32, step: Int) {
 
   require 0 <= step < 8, low % (1 << 20) == 0
 
-  claim u16.wrap(window(high, low, step) >> 16) == phase(quotient, step) % 65_536 by { cases step }
-  claim u16.wrap(window(high, low, step)) == phase(quotient, step + 8) % 65_536 by { cases step }
+  claim u16.wrap(window(high, low, step) >> 16) == phase(quotient, step) % 65_536
+  claim u16.wrap(window(high, low, step)) == phase(quotient, step + 8) % 65_536
 }
 
 proof fn turns_keep_phase(quotient: Int, other: Int, step: Int) {
   require 0 <= step < divider.step_count, (quotient - other) % (1 << 44) == 0
-  claim (phase(quotient, step) - phase(other, step)) % 65_536 == 0 by { cases step }
+  claim (phase(quotient, step) - phase(other, step)) % 65_536 == 0
 }
 
 // Less `turns` whole turns, the phase is the remainder in units, rounded down, or a little over
@@ -82,8 +82,8 @@ proof fn phase_is_close(
   require remainder == dividend * (1 << (2 * step)) - 4 * turns * divisor
 
   claim remainder * 16_384 < (units + 1) * divisor by { cases step }
-  claim (units - 16) * divisor <= remainder * 16_384 by { cases step }
-  claim step >= 8 or 100 * units * divisor <= 100 * remainder * 16_384 + divisor by { cases step }
+  claim (units - 16) * divisor <= remainder * 16_384
+  claim step >= 8 or 100 * units * divisor <= 100 * remainder * 16_384 + divisor
 }
 
 // `units` is a phase less its slack, and `start` is the window's.
@@ -106,9 +106,7 @@ proof fn is_inside(
 
   if width != 65_536 {
     least = (1 << 19) * (16 + divider.column_of(divisor))
-    prove 100 * width - 157 >= 0
     mul_monotonic(least, divisor, 100 * width - 157)
-    prove (units - start) * divisor < width * divisor
   }
 }
 
@@ -155,7 +153,6 @@ proof fn step_is_caught(
   rounding.start_is_close(i32(low), divisor)
   phase_is_close(quotient, rounding.signed(dividend, sign), divisor, step, turns, remainder)
   prove first * divisor < (units + 1) * divisor
-  prove first <= units
   is_inside(
     divisor,
     remainder,
@@ -191,6 +188,4 @@ proof fn phase_is_caught(
   window_has_phases(high, low, step % 8)
   turns_keep_phase(Int(high) * (1 << 12) + Int(low) / (1 << 20), quotient, step)
   gap_is_small(if step < 8 { u16.wrap(word >> 16) } else { u16.wrap(word) }, start, units)
-  prove up_to_rim(start, width) == min(width, rim + 1 - first)
-  unfold has_phase_within(high, low, start, up_to_rim(start, width))
 }
