@@ -28,12 +28,12 @@ pub type Session {
   pub readonly has_shipped: Bool = false,
 }
 
-pub fn Session.new(seed: u64, scale: Scale = Scale {}) -> Session {
+pub fn Session.new(seed: u64, scale: Scale = Scale {}) -> Session uses nothing {
   var seeds = random.new(seed)
   Session { seed, scale, game: Game(seeds.next()), desk: Desk(seeds.next(), seeds.next()) }
 }
 
-pub fn Session.opening(self) -> Text {
+pub fn Session.opening(self) -> Text uses nothing {
   """
     DIVIDER RECALL, seed {@seed}
 
@@ -47,11 +47,11 @@ pub fn Session.opening(self) -> Text {
     """
 }
 
-pub fn Session.prompt(self) -> Text {
+pub fn Session.prompt(self) -> Text uses nothing {
   "day {@game.day}, {@game.tests_left().with_noun("test", "tests")} left> "
 }
 
-pub fn Session.respond(edit self, line: Str) -> Text {
+pub fn Session.respond(edit self, line: Str) -> Text uses nothing {
   require not @has_shipped
 
   move = moves.parse(line) catch mistake { return "{mistake.message}\n" }
@@ -65,11 +65,11 @@ pub fn Session.respond(edit self, line: Str) -> Text {
 }
 
 // Gets ready for the lines that are expected next. This changes no reply.
-pub fn Session.look_ahead(edit self, lines: [Text]) {
+pub fn Session.look_ahead(edit self, lines: [Text]) uses nothing {
   @desk.look_ahead(lines, @scale.search_effort)
 }
 
-pub fn Session.ship(edit self) -> Text {
+pub fn Session.ship(edit self) -> Text uses nothing {
   @has_shipped = true
   report = chip_reports.ending(@game.ship(@scale.market_size))
   "{report}To try this chip again, start with --seed {@seed}\n"
