@@ -47,26 +47,65 @@ and each needs 2.5 MB.
 - Moves that arrive together, as from a file, have their searches run together.
 
 ## What's proved
-- In any column of the table without a blank, and so everywhere in an intact one, the divider's
-  quotient and remainder are exactly long division's, for all operands.
-- The answer that the reference model works out for a trace is right. Its listed steps are only
-  tested.
-- A bench test passes whenever the divisor's column has no blank left.
-- A bench test is refused exactly when the day's three are used, and no move gives one back or
-  goes beyond day five.
-- A fix is accepted exactly when the notebook has that cell as crossed by a failed test. Keeping
-  the notebook is only tested.
+`stet prove` proves these for all inputs, and leaves no claim to tests. The longer proofs are in
+src/proofs/.
+
+**The divider**
+- In any column of the table without a blank, and so everywhere in an intact one, the quotient and
+  remainder are exactly long division's.
+- A chip gets a division wrong exactly when the division's path on the intact table crosses a blank.
+- A trace has that path's sixteen cells and remainders, and the right answer.
+
+**Every blank can be exposed**
+- Every chip is made with five blanks, in five columns. Each has a stored division that goes wrong
+  until that very cell is fixed, and is right afterward. The build runs all 50 stored divisions, and
+  stops if one misses its cell.
+- The ending has all five, fixed or not, each with a quotient that isn't long division's. That this
+  is the very quotient that the blank gave is only tested.
+
+**The game doesn't mislead you**
+- A bench test fails exactly when it crosses a blank. A pass clears just the open suspects on its
+  path, and a failure implicates just those.
+- At every point in a game, a cell that's called clear isn't blank, and the cells that are called
+  fixed are just the blanks that you fixed.
+- A fix is accepted exactly when its cell is implicated. It says truly whether the cell was blank,
+  and mends no other.
+- Each morning has a tip unless every blank is fixed. It has at most four columns, in order, and
+  exactly one has a blank. Which blank and decoys it prefers is only partly tested.
+- A bench test is refused exactly when the day's three are used, and no move gives one back or goes
+  beyond day five.
+- Each division that a search finds fits your patterns and is in the cell's column, and it comes as
+  near as the search says, first at the step that it says.
+
+**The free tools give nothing away**
+- Take two games that have shown you the same, but have different chips. Every line gets the same
+  reply and prompt in both, and changes neither game, unless it ships or is a test, a fix or a `next`
+  that's granted. That covers `board`, `map`, `search`, `trace`, `help` and every refusal. It says
+  nothing of how long a reply takes. Nor is the seed a secret: replaying it shows you the blanks.
+
+**The recall**
+- The customers who are refunded are just those for whom the shipped chip gets a division wrong, and
+  a mask is counted for just the blanks that shipped. With every blank fixed, there's neither.
+
+**The vector code**
+- The search's climbs, the recall's count and the suspects that the forecast finds for each customer
+  are the same as those of plain versions that run every division on the proved divider.
+- That includes the sieve's float error bounds. The prover doesn't know what number a float's bits
+  stand for, so the build tries all 2^23 significands at each exponent that's read, and the proof
+  uses the result (src/proofs/rounding.stet). That's why `stet` says that `tried` is slow to work
+  out. It takes a second or two, and the game never does it.
 
 ## What's only tested
-- Every blank can be exposed. For each of the 50 suspects, the stored division goes wrong when that
-  cell is blank, and the search reaches the cell. That a chip's blanks are in different columns, so
-  that none hides another, is tested on generated seeds.
-- A blank spoils every division that crosses it, so a cell that's called clear isn't blank.
-- The fab's tips are true, the search reports its results truthfully, and neither a search nor a
-  trace gives a blank away.
-- The search, the recall and the forecast run as vector code. Each is compared with a plain version
-  that runs every division on the proved divider. The refunds and the score are tested too.
-- The same seed and moves replay the same game, whether they arrive together or one at a time, and
-  a search or a recall takes seconds at most.
+- The text. The proofs stop at the values that the reports are given, and begin after a move is
+  parsed. Generated games check that the printed tips, verdicts, fixes and ending agree with the
+  blanks.
+- The search reaches every suspect, ranks its results and lists one for each set of open suspects.
+  Searches that are run ahead give the same replies as those that aren't.
+- A failed test's error starts at the step that reads the blank, and the suspects are seldom visited.
+- What each market's divisions look like, the forecast's totals, the prices and the profit.
+- The same seed and moves replay the same game, whether they arrive together or one at a time. The
+  compiler does check that a session reads no clock, file or other port.
+- A search or a recall takes seconds at most.
 
-Arithmetic and indexes that the compiler couldn't prove safe are checked as the program runs.
+The proofs are about calls that return. Arithmetic and indexes that the compiler couldn't prove safe
+are checked as the program runs.
