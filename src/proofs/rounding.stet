@@ -130,6 +130,15 @@ proof fn parts_add_up(
   claim -2 * divisor <= quotient * divisor - dividend * (1 << 42) <= 2 * divisor
 
   prove (F64(quotient) - F64(dividend) / F64(divisor) * fine_scale).abs() <= 1.8
+
+  // This is a lemma of its own because the proof is slow with the floats above in view.
+  multiplies_out(quotient, dividend, divisor)
+}
+
+proof fn multiplies_out(quotient: Int, dividend: Int, divisor: Operand) {
+  require -0xff_ffff <= dividend <= 0xff_ffff, -(1 << 46) <= quotient <= 1 << 46
+  require (F64(quotient) - F64(dividend) / F64(divisor) * fine_scale).abs() <= 1.8
+  claim -2 * divisor <= quotient * divisor - dividend * (1 << 42) <= 2 * divisor
 }
 
 proof fn parts_are_joined(coarse: u32, fine: u32) {
