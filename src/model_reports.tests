@@ -60,3 +60,14 @@ test "the shortlist has the first six approaches whose open suspects differ" (
 
   expect shortlist(approaches, notes)[..] == expected.first_items(6)
 }
+
+test "a search result that crosses five suspects fits an 80-column terminal" {
+  busy = Division { dividend: 0xea_046c, divisor: 0xd7_ffee }
+  approach = Approach { division: busy, gap: 0, step: 10 }
+  expect search_results(Cell { column: 10, row: 35 }, [approach], Notebook()) == """
+        division         nearest to D0+35  open suspects @step
+     1  EA046C / D7FFEE  hit at step 11    D0-36@4 D0-37@5 D0+34@10 D0+35@11
+                                           D0+33@12
+
+    """
+}
