@@ -172,6 +172,24 @@ test "the game's own messages fit an 80-column terminal" {
   }
 }
 
+// Each crosses all five of its column's suspects, which makes the longest lists.
+const busiest = ["F400FD BFFFFE", "EA046C D7FFEE"]
+
+test "every reply fits an 80-column terminal, whatever is searched for, traced or tested" (
+  seed: u64,
+  typed: List<Typed>,
+  row: cells.Row,
+) {
+  operands = busiest[each(0..busiest.size)]
+  some(:follow(:typed(division))) = moves.parse("trace {operands}") else panic("it's a trace")
+  target = Cell { column: division.column(), row }
+  crafted: List<Text> = ["search {target.name()} {operands}", "trace 1", "test 1", "board"]
+  played = typed.map(move => move.line())
+  for reply in transcript(seed, crafted + played + crafted) {
+    expect reply.lines().all(line => line.size <= 80)
+  }
+}
+
 test "looking ahead changes no reply, whether or not those lines come" (
   seed: u64,
   typed: List<Typed>,
