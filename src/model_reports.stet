@@ -8,6 +8,7 @@ import ./suspects
 import ./words
 
 const most_listed = 6
+const suspects_per_line = 4  // A fifth could pass the 80th column.
 
 pub fn trace(division: Division, notes: Notebook) -> Text {
   path = reference.trace(division)
@@ -82,11 +83,11 @@ pub fn search_results(target: Cell, listed: [Approach], notes: Notebook) -> Text
   for at, approach in listed {
     how_near = if approach.gap == 0 { "hit" } else { "{approach.gap} off" }
     arrival = "{how_near} at step {approach.step + 1}".pad_end(17)
+    start = "{words.right(at + 1, 2)}  {words.operands(approach.division)}  {arrival} "
     open = notes.open_on_path(approach.division)
-    on_path = if open.is_empty() { "none" } else { words.crossings(approach.division, open) }
-    report.add(
-      "{words.right(at + 1, 2)}  {words.operands(approach.division)}  {arrival} {on_path}\n"
-    )
+    lines = open.chunks(suspects_per_line).map(part => words.crossings(approach.division, part))
+    on_path = if open.is_empty() { "none" } else { lines.join("\n" + " ".repeat(start.size)) }
+    report.add("{start}{on_path}\n")
   }
 
   if listed.all(approach => approach.gap > 0) {
