@@ -1,3 +1,6 @@
+import ./divider { Division }
+import ./reference
+
 test "the board shows each suspect's state, and the days whose tips named its column" {
   var notes = Notebook(), forecast = List.filled(suspects.count, 0)
   (forecast[0], forecast[1]) = (247_000, 2_792_500)
@@ -23,4 +26,19 @@ test "the map marks every suspect, and fits an 80-column terminal" {
   expect lines[43 - 20].starts_with("+20 ! = ") and lines[44 - 22].contains("-22 o = ")
   expect lines[44].starts_with("    8 8 9 9") and lines[45].starts_with("    0 8 0 8")
   expect lines.all(line => line.size <= 80)
+}
+
+test "the legend allows for the columns whose suspects are all in the positive half" {
+  (name, dividend, divisor) = each(
+    ("90-24", 0xd3_e5f8, 0x97_ffff),
+    ("98-24", 0x83_50f3, 0x9f_db05),
+    ("A8-28", 0xb4_0000, 0xaf_ffc0),
+  )
+
+  // Each of these cells is reached, and is further out than any suspect in its column.
+  cell = Cell.parse(name) else panic("it's a cell")
+  expect reference.trace(Division { dividend: u32(dividend), divisor: u32(divisor) }).crosses(cell)
+  expect suspects.in_column(cell.column).all(suspect => 0 < suspects.cell(suspect).row < -cell.row)
+  expect map(Notebook()).lines().last()
+    == "Where half a column has suspects, no division is known to get beyond them."
 }
