@@ -1,5 +1,6 @@
 import ./divider { Division }
 import ./reference
+import ./search { Goal, Pattern }
 
 test "the board shows each suspect's state, and the days whose tips named its column" {
   var notes = Notebook(), forecast = List.filled(suspects.count, 0)
@@ -41,4 +42,18 @@ test "the legend allows for the columns whose suspects are all in the positive h
   expect suspects.in_column(cell.column).all(suspect => 0 < suspects.cell(suspect).row < -cell.row)
   expect map(Notebook()).lines().last()
     == "Where half a column has suspects, no division is known to get beyond them."
+}
+
+test "no search gets beyond the suspects in half a column, as the legend says" {
+  set_time_limit(120s)
+  (column, sign) = (each(0..cells.column_count), each(1, -1))
+  heights = suspects.in_column(column).map(suspect => sign * suspects.cell(suspect).row)
+  rim = heights.filter(height => height > 0).max() else return
+
+  // The remainder climbs highest when the divisor is at the top of its column.
+  top = Pattern.parse("{(0x87 + 8 * column).hex(2)}{each("", "FF")}") else panic("it's a pattern")
+  goal = Goal { cell: Cell { column, row: sign * (rim + 1) }, divisor: top }
+  for end in search.approach(goal, 1, effort: 300) {
+    expect reference.trace(end.division).steps.all(step => sign * step.cell.row <= rim)
+  }
 }
