@@ -39,7 +39,7 @@ fn roughly(dollars: Int) -> Text {
 
 const legend = """
   Digits:  . 0   - 1   = 2      Suspects:  ? untested  ! implicated  o ok  F fixed
-  No division is known to reach the cells beyond a column's outermost suspect.
+  Where half a column has suspects, no division is known to get beyond them.
 
   """
 
