@@ -66,6 +66,10 @@ pub fn Game.new(seed: u64) -> Game {
   claim result.day == 1 and result.tests_today == 0 and result.fixes == 0
   claim result.has_true_tip()
 
+  // The tester starts with one tip, and knows nothing else.
+  claim result.tips.size == 1
+  claim every suspect: Suspect { result.notebook.status(suspect) is :untested }
+
   var rng = random.new(seed)
   secret = Chip.make(edit rng)
   customer_seed = rng.next()  // Drawn first, so that no move changes who the customers are.
@@ -87,6 +91,11 @@ pub fn Game.bench_test(edit self, division: Division) -> BenchResult {
   claim if succeeds { @tests_today == old @tests_today + 1 and @day == old @day }
   claim if fails { identical(self, old self) }
 
+  claim if succeeds {
+    result.found == divider.divide(@chip.table(), division)
+      and result.expected == divider.long_division(division)
+  }
+
   // A test never raises a false alarm.
   claim if succeeds and @chip.is_sound_in(division.column()) { result.has_passed() }
 
@@ -101,7 +110,7 @@ pub fn Game.bench_test(edit self, division: Division) -> BenchResult {
     }
   }
 
-  claim identical(@chip, old @chip) and @fixes == old @fixes
+  claim identical(@chip, old @chip) and @fixes == old @fixes and @tips == old @tips
 
   if @tests_left() == 0 { fail Refusal.out_of_tests }
   proof chip.only_a_blank_spoils(@chip, division)
@@ -137,6 +146,20 @@ pub fn Game.fix(edit self, suspect: Suspect) -> Bool {
     }
   }
 
+  // It settles its cell, and the rest of the column if that was blank. It tells nothing more.
+  claim if succeeds {
+    every other: Suspect {
+      is_in_column = suspects.cell(other).column == suspects.cell(suspect).column
+      if other == suspect or (result and is_in_column) {
+        not @notebook.may_be_blank(other)
+      } else {
+        @notebook.status(other) == (old @notebook).status(other)
+      }
+    }
+  }
+
+  claim @day == old @day and @tests_today == old @tests_today and @tips == old @tips
+
   match @notebook.status(suspect) {
     :implicated => {}
     :untested => fail Refusal.no_evidence
@@ -155,6 +178,7 @@ pub fn Game.next_day(edit self) -> Bool {
   claim if result { @day == old @day + 1 and @tests_today == 0 } else { identical(self, old self) }
   claim identical(@chip, old @chip) and @notebook == old @notebook and @fixes == old @fixes
   claim if result { @has_true_tip() }
+  claim @tips.size <= old @tips.size + 1 and @tips.first_items(old @tips.size) == old @tips
 
   if @day == last_day { return false }
   @day += 1
@@ -176,6 +200,7 @@ pub fn Game.ship(self, market_size: Size) -> Launch {
 fn Game.hear_from_fab(edit self) {
   proved require every tip in @tips { tip.day < @day }
   claim @has_true_tip()
+  claim @tips.size <= old @tips.size + 1 and @tips.first_items(old @tips.size) == old @tips
 
   blanks = @chip.blanks()
   fresh = blanks.filter(blank => not @tipped.has(blank))
