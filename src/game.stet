@@ -50,7 +50,9 @@ pub type Game {
 // Today has a tip unless every blank is fixed, and just one of that tip's columns has a blank.
 pub spec fn Game.has_true_tip(self) -> Bool {
   (any tip in @tips { tip.day == @day }) == (any fault in @chip.faults { not fault.is_fixed })
-    and every tip in @tips { tip.day != @day or is_true_of(@chip, tip) }
+    and every tip in @tips {
+      tip.day != @day or (is_true_of(@chip, tip) and hides_its_blank(@chip, @notebook, tip))
+    }
 }
 
 // The columns are in order, so that a column's place doesn't give it away.
@@ -58,6 +60,18 @@ spec fn is_true_of(secret: Chip, tip: Tip) -> Bool {
   tip.columns.size <= 4
     and tip.columns.is_sorted()
     and tip.columns.count(column => not secret.is_sound_in(column)) == 1
+}
+
+// None of its columns can be ruled out already, and it's only short if the decoys have run out.
+spec fn hides_its_blank(secret: Chip, notes: Notebook, tip: Tip) -> Bool {
+  (every column in tip.columns { not notes.is_settled(column) })
+    and tip.columns.size == min(4, 1 + decoys_below(cells.column_count, secret, notes))
+}
+
+spec fn decoys_below(end: Int, secret: Chip, notes: Notebook) -> Int {
+  require 0 <= end <= cells.column_count
+
+  range_list(0, end).count(column => secret.is_sound_in(column) and not notes.is_settled(column))
 }
 
 pub type Refusal = out_of_tests | no_evidence | not_blank
@@ -209,17 +223,26 @@ fn Game.hear_from_fab(edit self) {
   // A column that the tester has settled would fool nobody.
   var decoys = List<Column>()
   for column in 0..cells.column_count {
-    invariant every decoy in decoys { @chip.is_sound_in(decoy) }
+    invariant every decoy in decoys { @chip.is_sound_in(decoy) and not @notebook.is_settled(decoy) }
+
+    invariant decoys.size == decoys_below(column, @chip, @notebook)
 
     is_sound = not suspects.in_column(column).any(suspect => blanks.has(suspect))
+    prove every suspect in suspects.in_column(column) {
+      if @chip.is_blank(suspect) { not @chip.is_sound_in(column) }
+    }
+
+    prove is_sound == @chip.is_sound_in(column)
     if is_sound and not @notebook.is_settled(column) { decoys.push(column) }
   }
 
   var columns = @rng.sample(decoys, decoys_per_tip)
   prove columns.count(column => not @chip.is_sound_in(column)) == 0
   prove @chip.is_blank(blank)
+  prove not @notebook.is_settled(suspects.cell(blank).column)
   columns.push(suspects.cell(blank).column)
   prove columns.count(column => not @chip.is_sound_in(column)) == 1
+  prove hides_its_blank(@chip, @notebook, Tip { day: @day, columns: columns.sorted() })
   @tipped.push(blank)
   @tips.push(Tip { day: @day, columns: columns.sorted() })
 }

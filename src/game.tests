@@ -95,6 +95,47 @@ test "five mornings' tips cover all five blanks" (seed: u64) {
   }
 }
 
+test "a tip is about a new blank while there's one, among as many open decoys as it can have" (
+  seed: u64,
+  is_left_open: [Bool; cells.column_count],
+  days: [List<Action>; 4],
+) {
+  // Fifteen tests would seldom settle so many columns that the decoys run short.
+  var game = Game(seed)
+  for suspect in suspects.all {
+    column = suspects.cell(suspect).column
+    if not is_left_open[column] and not game.blank_columns().has(column) {
+      game.notebook.record_test([suspect], true)
+    }
+  }
+
+  var named = Set.of(game.tips[0].columns.filter(column => game.blank_columns().has(column)))
+  for actions in days {
+    for action in actions {
+      if action is not :rest { game.act(action) }
+    }
+
+    expect game.next_day()
+    blanks = game.blank_columns()
+    if blanks.is_empty() { return }
+    columns = game.tips[game.day - 1].columns
+    open = Set.of(
+      suspects.all
+        .filter(suspect => game.notebook.may_be_blank(suspect))
+        .map(suspect => suspects.cell(suspect).column)
+    )
+    expect Set.of(columns).size == min(4, open.size - blanks.size + 1)
+    expect columns.all(column => open.has(column))
+    [told] = columns.filter(column => blanks.has(column)) else panic("a tip has one blank")
+    expect not named.has(told) or blanks.all(blank => named.has(blank))
+    named.add(told)
+  }
+}
+
+fn Game.blank_columns(self) -> List<Column> {
+  @chip.blanks().map(blank => suspects.cell(blank).column)
+}
+
 test "shipping counts the fixes that were made, and the days to spare" {
   var game = Game(1)
   expect game.next_day()
