@@ -3,7 +3,7 @@
 import random
 import ./board
 import ./customers
-import ./divider { Division }
+import ./divider { Division, Operand }
 import ./game { Tip }
 import ./model_reports
 import ./moves { Choice }
@@ -17,6 +17,9 @@ pub type Desk {
   pub readonly listed: List<Division> = [],
   found_ahead: Deque<(Request, List<Approach>)> = Deque(),
 }
+  claim every (request, ends) in @found_ahead {
+    ends.size > 0 and every end in ends { request.is_answered_by(end) }
+  }
 
 pub fn Desk.new(search_seed: u64, forecast_seed: u64) -> Desk {
   Desk { search_rng: random.new(search_seed), forecast_seed }
@@ -47,6 +50,21 @@ pub fn Desk.show_board(edit self, notes: Notebook, tips: [Tip], market_size: Siz
 }
 
 pub fn Desk.look_for(edit self, goal: Goal, notes: Notebook, effort: Int) -> Text {
+  // Whether or not it was run ahead, a search shows something, and all that it shows is true.
+  claim if fails {
+    every divisor: Operand { not goal.allows_divisor(divisor) }
+  }
+
+  claim before model_reports.search_results(target, shown, _) {
+    target == goal.cell and shown.size > 0 and every end in shown { goal.is_answered_by(end) }
+  }
+
+  claim if succeeds {
+    every division in @listed {
+      goal.dividend.matches(division.dividend) and goal.allows_divisor(division.divisor)
+    }
+  }
+
   seed = @search_rng.next()
   request = Request(goal, seed)
   approaches = if @found_ahead.pop_front() is some((expected, found)) and expected == request {

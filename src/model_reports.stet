@@ -53,6 +53,9 @@ fn strip(cell: Cell) -> Text {
 
 // Keeps the best approach for each set of open suspects, since two with the same set test the same.
 pub fn shortlist(approaches: [Approach], notes: Notebook) -> List<Approach> {
+  claim result.first() == approaches.first()
+  claim every approach in result { approaches.has(approach) }
+
   var listed = List<Approach>(), seen = List<u64>()
   for approach in approaches {
     if listed.size == most_listed { break }

@@ -54,6 +54,17 @@ fn Pattern.in_column(self, column: Column) -> Pattern? {
 
 pub data Goal { cell: Cell, dividend: Pattern = anything, divisor: Pattern = anything }
 
+pub spec fn Goal.allows_divisor(self, divisor: Operand) -> Bool {
+  @divisor.matches(divisor) and divider.column_of(divisor) == @cell.column
+}
+
+// Whether the division fits the patterns and is in the cell's column, and the rest is true of it.
+pub spec fn Goal.is_answered_by(self, end: Approach) -> Bool {
+  @dividend.matches(end.division.dividend)
+    and @allows_divisor(end.division.divisor)
+    and end.is_true_for(@cell.row)
+}
+
 // The goal's pattern for the divisor rules out its cell's column.
 pub type WrongColumn {}
 
@@ -79,6 +90,10 @@ pub spec fn Approach.is_true_for(self, target: Row) -> Bool {
 
 // Returns where each climb ended: the nearest first, and among those the earliest to arrive.
 pub fn approach(goal: Goal, seed: u64, effort: Int = full_effort) -> List<Approach> {
+  claim if succeeds {
+    result.size == climb_count and every end in result { goal.is_answered_by(end) }
+  }
+
   approach_all([Request(goal, seed)], effort)[0]
 }
 
@@ -86,18 +101,27 @@ pub fn approach(goal: Goal, seed: u64, effort: Int = full_effort) -> List<Approa
 pub type Request { aim: Aim, seed: u64 }
 
 pub fn Request.new(goal: Goal, seed: u64) -> Request {
+  claim if fails {
+    every divisor: Operand { not goal.allows_divisor(divisor) }
+  }
+
   claim if succeeds {
     result.aim.cell == goal.cell
       and result.aim.dividend == goal.dividend
       and every divisor: Operand {
-        if result.aim.divisor.matches(divisor) { goal.divisor.matches(divisor) }
+        result.aim.divisor.matches(divisor) == goal.allows_divisor(divisor)
       }
+  }
+
+  claim if succeeds {
+    every end: Approach {
+      if result.is_answered_by(end) { goal.is_answered_by(end) }
+    }
   }
 
   Request { aim: Aim.of_goal(goal), seed }
 }
 
-// Whether the division fits the patterns and is in the cell's column, and the rest is true of it.
 pub spec fn Request.is_answered_by(self, end: Approach) -> Bool {
   opaque
 
@@ -111,7 +135,7 @@ const group_count = climb_count / lanes.count
 pub fn approach_all(requests: [Request], effort: Int) -> List<List<Approach>> {
   claim result.size == requests.size
   claim every at, ends in result {
-    every end in ends { requests[at].is_answered_by(end) }
+    ends.size == climb_count and every end in ends { requests[at].is_answered_by(end) }
   }
 
   groups = parallel.filled_by(requests.size * group_count, at => {
@@ -129,6 +153,7 @@ fn Request.run_group(self, first: u8, effort: Int) -> List<Approach> {
 }
 
 fn ranked(groups: [List<Approach>]) -> List<Approach> {
+  claim result.size == groups.sum(group => group.size)
   claim every end in result {
     any group in groups { group.has(end) }
   }
