@@ -27,6 +27,11 @@ pub type Session {
   desk: Desk,
   pub readonly has_shipped: Bool = false,
 }
+  // Nothing turns the calendar back, or returns a test that was used today.
+  claim every method {
+    @game.day > old @game.day
+      or (@game.day == old @game.day and @game.tests_today >= old @game.tests_today)
+  }
 
 pub fn Session.new(seed: u64, scale: Scale = Scale {}) -> Session uses nothing {
   var seeds = random.new(seed)
@@ -53,6 +58,8 @@ pub fn Session.prompt(self) -> Text uses nothing {
 
 pub fn Session.respond(edit self, line: Str) -> Text uses nothing {
   require not @has_shipped
+  claim if moves.parse(line) returns some(move) { @has_paid_for(move, old self) }
+  claim Game.bench_test.calls.size <= 1 and Game.fix.calls.size <= 1
 
   move = moves.parse(line) catch mistake { return "{mistake.message}\n" }
   @play(move else return "") catch e {

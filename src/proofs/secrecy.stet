@@ -67,3 +67,15 @@ pub fn looking_ahead_tells_nothing(
     identical(first.game, start.game) and identical(second, Session { ..first, game: other, seed })
   )
 }
+
+// A move that tells has its price: a test, a fix's bill, a day or the end of the game. No other
+// move costs anything.
+spec fn Session.has_paid_for(self, move: Move, before: Session) -> Bool {
+  is_granted = before.asks_chip_or_fab(move)
+  is_new_day = is_granted and move is :next
+  tests_used = before.game.tests_today + Int(is_granted and move is :bench(_))
+  @game.tests_today == (if is_new_day { 0 } else { tests_used })
+    and @game.fixes == before.game.fixes + Int(is_granted and move is :fix(_))
+    and @game.day == before.game.day + Int(is_new_day)
+    and @has_shipped == (move is :ship)
+}
