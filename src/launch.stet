@@ -34,6 +34,12 @@ pub fn Launch.new(
       and exposure.wrong_answer.quotient != divider.long_division(exposure.fault.witness).quotient
   }
 
+  // That's the answer that the chip gave before any fix.
+  claim every exposure in result.exposures {
+    unfixed = Table.with_blanks(shipped.faults.map(fault => fault.cell()))
+    exposure.wrong_answer == divider.divide(unfixed, exposure.fault.witness)
+  }
+
   as_made = Table.with_blanks(shipped.faults.map(fault => suspects.cell(fault.suspect)))
   prove every fault in shipped.faults {
     as_made.digit(fault.cell()) == 0
