@@ -1,7 +1,12 @@
 # Notes
 
 ## Open questions
-None. SPEC.md leaves operand width, table design, commands and scoring to the builder.
+- Should a player be able to look up the blanks in a game that's under way? The opening prints the
+  seed, and a second run with that seed and no moves reveals all five. That's a way around rule 4.
+  The game could keep a seed that it picked until the ending, and pick it from more than a million.
+  But then a game that's interrupted couldn't be replayed. SPEC.md asks only for the replay.
+- Should a line have a greatest length? There's none, so a line takes about ten times its size in
+  memory, and input that never ends a line uses it all. A limit would refuse very long comments.
 
 ## What must always hold
 1. With the table intact, every quotient and remainder matches ordinary long division.
@@ -23,8 +28,9 @@ None. SPEC.md leaves operand width, table design, commands and scoring to the bu
   blank that no earlier tip was about, and its decoys are columns that the player hasn't settled.
 - Unused tests don't carry over. A move that's refused costs nothing.
 - Finding a column's blank clears its other suspects. A fix takes effect at once.
-- Repeating a search tries new divisions. It lists up to six, one for each set of open suspects
-  crossed. Searching changes neither the tips nor the customers.
+- Repeating a search tries new divisions, and one that's refused for its column counts as a try.
+  It lists up to six, one for each set of open suspects crossed. Searching changes neither the tips
+  nor the customers.
 - The board's forecast comes from a different sample of customers than the recall does.
 - There are four markets of 1,000 customers, who do 1,000 divisions each. A refund is $2,000 for a
   laboratory, $500 for a shop, $3,000 for a drafting office and $1,000 for a number theorist.

@@ -60,24 +60,28 @@ src/proofs/.
 - Every chip is made with five blanks, in five columns. Each has a stored division that goes wrong
   until that very cell is fixed, and is right afterward. The build runs all 50 stored divisions, and
   stops if one misses its cell.
-- The ending has all five, fixed or not, each with a quotient that isn't long division's. That this
-  is the very quotient that the blank gave is only tested.
+- The ending has all five, fixed or not, each with the answer that the chip gave before any fix,
+  whose quotient isn't long division's.
 
 **The game doesn't mislead you**
-- A bench test fails exactly when it crosses a blank. A pass clears just the open suspects on its
-  path, and a failure implicates just those.
+- A bench test gives the chip's answer and long division's, and fails exactly when it crosses a
+  blank. A pass clears just the open suspects on its path, and a failure implicates just those.
 - At every point in a game, a cell that's called clear isn't blank, and the cells that are called
   fixed are just the blanks that you fixed.
 - A fix is accepted exactly when its cell is implicated. It says truly whether the cell was blank,
-  and mends no other.
-- Each morning has a tip unless every blank is fixed. It has at most four columns, in order, and
-  exactly one has a blank. Which blank and decoys it prefers is only partly tested.
-- A bench test is refused exactly when the day's three are used, and no move gives one back or goes
-  beyond day five.
-- Each division that a search finds fits your patterns and is in the cell's column, and it comes as
-  near as the search says, first at the step that it says.
+  and mends no other. It settles that cell, the rest of its column if it was blank, and no more.
+- Each morning has one tip unless every blank is fixed. Its columns are in order, none is settled,
+  and exactly one has a blank. There are four, unless the decoys have run out. That no decoy is
+  named twice, and that a new blank comes first, is only tested.
+- A bench test of a division is refused exactly when the day's three are used. A line that's granted
+  a test uses one, and a line that's granted a fix is billed for one. Only `next` brings more tests,
+  and never beyond day five.
+- A search is refused only if no divisor in the cell's column fits your pattern. Otherwise it lists
+  at least one division. Each fits your patterns and is in that column, and it comes as near as the
+  search says, first at the step that it says. That holds for searches that are run ahead too.
 
 **The free tools give nothing away**
+- A game begins with one tip, and with every suspect untested.
 - Take two games that have shown you the same, but have different chips. Every line gets the same
   reply and prompt in both, and changes neither game, unless it ships or is a test, a fix or a `next`
   that's granted. That covers `board`, `map`, `search`, `trace`, `help` and every refusal. It says
@@ -98,7 +102,8 @@ src/proofs/.
 ## What's only tested
 - The text. The proofs stop at the values that the reports are given, and begin after a move is
   parsed. Generated games check that the printed tips, verdicts, fixes and ending agree with the
-  blanks.
+  blanks, and that every reply fits 80 columns.
+- That no search gets beyond the suspects in half a column, as the map's legend says.
 - The search reaches every suspect, ranks its results and lists one for each set of open suspects.
   Searches that are run ahead give the same replies as those that aren't.
 - A failed test's error starts at the step that reads the blank, and the suspects are seldom visited.
