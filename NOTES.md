@@ -1,12 +1,7 @@
 # Notes
 
 ## Open questions
-- Should a player be able to look up the blanks in a game that's under way? The opening prints the
-  seed, and a second run with that seed and no moves reveals all five. That's a way around rule 4.
-  The game could keep a seed that it picked until the ending, and pick it from more than a million.
-  But then a game that's interrupted couldn't be replayed. SPEC.md asks only for the replay.
-- Should a line have a greatest length? There's none, so a line takes about ten times its size in
-  memory, and input that never ends a line uses it all. A limit would refuse very long comments.
+None.
 
 ## What must always hold
 1. With the table intact, every quotient and remainder matches ordinary long division.
@@ -20,6 +15,10 @@
    answer.
 6. The same seed and moves replay the same game.
 7. I never wait more than seconds for a search or for the recall.
+8. In a hard game, the bench never runs a division that doesn't fit the day's jig unless I paid to
+   take it off that day, and every blank can still be exposed.
+9. Until I probe it, a hard game's test tells me nothing about the chip except whether it passed.
+10. I pay exactly once for each test that I probe and each jig that I remove.
 
 ## Other rules that a player would notice
 - The suspects are the same 50 cells in every game. Each is visited by fewer than one random
@@ -36,8 +35,21 @@
   laboratory, $500 for a shop, $3,000 for a drafting office and $1,000 for a number theorist.
 - `next` on day five is refused. `quit` and the end of the input both ship the chip.
 - Moves ignore case and anything after `#`. Most can be shortened to their first letter, but `trace`
-  is `r`, and `ship` has to be typed in full.
+  is `r`, and `ship`, `probe` and `unjig` have to be typed in full.
+- A line has no greatest length. Every reply fits 80 columns.
 - Moves that have already arrived, as from a file, are answered in batches of up to 256. The game
   never waits for more input before it answers a whole line.
-- With no `--seed`, the game picks one and prints it. Nothing is saved.
+- With no `--seed`, the game picks one and prints it. Nothing is saved. The opening always has the
+  seed, since looking up the blanks is a solo player's own choice.
 - It exits with 0 after any game, 2 for a bad option, and 1 if it can't read or write.
+- The log has every granted test, oldest first and numbered from 1, with the suspects that it listed
+  at the time.
+- On day D of a hard game, the jig's digits are 128 + (seed + 45 × D) mod 128, in hex. Any other
+  reason to refuse a test comes before the jig's. `trace` takes any division.
+- While the jig is on, only a dividend pattern that's absent or a lone `?` stands for its digits.
+- `unjig` is refused when no tests are left, and otherwise when the jig is already off.
+- A probe prints the ordinary game's report as it was when the test ran, even after a fix. It uses
+  no bench test, and is refused for anything but a failed test's number. A fix needs no probe.
+- An ordinary game answers `unjig`, and `probe` with anything or nothing after it, with "That's only
+  in a hard game." Words after `unjig` or `log` are refused first, in both kinds of game.
+- A hard game's accounts always have lines for probes and jig removals, even if there were none.
