@@ -1,7 +1,7 @@
 // What the real chip did: on the bench, and then in customers' hands.
 import ./chip
 import ./divider { Answer, Division }
-import ./game { BenchResult }
+import ./game { BenchResult, LogEntry }
 import ./launch { Launch }
 import ./suspects
 import ./words
@@ -40,6 +40,18 @@ fn answer_line(label: Str, answer: Answer) -> Text {
 
 fn base_four(number: Int) -> Text {
   number.to_radix(4, divider.step_count).char_list().map(digit => "{digit}").join(" ")
+}
+
+pub fn log(entries: [LogEntry]) -> Text {
+  if entries.is_empty() { return "No tests yet.\n" }
+  var report = ""
+  for at, LogEntry { day, division, has_passed, crossed } in entries {
+    on_path = if crossed.is_empty() { "none" } else { words.crossings(division, crossed) }
+    report.add("{words.right(at + 1, 2)}  day {day}  {if has_passed { "PASS" } else { "FAIL" }}  ")
+    report.add("{words.operands(division)}  {on_path}\n")
+  }
+
+  report
 }
 
 pub fn ending(shipped: Launch) -> Text {

@@ -15,6 +15,9 @@ const decoys_per_tip = 3
 // Exactly one of the columns held a blank on the morning of that day.
 pub data Tip { day: Int, columns: List<Column> }
 
+// A bench test that was granted. `crossed` has the suspects that it listed at the time.
+pub data LogEntry { day: Int, division: Division, has_passed: Bool, crossed: List<Suspect> }
+
 pub type Game {
   chip: Chip,
   rng: random.Rng,
@@ -22,6 +25,7 @@ pub type Game {
   tipped: List<Suspect> = [],
   pub readonly tips: List<Tip> = [],
   pub readonly notebook: Notebook = Notebook(),
+  pub readonly log: List<LogEntry> = [],
   pub readonly day: Int = 1,
   pub readonly tests_today: Int = 0,
   pub readonly fixes: Size = 0,
@@ -135,7 +139,9 @@ pub fn Game.bench_test(edit self, division: Division) -> BenchResult {
   }
 
   @tests_today += 1
-  @notebook.record_test(outcome.crossed, outcome.has_passed())
+  has_passed = outcome.has_passed()
+  @notebook.record_test(outcome.crossed, has_passed)
+  @log.push(LogEntry { day: @day, division, has_passed, crossed: outcome.crossed })
   outcome
 }
 

@@ -1,5 +1,6 @@
 board                list the suspects, their risks and the fab's tips  free
 map                  draw the whole quotient table                      free
+log                  list the bench tests so far                        free
 search CELL [A [B]]  look for divisions A / B that approach a cell      free
 trace N | trace A B  follow a division on the reference model           free
 test N | test A B    run a division on the real chip                    1 test

@@ -13,6 +13,7 @@ pub type Move =
   | fix(Cell)
   | board
   | map
+  | log
   | next
   | ship
   | help
@@ -44,6 +45,7 @@ pub fn parse(line: Str) -> Move? {
     }
     "board" | "b" => alone(:board, rest)
     "map" | "m" => alone(:map, rest)
+    "log" | "l" => alone(:log, rest)
     "next" | "n" => alone(:next, rest)
     "ship" | "quit" => alone(:ship, rest)
     "help" | "h" | "?" => alone(:help, rest)

@@ -22,12 +22,13 @@ test "a search's patterns are optional" {
 test "the other commands" {
   expect parse("fix B8+31") == :fix(corner)
   expect parse("next") == :next and parse("ship") == :ship and parse("?") == :help
+  expect parse(each("log", "l")) == :log
   expect parse(each("", "  ", "# a note")) is none
 }
 
 test "each mistake is named" {
   expect parse("divide") fails :unknown_command
-  expect parse("ship it") fails :extra_words
+  expect parse(each("ship it", "log 1")) fails :extra_words
   expect parse(each("search", "search B8+31 ? ? ?")) fails :bad_search
   expect parse(each("fix", "fix B8+30 B8+31")) fails :bad_fix
   expect parse(each("test", "test x", "test -1", "test 800000 * 800000")) fails :bad_choice

@@ -93,6 +93,7 @@ fn Session.play(edit self, move: Move) -> Text {
     :fix(cell) => @fix(cell)
     :board => @desk.show_board(@game.notebook, @game.tips, @scale.market_size)
     :map => board.map(@game.notebook)
+    :log => chip_reports.log(@game.log)
     :next => if @game.next_day() { @morning() } else { "This is the last day. Type ship.\n" }
     :ship => @ship()
     :help => help

@@ -65,6 +65,7 @@ fn expect_same_free_replies(edit first: Session, edit second: Session, suspect: 
   for line in [
     "board",
     "map",
+    "log",
     "help",
     "search {name}",
     "trace 1",
@@ -143,6 +144,17 @@ test "a listed division is the one that's tested" {
   expect played.prompt() == "day 1, 2 tests left> "
 }
 
+test "the log keeps each granted test, with the suspects that it listed at the time" {
+  spoiled = "test C00000 8FFFFF"
+  replies = transcript(7, ["log", "test 1", spoiled, "fix 88-25", "next", spoiled, "log"])
+  expect replies[1] == "No tests yet.\n"
+  expect replies[7] == """
+     1  day 1  FAIL  C00000 / 8FFFFF  88-25@3
+     2  day 2  PASS  C00000 / 8FFFFF  none
+
+    """
+}
+
 test "the last day ends only by shipping" {
   replies = transcript(1, List.filled(5, "next") + List.filled(4, "test C00000 800000"))
   expect replies[5] == "This is the last day. Type ship.\n"
@@ -183,7 +195,7 @@ test "every reply fits an 80-column terminal, whatever is searched for, traced o
   operands = busiest[each(0..busiest.size)]
   some(:follow(:typed(division))) = moves.parse("trace {operands}") else panic("it's a trace")
   target = Cell { column: division.column(), row }
-  crafted: List<Text> = ["search {target.name()} {operands}", "trace 1", "test 1", "board"]
+  crafted: List<Text> = ["search {target.name()} {operands}", "trace 1", "test 1", "board", "log"]
   played = typed.map(move => move.line())
   for reply in transcript(seed, crafted + played + crafted) {
     expect reply.lines().all(line => line.size <= 80)
