@@ -4,6 +4,7 @@ import ./cells { Column }
 import ./chip { Chip }
 import ./customers
 import ./divider { Answer, Division }
+import ./jigs { Jig, Schedule }
 import ./launch { Launch }
 import ./notebook { Notebook }
 import ./suspects { Suspect }
@@ -23,6 +24,7 @@ pub type Game {
   rng: random.Rng,
   customer_seed: u64,
   tipped: List<Suspect> = [],
+  pub readonly schedule: Schedule?,  // Only a hard game has jigs.
   pub readonly tips: List<Tip> = [],
   pub readonly notebook: Notebook = Notebook(),
   pub readonly log: List<LogEntry> = [],
@@ -78,9 +80,9 @@ spec fn decoys_below(end: Int, secret: Chip, notes: Notebook) -> Int {
   range_list(0, end).count(column => secret.is_sound_in(column) and not notes.is_settled(column))
 }
 
-pub type Refusal = out_of_tests | no_evidence | not_blank
+pub type Refusal = out_of_tests | misfit | no_evidence | not_blank
 
-pub fn Game.new(seed: u64) -> Game {
+pub fn Game.new(seed: u64, schedule: Schedule? = none) -> Game {
   claim result.day == 1 and result.tests_today == 0 and result.fixes == 0
   claim result.has_true_tip()
 
@@ -91,12 +93,17 @@ pub fn Game.new(seed: u64) -> Game {
   var rng = random.new(seed)
   secret = Chip.make(edit rng)
   customer_seed = rng.next()  // Drawn first, so that no move changes who the customers are.
-  var game = Game { chip: secret, rng, customer_seed }
+  var game = Game { chip: secret, rng, customer_seed, schedule }
   game.hear_from_fab()
   game
 }
 
 pub fn Game.tests_left(self) -> Int { tests_per_day - @tests_today }
+
+pub fn Game.is_hard(self) -> Bool { @schedule is not none }
+
+// The jig that's on the bench now.
+pub fn Game.jig(self) -> Jig? { (try @schedule).on_day(@day) }
 
 // `crossed` has the suspects on the division's path that might have been blank before the test.
 pub data BenchResult { found: Answer, expected: Answer, crossed: List<Suspect> }
@@ -104,8 +111,12 @@ pub data BenchResult { found: Answer, expected: Answer, crossed: List<Suspect> }
 pub fn BenchResult.has_passed(self) -> Bool { @found == @expected }
 
 pub fn Game.bench_test(edit self, division: Division) -> BenchResult {
-  claim fails == (old @tests_today == tests_per_day)
-  claim if fails { fails :out_of_tests }
+  spec is_misfit = (old self).jig() is some(jig) and not jigs.fits(division.dividend, jig)
+  claim fails == (old @tests_today == tests_per_day or is_misfit)
+  claim if fails {
+    if old @tests_today == tests_per_day { fails :out_of_tests } else { fails :misfit }
+  }
+
   claim if succeeds { @tests_today == old @tests_today + 1 and @day == old @day }
   claim if fails { identical(self, old self) }
 
@@ -131,6 +142,7 @@ pub fn Game.bench_test(edit self, division: Division) -> BenchResult {
   claim identical(@chip, old @chip) and @fixes == old @fixes and @tips == old @tips
 
   if @tests_left() == 0 { fail Refusal.out_of_tests }
+  if @jig() is some(jig) and not jigs.fits(division.dividend, jig) { fail Refusal.misfit }
   proof chip.only_a_blank_spoils(@chip, division)
   outcome = BenchResult {
     found: divider.divide(@chip.table(), division),

@@ -1,4 +1,4 @@
-// divider-recall [--seed N]
+// divider-recall [--seed N] [--hard]
 //
 // Plays one game, with a move on each line of standard input.
 import cli
@@ -9,6 +9,7 @@ import ./session { Session }
 // Craft rare divisions to expose the blank cells in a divider's table before the chip ships.
 data Options {
   seed: u64?,  // which chip to test. The same seed and moves replay the same game
+  hard: Bool,  // play a hard game, in which a jig limits each day's dividends
 }
 
 Options is cli.Cli { seed as "--seed N" }
@@ -17,8 +18,8 @@ Options is cli.Cli { seed as "--seed N" }
 // for their searches and the wait for their replies.
 const most_at_once = 256
 
-fn play(seed: u64) {
-  var game = Session(seed), input = io.stdin()
+fn play(seed: u64, is_hard: Bool) {
+  var game = Session(seed, is_hard: is_hard), input = io.stdin()
   is_typed = Terminal.is_terminal(:input)
   io.write_stdout("{game.opening()}\n{game.prompt()}")
   while not game.has_shipped {
@@ -57,7 +58,7 @@ fn read_moves(edit input: io.Reader) -> List<Text> {
 
 fn main() -> u8 {
   options = cli.read<Options>("divider-recall") catch e { return cli.report(e) }
-  play(options.seed else u64(Random.below(1_000_000))) catch e {
+  play(options.seed else u64(Random.below(1_000_000)), options.hard) catch e {
     return io.report(1, "divider-recall: {e}")
   }
 

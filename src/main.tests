@@ -9,5 +9,6 @@ test "a bad option is refused before the game starts" with scenarios {
     }
 
     expect run_command("--help").stdout.contains("--seed")
+    expect run_command("--help").stdout.contains("--hard")
   })
 }

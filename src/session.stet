@@ -10,6 +10,7 @@ import ./chip_reports
 import ./customers
 import ./desk { Desk }
 import ./game { Game }
+import ./jigs { Schedule }
 import ./model_reports
 import ./moves { Move }
 import ./search
@@ -33,14 +34,21 @@ pub type Session {
       or (@game.day == old @game.day and @game.tests_today >= old @game.tests_today)
   }
 
-pub fn Session.new(seed: u64, scale: Scale = Scale {}) -> Session uses nothing {
+pub fn Session.new(seed: u64, scale: Scale = Scale {}, is_hard: Bool = false) -> Session
+    uses nothing {
   var seeds = random.new(seed)
-  Session { seed, scale, game: Game(seeds.next()), desk: Desk(seeds.next(), seeds.next()) }
+  schedule: Schedule? = if is_hard { Schedule(seed) } else { none }
+  Session {
+    seed,
+    scale,
+    game: Game(seeds.next(), schedule),
+    desk: Desk(seeds.next(), seeds.next()),
+  }
 }
 
 pub fn Session.opening(self) -> Text uses nothing {
   """
-    DIVIDER RECALL, seed {@seed}
+    DIVIDER RECALL, seed {@seed}{if @game.is_hard() { ", hard" } else { "" }}
 
     The chip ships in {game.last_day} days, and {chip.blank_count} cells of its divider's quotient table are
     blank. They're among {suspects.count} suspects that ordinary divisions seldom visit. You
@@ -53,7 +61,8 @@ pub fn Session.opening(self) -> Text uses nothing {
 }
 
 pub fn Session.prompt(self) -> Text uses nothing {
-  "day {@game.day}, {@game.tests_left().with_noun("test", "tests")} left> "
+  on_bench = if @game.jig() is some(jig) { ", jig {jigs.name(jig)}" } else { "" }
+  "day {@game.day}, {@game.tests_left().with_noun("test", "tests")} left{on_bench}> "
 }
 
 pub fn Session.respond(edit self, line: Str) -> Text uses nothing {
@@ -79,7 +88,7 @@ pub fn Session.look_ahead(edit self, lines: [Text]) uses nothing {
 pub fn Session.ship(edit self) -> Text uses nothing {
   @has_shipped = true
   report = chip_reports.ending(@game.ship(@scale.market_size))
-  "{report}To try this chip again, start with --seed {@seed}\n"
+  "{report}To try this chip again, start with --seed {@seed}{if @game.is_hard() { " --hard" } else { "" }}\n"
 }
 
 fn Session.play(edit self, move: Move) -> Text {
@@ -112,6 +121,11 @@ fn Session.fix(edit self, cell: Cell) -> Text {
 }
 
 fn Session.morning(self) -> Text {
+  jig = @game.jig() else return @todays_tip()
+  "{@todays_tip()}Today's jig takes only dividends that begin {jigs.name(jig)}.\n"
+}
+
+fn Session.todays_tip(self) -> Text {
   tip = @game.tips.first_where(each_tip => each_tip.day == @game.day)
     else return "Day {@game.day}. The fab sees no more blanks.\n"
   names = tip.columns.map(column => cells.column_name(column)).join(" ")
@@ -120,6 +134,7 @@ fn Session.morning(self) -> Text {
 
 table explanation(refusal: game.Refusal) -> Str {
   :out_of_tests => "The bench is booked for the rest of the day."
+  :misfit       => "That dividend doesn't fit the jig."
   :no_evidence  => "The fab wants evidence: a failed bench test that crossed that cell."
   :not_blank    => "You already know that cell isn't blank."
 }

@@ -4,8 +4,8 @@ import ./words
 
 const small = Scale { search_effort: 20, market_size: 1 }
 
-fn transcript(seed: u64, lines: [Text]) -> List<Text> {
-  var played = Session(seed, small), replies = [Session(seed, small).opening()] + List<Text>()
+fn transcript(seed: u64, lines: [Text], is_hard: Bool = false) -> List<Text> {
+  var played = Session(seed, small, is_hard), replies = [played.opening()] + List<Text>()
   for line in lines {
     if not played.has_shipped { replies.push(played.respond(line)) }
   }
@@ -133,6 +133,26 @@ test "a move that's refused costs no test" {
   expect played.respond("fix B8+31").starts_with("The fab wants evidence")
   expect played.respond("") == ""
   expect played.prompt() == "day 1, 3 tests left> "
+}
+
+test "the jig refuses a test for nothing, after any other refusal, and never a trace" {
+  var played = Session(7, small, is_hard: true)
+  expect played.respond("test C00000 8FFFFF") == "That dividend doesn't fit the jig.\n"
+  expect played.respond("trace C00000 8FFFFF").starts_with("C00000 / 8FFFFF on the reference")
+  expect played.prompt() == "day 1, 3 tests left, jig B4> " and played.game.log.is_empty()
+  for _ in 0..3 {
+    expect played.respond("test B40000 800000").starts_with("PASS")
+  }
+
+  expect played.respond("test C00000 8FFFFF") == "The bench is booked for the rest of the day.\n"
+}
+
+test "a hard game has the ordinary game's chip, tips and customers" (seed: u64) {
+  lines: List<Text> = List.filled(4, "next")
+  (ordinary, hard) = (transcript(seed, lines), transcript(seed, lines, is_hard: true))
+  expect hard[0].contains(ordinary[0].cut('\n').1 else panic("the opening has many lines"))
+  for day in 1..=4 { expect hard[day].starts_with("{ordinary[day]}Today's jig") }
+  expect hard[5].cut_text("Sales").0 == ordinary[5].cut_text("Sales").0
 }
 
 test "a listed division is the one that's tested" {

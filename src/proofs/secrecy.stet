@@ -8,6 +8,7 @@ part of session
 fn look_alike(first: Game, second: Game) -> Bool {
   first.notebook == second.notebook
     and first.tips == second.tips
+    and first.schedule == second.schedule
     and first.log == second.log
     and first.day == second.day
     and first.tests_today == second.tests_today
