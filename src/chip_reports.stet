@@ -83,14 +83,20 @@ fn field_report(shipped: Launch) -> Text {
 }
 
 fn accounts(shipped: Launch) -> Text {
-  lines: List<(Text, Int)> = [
+  var lines: List<(Text, Int)> = [
     ("Sales", launch.sales),
     ("{shipped.days_early.with_noun("day", "days")} early", shipped.bonus()),
     (shipped.fixes.with_noun("fix", "fixes"), -shipped.fix_costs()),
+  ]
+  if shipped.extras is some(extras) {
+    lines.push((extras.jig_removals.with_noun("jig removal", "jig removals"), -extras.jig_costs()))
+  }
+
+  lines.append([
     ("Recall: {shipped.missed().with_noun("new mask", "new masks")}", -shipped.mask_costs()),
     ("Recall: refunds", -shipped.refunds()),
     ("Profit", shipped.profit()),
-  ]
+  ])
   lines
     .map(((label, amount)) => "{label.pad_end(24)}{words.dollars(amount).pad_start(12)}\n")
     .join("")

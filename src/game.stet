@@ -5,7 +5,7 @@ import ./chip { Chip }
 import ./customers
 import ./divider { Answer, Division }
 import ./jigs { Jig, Schedule }
-import ./launch { Launch }
+import ./launch { Extras, Launch }
 import ./notebook { Notebook }
 import ./suspects { Suspect }
 
@@ -31,6 +31,7 @@ pub type Game {
   pub readonly day: Int = 1,
   pub readonly tests_today: Int = 0,
   pub readonly fixes: Size = 0,
+  pub readonly unjigged_days: List<Int> = [],  // Each is billed.
 }
   claim 1 <= @day <= last_day
   claim 0 <= @tests_today <= tests_per_day
@@ -80,7 +81,7 @@ spec fn decoys_below(end: Int, secret: Chip, notes: Notebook) -> Int {
   range_list(0, end).count(column => secret.is_sound_in(column) and not notes.is_settled(column))
 }
 
-pub type Refusal = out_of_tests | misfit | no_evidence | not_blank
+pub type Refusal = out_of_tests | misfit | no_evidence | not_blank | not_hard | already_off
 
 pub fn Game.new(seed: u64, schedule: Schedule? = none) -> Game {
   claim result.day == 1 and result.tests_today == 0 and result.fixes == 0
@@ -103,7 +104,18 @@ pub fn Game.tests_left(self) -> Int { tests_per_day - @tests_today }
 pub fn Game.is_hard(self) -> Bool { @schedule is not none }
 
 // The jig that's on the bench now.
-pub fn Game.jig(self) -> Jig? { (try @schedule).on_day(@day) }
+pub fn Game.jig(self) -> Jig? {
+  if @unjigged_days.has(@day) { return none }
+  (try @schedule).on_day(@day)
+}
+
+// Takes the jig off until morning.
+pub fn Game.unjig(edit self) {
+  if not @is_hard() { fail Refusal.not_hard }
+  if @tests_left() == 0 { fail Refusal.out_of_tests }
+  if @jig() is none { fail Refusal.already_off }
+  @unjigged_days.push(@day)
+}
 
 // `crossed` has the suspects on the division's path that might have been blank before the test.
 pub data BenchResult { found: Answer, expected: Answer, crossed: List<Suspect> }
@@ -225,7 +237,8 @@ pub fn Game.ship(self, market_size: Size) -> Launch {
   claim result.is_fair_to(@chip, @customer_seed, market_size)
   claim result.exposures.map(exposure => exposure.fault) == @chip.faults
 
-  Launch(@chip, last_day - @day, @fixes, @customer_seed, market_size)
+  extras: Extras? = if @is_hard() { Extras { jig_removals: @unjigged_days.size } } else { none }
+  Launch(@chip, last_day - @day, @fixes, @customer_seed, market_size, extras)
 }
 
 // Each morning's tip is about a blank that no tip has pointed to, while there's such a one left.

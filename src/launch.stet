@@ -9,12 +9,24 @@ import ./suspects
 pub const sales = 10_000_000
 pub const early_bonus = 200_000  // for each day
 pub const fix_price = 100_000
+pub const jig_removal_price = 150_000
 pub const mask_price = 500_000  // for each blank that shipped
 
 // What the fault's witness gave while the cell was blank.
 pub data Exposure { fault: Fault, wrong_answer: Answer }
 
-pub data Launch { exposures: List<Exposure>, outcomes: List<Outcome>, days_early: Int, fixes: Int }
+// What a tester can buy only in a hard game.
+pub data Extras { jig_removals: Int }
+
+pub fn Extras.jig_costs(self) -> Int { @jig_removals * jig_removal_price }
+
+pub data Launch {
+  exposures: List<Exposure>,
+  outcomes: List<Outcome>,
+  days_early: Int,
+  fixes: Int,
+  extras: Extras?,
+}
 
 pub fn Launch.new(
   shipped: Chip,
@@ -22,9 +34,10 @@ pub fn Launch.new(
   fixes: Int,
   seed: u64,
   market_size: Size,
+  extras: Extras? = none,
 ) -> Launch {
   require market_size <= customers.full_size
-  claim result.days_early == days_early and result.fixes == fixes
+  claim result.days_early == days_early and result.fixes == fixes and result.extras == extras
   claim result.is_fair_to(shipped, seed, market_size)
 
   // Every blank is revealed, fixed or not, with a quotient that really is wrong.
@@ -62,6 +75,7 @@ pub fn Launch.new(
     outcomes: customers.simulate(shipped.table(), seed, market_size),
     days_early,
     fixes,
+    extras,
   }
 }
 
@@ -86,4 +100,11 @@ pub fn Launch.fix_costs(self) -> Int { @fixes * fix_price }
 
 pub fn Launch.mask_costs(self) -> Int { @missed() * mask_price }
 
-pub fn Launch.profit(self) -> Int { sales + @bonus() - @fix_costs() - @mask_costs() - @refunds() }
+fn Launch.extra_costs(self) -> Int {
+  extras = @extras else return 0
+  extras.jig_costs()
+}
+
+pub fn Launch.profit(self) -> Int {
+  sales + @bonus() - @fix_costs() - @extra_costs() - @mask_costs() - @refunds()
+}

@@ -34,3 +34,8 @@ test "missed blanks cost a mask each, and the customers' refunds" {
   expect ending.missed() == 4 and ending.refunds() > 0
   expect ending.profit() == 10_000_000 - 100_000 - 2_000_000 - ending.refunds()
 }
+
+test "a hard game's extras come out of the profit" {
+  ending = Launch(chip_with_fixes(1, [true; 5]), 0, 5, 1, 1, Extras { jig_removals: 2 })
+  expect ending.profit() == 10_000_000 - 500_000 - 300_000
+}

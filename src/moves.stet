@@ -11,6 +11,7 @@ pub type Move =
   | follow(Choice)
   | bench(Choice)
   | fix(Cell)
+  | unjig
   | board
   | map
   | log
@@ -43,6 +44,7 @@ pub fn parse(line: Str) -> Move? {
       [name] = rest else fail Mistake.bad_fix
       :fix(cell(name))
     }
+    "unjig" => alone(:unjig, rest)
     "board" | "b" => alone(:board, rest)
     "map" | "m" => alone(:map, rest)
     "log" | "l" => alone(:log, rest)

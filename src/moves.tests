@@ -27,8 +27,8 @@ test "the other commands" {
 }
 
 test "each mistake is named" {
-  expect parse("divide") fails :unknown_command
-  expect parse(each("ship it", "log 1")) fails :extra_words
+  expect parse(each("divide", "u")) fails :unknown_command
+  expect parse(each("ship it", "log 1", "unjig now")) fails :extra_words
   expect parse(each("search", "search B8+31 ? ? ?")) fails :bad_search
   expect parse(each("fix", "fix B8+30 B8+31")) fails :bad_fix
   expect parse(each("test", "test x", "test -1", "test 800000 * 800000")) fails :bad_choice

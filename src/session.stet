@@ -100,6 +100,10 @@ fn Session.play(edit self, move: Move) -> Text {
       chip_reports.bench(division, @game.bench_test(division))
     }
     :fix(cell) => @fix(cell)
+    :unjig => {
+      @game.unjig()
+      "The jig is off for the rest of the day.\n"
+    }
     :board => @desk.show_board(@game.notebook, @game.tips, @scale.market_size)
     :map => board.map(@game.notebook)
     :log => chip_reports.log(@game.log)
@@ -137,4 +141,6 @@ table explanation(refusal: game.Refusal) -> Str {
   :misfit       => "That dividend doesn't fit the jig."
   :no_evidence  => "The fab wants evidence: a failed bench test that crossed that cell."
   :not_blank    => "You already know that cell isn't blank."
+  :not_hard     => "That's only in a hard game."
+  :already_off  => "The jig is already off."
 }

@@ -147,6 +147,26 @@ test "the jig refuses a test for nothing, after any other refusal, and never a t
   expect played.respond("test C00000 8FFFFF") == "The bench is booked for the rest of the day.\n"
 }
 
+test "unjig takes the jig off until morning, and is billed once for each day" {
+  var played = Session(7, small, is_hard: true)
+  expect played.respond("unjig") == "The jig is off for the rest of the day.\n"
+  expect played.respond("unjig") == "The jig is already off.\n"
+  expect played.prompt() == "day 1, 3 tests left> "
+  for _ in 0..3 {
+    expect played.respond("test C00000 800000").starts_with("PASS")
+  }
+
+  expect played.respond("unjig") == "The bench is booked for the rest of the day.\n"
+  _ = played.respond("next")
+  expect played.respond("test C00000 800000") == "That dividend doesn't fit the jig.\n"
+  expect played.ship().lines().has("1 jig removal              -$150,000")
+}
+
+test "an ordinary game has none of a hard game's moves or bills" {
+  replies = transcript(7, ["unjig"])
+  expect replies[1] == "That's only in a hard game.\n" and not replies[2].contains("jig")
+}
+
 test "a hard game has the ordinary game's chip, tips and customers" (seed: u64) {
   lines: List<Text> = List.filled(4, "next")
   (ordinary, hard) = (transcript(seed, lines), transcript(seed, lines, is_hard: true))

@@ -13,6 +13,7 @@ fn look_alike(first: Game, second: Game) -> Bool {
     and first.day == second.day
     and first.tests_today == second.tests_today
     and first.fixes == second.fixes
+    and first.unjigged_days == second.unjigged_days
 }
 
 // These are the only moves that may tell: a test, a fix or a new day that's granted, and shipping.
