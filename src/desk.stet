@@ -5,6 +5,7 @@ import ./board
 import ./customers
 import ./divider { Division, Operand }
 import ./game { Tip }
+import ./jigs { Jig }
 import ./model_reports
 import ./moves { Choice }
 import ./notebook { Notebook }
@@ -26,12 +27,24 @@ pub fn Desk.new(search_seed: u64, forecast_seed: u64) -> Desk {
 }
 
 // Runs together the searches among the lines that are expected next. A search depends only on its
-// line and on how many came before it. This changes no reply, even if other lines come instead.
-pub fn Desk.look_ahead(edit self, lines: [Text], effort: Int) {
-  var seeds = copy @search_rng, requests = List<Request>()
+// line, the jig and how many came before it. This changes no reply, even if other lines come
+// instead, or an `unjig` turns out to be refused.
+pub fn Desk.look_ahead(
+  edit self,
+  lines: [Text],
+  effort: Int,
+  jig_now: Jig? = none,
+  later_jigs: [Jig] = [],
+) {
+  var seeds = copy @search_rng, requests = List<Request>(), jig = jig_now, nights = 0
   for line in lines {
-    match moves.parse(line) catch _ { continue } {
+    match moves.parse(line, jig) catch _ { continue } {
       some(:look_for(goal)) => requests.push(Request(goal, seeds.next()) catch _ { continue })
+      some(:unjig) => jig = none
+      some(:next) if nights < later_jigs.size => {
+        jig = later_jigs[nights]
+        nights += 1
+      }
       some(:ship) => break
       else => {}
     }

@@ -15,3 +15,13 @@ test "looking ahead runs just the searches that will be asked for" {
   expect reply == unprepared.look_for(goal, Notebook(), 20)
   expect reply != idle.look_for(goal, Notebook(), 0)
 }
+
+test "looking ahead expects each search under the jig that will be on by then" {
+  var hard = Desk(1, 2), typed_out = Desk(1, 2)
+  aim = "search 80+20"
+  hard.look_ahead([aim, "unjig", aim, "next", aim, "next", aim, "next", aim], 20, 0xb4, [
+    0xe1, 0x8e,
+  ])
+  typed_out.look_ahead(["B4", "?", "E1", "8E", "8E"].map(digits => "{aim} {digits}"), 20)
+  expect hard.found_ahead.size == 5 and hard.found_ahead == typed_out.found_ahead
+}

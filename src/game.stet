@@ -109,6 +109,12 @@ pub fn Game.jig(self) -> Jig? {
   (try @schedule).on_day(@day)
 }
 
+// The jig for each morning that's still to come.
+pub fn Game.later_jigs(self) -> List<Jig> {
+  schedule = @schedule else return []
+  List.filled_by(last_day - @day, nights => schedule.on_day(@day + 1 + nights))
+}
+
 // Takes the jig off until morning.
 pub fn Game.unjig(edit self) {
   if not @is_hard() { fail Refusal.not_hard }

@@ -1,6 +1,7 @@
 // What the player types.
 import ./cells { Cell }
 import ./divider { Division, Operand }
+import ./jigs { Jig }
 import ./search { Goal, Pattern }
 
 // A division is either typed out, or picked by its number in the last search's list.
@@ -30,14 +31,14 @@ pub table Mistake | message: Str {
   bad_pattern     | "A pattern is up to six hex digits or ?s, and begins with 8 to F or a ?."
 }
 
-// Returns none for a line that has only spaces, or a comment after #.
-pub fn parse(line: Str) -> Move? {
+// Returns none for a line that has only spaces, or a comment after #. `jig` is the one that's on.
+pub fn parse(line: Str, jig: Jig? = none) -> Move? {
   lowered = line.cut('#').0.lower_ascii()
   words = lowered.words().list()
   command = try words.first()
   rest = words[1..]
   match command {
-    "search" | "s" => :look_for(goal(rest))
+    "search" | "s" => :look_for(goal(rest, jig))
     "trace" | "r" => :follow(choice(rest))
     "test" | "t" => :bench(choice(rest))
     "fix" | "f" => {
@@ -60,13 +61,13 @@ fn alone(move: Move, rest: [Str]) -> Move {
   move
 }
 
-fn goal(words: [Str]) -> Goal {
+fn goal(words: [Str], jig: Jig?) -> Goal {
   match words {
-    [name] => Goal { cell: cell(name) }
-    [name, dividend] => Goal { cell: cell(name), dividend: pattern(dividend) }
+    [name] => Goal { cell: cell(name), dividend: dividend_pattern("?", jig) }
+    [name, dividend] => Goal { cell: cell(name), dividend: dividend_pattern(dividend, jig) }
     [name, dividend, divisor] => Goal {
       cell: cell(name),
-      dividend: pattern(dividend),
+      dividend: dividend_pattern(dividend, jig),
       divisor: pattern(divisor),
     }
     else => fail Mistake.bad_search
@@ -85,6 +86,11 @@ fn choice(words: [Str]) -> Choice {
 fn cell(word: Str) -> Cell { Cell.parse(word) else fail Mistake.bad_cell }
 
 fn pattern(word: Str) -> Pattern { Pattern.parse(word) else fail Mistake.bad_pattern }
+
+// Only a lone ? stands for the jig's digits, so that ?? can still search every dividend.
+fn dividend_pattern(word: Str, jig: Jig?) -> Pattern {
+  if word == "?" and jig is some(digits) { pattern(jigs.name(digits)) } else { pattern(word) }
+}
 
 fn operand(word: Str) -> Operand {
   Operand.of(word.parse_digits(16) else fail Mistake.bad_operand) else fail Mistake.bad_operand

@@ -19,6 +19,20 @@ test "a search's patterns are optional" {
   expect parse("s B8+31 ? BFFF") == :look_for(Goal { cell: corner, divisor: narrow })
 }
 
+test "the jig's digits stand in for a dividend pattern that's absent or a lone ?" {
+  for (typed, meant) in [
+    ("", "B4"),
+    ("?", "B4"),
+    ("? BFF", "B4 BFF"),
+    ("? ?", "B4 ?"),
+    ("??", "?"),
+    ("?3", "?3"),
+    ("C ?", "C ?"),
+  ] {
+    expect parse("search B8+31 {typed}", 0xb4) == parse("search B8+31 {meant}")
+  }
+}
+
 test "the other commands" {
   expect parse("fix B8+31") == :fix(corner)
   expect parse("next") == :next and parse("ship") == :ship and parse("?") == :help

@@ -67,10 +67,10 @@ pub fn Session.prompt(self) -> Text uses nothing {
 
 pub fn Session.respond(edit self, line: Str) -> Text uses nothing {
   require not @has_shipped
-  claim if moves.parse(line) returns some(move) { @has_paid_for(move, old self) }
+  claim if moves.parse(line, (old @game).jig()) returns some(move) { @has_paid_for(move, old self) }
   claim Game.bench_test.calls.size <= 1 and Game.fix.calls.size <= 1
 
-  move = moves.parse(line) catch mistake { return "{mistake.message}\n" }
+  move = moves.parse(line, @game.jig()) catch mistake { return "{mistake.message}\n" }
   @play(move else return "") catch e {
     match e {
       game.Refusal(refusal) => "{explanation(refusal)}\n"
@@ -82,7 +82,7 @@ pub fn Session.respond(edit self, line: Str) -> Text uses nothing {
 
 // Gets ready for the lines that are expected next. This changes no reply.
 pub fn Session.look_ahead(edit self, lines: [Text]) uses nothing {
-  @desk.look_ahead(lines, @scale.search_effort)
+  @desk.look_ahead(lines, @scale.search_effort, @game.jig(), @game.later_jigs())
 }
 
 pub fn Session.ship(edit self) -> Text uses nothing {

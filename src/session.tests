@@ -20,6 +20,7 @@ type Typed =
   | probe(Suspect)
   | follow(Division)
   | fix(Suspect)
+  | unjig
   | next
   | other(Text)
 
@@ -30,6 +31,7 @@ fn Typed.line(self) -> Text {
     :probe(suspect) => "test {words.operands(suspects.witness(suspect))}"
     :follow(division) => "trace {words.operands(division)}"
     :fix(suspect) => "fix {suspects.cell(suspect).name()}"
+    :unjig => "unjig"
     :next => "next"
     :other(text) => text
   }
@@ -246,10 +248,11 @@ test "looking ahead changes no reply, whether or not those lines come" (
   seed: u64,
   typed: List<Typed>,
   other: List<Typed>,
+  is_hard: Bool,
 ) {
   lines =
     ["search 80+20", "search B8+31 ? C", "search", "search 80+20"] + typed.map(move => move.line())
-  var plain = Session(seed, small), foreseeing = copy plain, misled = copy plain
+  var plain = Session(seed, small, is_hard), foreseeing = copy plain, misled = copy plain
   foreseeing.look_ahead(lines)
   misled.look_ahead(other.map(move => move.line()) + lines)
   for line in lines {
@@ -257,6 +260,14 @@ test "looking ahead changes no reply, whether or not those lines come" (
     reply = plain.respond(line)
     expect foreseeing.respond(line) == reply and misled.respond(line) == reply
   }
+}
+
+test "a search keeps to the jig after an unjig that's refused, even if it was run ahead" {
+  lines: List<Text> = ["t B40000 800000", "t B40000 800000", "t B40000 800000", "unjig", "s 80+20"]
+  var played = Session(7, small, is_hard: true)
+  played.look_ahead(lines)
+  for line in lines { _ = played.respond(line) }
+  expect played.respond("trace 1").starts_with("B4")
 }
 
 test "the forecast is the same whenever the board is first asked for" {
