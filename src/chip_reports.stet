@@ -3,7 +3,7 @@ import ./chip
 import ./divider { Answer, Division }
 import ./game { BenchResult, LogEntry }
 import ./launch { Launch }
-import ./suspects
+import ./suspects { Suspect }
 import ./words
 
 pub fn bench(division: Division, outcome: BenchResult) -> Text {
@@ -30,6 +30,16 @@ pub fn bench(division: Division, outcome: BenchResult) -> Text {
     {"step".pad_end(29)} 1       5       9       13
     One of these is blank. Fix the one that was read where the error starts:
       {on_path}
+
+    """
+}
+
+// A hard game's report of a failed test. It isn't given the chip's answer.
+pub fn unprobed_failure(number: Int, division: Division, crossed: [Suspect]) -> Text {
+  """
+    FAIL  {words.operands(division)}
+    One of these is blank. To see where the error starts, type probe {number}:
+      {words.crossings(division, crossed)}
 
     """
 }
@@ -89,6 +99,7 @@ fn accounts(shipped: Launch) -> Text {
     (shipped.fixes.with_noun("fix", "fixes"), -shipped.fix_costs()),
   ]
   if shipped.extras is some(extras) {
+    lines.push((extras.probes.with_noun("probe", "probes"), -extras.probe_costs()))
     lines.push((extras.jig_removals.with_noun("jig removal", "jig removals"), -extras.jig_costs()))
   }
 

@@ -3,7 +3,6 @@ import ./cells { Table }
 import ./customers { Outcome }
 import ./game { Game }
 import ./reference
-import ./suspects { Suspect }
 
 const famous = Division { dividend: 0x80_0bf6, divisor: 0xbf_fffc }
 

@@ -24,6 +24,7 @@ pub type Game {
   rng: random.Rng,
   customer_seed: u64,
   tipped: List<Suspect> = [],
+  results: List<BenchResult> = [],   // The log's tests in full, with the chip's answers.
   pub readonly schedule: Schedule?,  // Only a hard game has jigs.
   pub readonly tips: List<Tip> = [],
   pub readonly notebook: Notebook = Notebook(),
@@ -32,6 +33,7 @@ pub type Game {
   pub readonly tests_today: Int = 0,
   pub readonly fixes: Size = 0,
   pub readonly unjigged_days: List<Int> = [],  // Each is billed.
+  pub readonly probed: List<Size> = [],        // So is each of these positions in the log.
 }
   claim 1 <= @day <= last_day
   claim 0 <= @tests_today <= tests_per_day
@@ -81,7 +83,14 @@ spec fn decoys_below(end: Int, secret: Chip, notes: Notebook) -> Int {
   range_list(0, end).count(column => secret.is_sound_in(column) and not notes.is_settled(column))
 }
 
-pub type Refusal = out_of_tests | misfit | no_evidence | not_blank | not_hard | already_off
+pub type Refusal =
+  | out_of_tests
+  | misfit
+  | no_evidence
+  | not_blank
+  | not_hard
+  | already_off
+  | no_such_failure
 
 pub fn Game.new(seed: u64, schedule: Schedule? = none) -> Game {
   claim result.day == 1 and result.tests_today == 0 and result.fixes == 0
@@ -172,7 +181,24 @@ pub fn Game.bench_test(edit self, division: Division) -> BenchResult {
   has_passed = outcome.has_passed()
   @notebook.record_test(outcome.crossed, has_passed)
   @log.push(LogEntry { day: @day, division, has_passed, crossed: outcome.crossed })
+  @results.push(outcome)
   outcome
+}
+
+// The position in the log of the test with this number, if there's one and it failed.
+pub fn Game.find_failure(self, number: u64?) -> Size? {
+  wanted = try number
+  if not 1 <= wanted <= @log.size { return none }
+  at = Int(wanted) - 1
+  if @log[at].has_passed { none } else { at }
+}
+
+// Gives a failed test in full, as it was when it ran.
+pub fn Game.probe(edit self, number: u64?) -> (Division, BenchResult) {
+  if not @is_hard() { fail Refusal.not_hard }
+  at = @find_failure(number) else fail Refusal.no_such_failure
+  @probed.push_unique(at)
+  (@log[at].division, @results[at])
 }
 
 // Has the fab rewrite one cell, and returns whether it was blank. Either way it's paid for.
@@ -243,7 +269,12 @@ pub fn Game.ship(self, market_size: Size) -> Launch {
   claim result.is_fair_to(@chip, @customer_seed, market_size)
   claim result.exposures.map(exposure => exposure.fault) == @chip.faults
 
-  extras: Extras? = if @is_hard() { Extras { jig_removals: @unjigged_days.size } } else { none }
+  extras: Extras? = if @is_hard() {
+    Extras { probes: @probed.size, jig_removals: @unjigged_days.size }
+  } else {
+    none
+  }
+
   Launch(@chip, last_day - @day, @fixes, @customer_seed, market_size, extras)
 }
 

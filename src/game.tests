@@ -23,10 +23,10 @@ test "a blank can be fixed once a test has failed on it, and only once" (seed: u
   expect game.notebook.fixed_count() == 1 and game.fixes == 1
 }
 
-test "a pass clears the suspects that it crossed, and no others" (seed: u64, probed: Suspect) {
+test "a pass clears the suspects that it crossed, and no others" (seed: u64, checked: Suspect) {
   var game = Game(seed)
-  outcome = game.bench_test(suspects.witness(probed))
-  expect outcome.crossed.has(probed)
+  outcome = game.bench_test(suspects.witness(checked))
+  expect outcome.crossed.has(checked)
   for suspect in suspects.all {
     expect game.notebook.status(suspect)
       == if not outcome.crossed.has(suspect) {
@@ -39,10 +39,14 @@ test "a pass clears the suspects that it crossed, and no others" (seed: u64, pro
   }
 }
 
-// Probing a suspect tests its witness, and then tries to fix some of what that crossed.
-type Action = probe(Suspect, to_fix: u8) | probe_fault(u8, to_fix: u8) | divide(Division) | rest
+// Checking a suspect tests its witness, and then tries to fix some of what that crossed.
+type Action =
+  | check_suspect(Suspect, to_fix: u8)
+  | check_fault(u8, to_fix: u8)
+  | divide(Division)
+  | rest
 
-fn Game.probe(edit self, division: Division, to_fix: u8) {
+fn Game.test_and_fix(edit self, division: Division, to_fix: u8) {
   outcome = @bench_test(division) catch _ { return }
   for at, suspect in outcome.crossed {
     if ((to_fix >> (at % 8)) & 1) == 1 {
@@ -53,9 +57,9 @@ fn Game.probe(edit self, division: Division, to_fix: u8) {
 
 fn Game.act(edit self, action: Action) {
   match action {
-    :probe(suspect, to_fix) => @probe(suspects.witness(suspect), to_fix)
-    :probe_fault(which, to_fix) => @probe(@chip.faults[which % 5].witness, to_fix)
-    :divide(division) => @probe(division, 0)
+    :check_suspect(suspect, to_fix) => @test_and_fix(suspects.witness(suspect), to_fix)
+    :check_fault(which, to_fix) => @test_and_fix(@chip.faults[which % 5].witness, to_fix)
+    :divide(division) => @test_and_fix(division, 0)
     :rest => _ = @next_day()
   }
 }

@@ -9,6 +9,7 @@ import ./suspects
 pub const sales = 10_000_000
 pub const early_bonus = 200_000  // for each day
 pub const fix_price = 100_000
+pub const probe_price = 75_000
 pub const jig_removal_price = 150_000
 pub const mask_price = 500_000  // for each blank that shipped
 
@@ -16,7 +17,9 @@ pub const mask_price = 500_000  // for each blank that shipped
 pub data Exposure { fault: Fault, wrong_answer: Answer }
 
 // What a tester can buy only in a hard game.
-pub data Extras { jig_removals: Int }
+pub data Extras { probes: Int, jig_removals: Int }
+
+pub fn Extras.probe_costs(self) -> Int { @probes * probe_price }
 
 pub fn Extras.jig_costs(self) -> Int { @jig_removals * jig_removal_price }
 
@@ -102,7 +105,7 @@ pub fn Launch.mask_costs(self) -> Int { @missed() * mask_price }
 
 fn Launch.extra_costs(self) -> Int {
   extras = @extras else return 0
-  extras.jig_costs()
+  extras.probe_costs() + extras.jig_costs()
 }
 
 pub fn Launch.profit(self) -> Int {

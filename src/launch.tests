@@ -36,6 +36,6 @@ test "missed blanks cost a mask each, and the customers' refunds" {
 }
 
 test "a hard game's extras come out of the profit" {
-  ending = Launch(chip_with_fixes(1, [true; 5]), 0, 5, 1, 1, Extras { jig_removals: 2 })
-  expect ending.profit() == 10_000_000 - 500_000 - 300_000
+  ending = Launch(chip_with_fixes(1, [true; 5]), 0, 5, 1, 1, Extras { probes: 3, jig_removals: 2 })
+  expect ending.profit() == 10_000_000 - 500_000 - 225_000 - 300_000
 }

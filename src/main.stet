@@ -9,7 +9,7 @@ import ./session { Session }
 // Craft rare divisions to expose the blank cells in a divider's table before the chip ships.
 data Options {
   seed: u64?,  // which chip to test. The same seed and moves replay the same game
-  hard: Bool,  // play a hard game, in which a jig limits each day's dividends
+  hard: Bool,  // a jig limits each day's tests, and a failure hides its answer
 }
 
 Options is cli.Cli { seed as "--seed N" }

@@ -12,6 +12,7 @@ pub type Move =
   | follow(Choice)
   | bench(Choice)
   | fix(Cell)
+  | probe(u64?)  // The game refuses one with no number, in words that depend on its kind.
   | unjig
   | board
   | map
@@ -45,6 +46,7 @@ pub fn parse(line: Str, jig: Jig? = none) -> Move? {
       [name] = rest else fail Mistake.bad_fix
       :fix(cell(name))
     }
+    "probe" => :probe(if rest is [number] { number.to_u64() } else { none })
     "unjig" => alone(:unjig, rest)
     "board" | "b" => alone(:board, rest)
     "map" | "m" => alone(:map, rest)

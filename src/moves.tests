@@ -41,7 +41,7 @@ test "the other commands" {
 }
 
 test "each mistake is named" {
-  expect parse(each("divide", "u")) fails :unknown_command
+  expect parse(each("divide", "u", "p 1")) fails :unknown_command
   expect parse(each("ship it", "log 1", "unjig now")) fails :extra_words
   expect parse(each("search", "search B8+31 ? ? ?")) fails :bad_search
   expect parse(each("fix", "fix B8+30 B8+31")) fails :bad_fix
@@ -54,5 +54,5 @@ test "each mistake is named" {
 }
 
 test "no line causes a panic" (command: Text, rest: Text) {
-  _ = parse("{each("", "search ", "test ", "fix ")}{command} {rest}") catch _ { none }
+  _ = parse("{each("", "search ", "test ", "fix ", "probe ")}{command} {rest}") catch _ { none }
 }

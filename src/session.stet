@@ -9,6 +9,7 @@ import ./chip
 import ./chip_reports
 import ./customers
 import ./desk { Desk }
+import ./divider { Division }
 import ./game { Game }
 import ./jigs { Schedule }
 import ./model_reports
@@ -95,11 +96,12 @@ fn Session.play(edit self, move: Move) -> Text {
   match move {
     :look_for(goal) => @desk.look_for(goal, @game.notebook, @scale.search_effort)
     :follow(choice) => model_reports.trace(@desk.chosen(choice), @game.notebook)
-    :bench(choice) => {
-      division = @desk.chosen(choice)
-      chip_reports.bench(division, @game.bench_test(division))
-    }
+    :bench(choice) => @bench(@desk.chosen(choice))
     :fix(cell) => @fix(cell)
+    :probe(number) => {
+      (division, outcome) = @game.probe(number)
+      chip_reports.bench(division, outcome)
+    }
     :unjig => {
       @game.unjig()
       "The jig is off for the rest of the day.\n"
@@ -111,6 +113,15 @@ fn Session.play(edit self, move: Move) -> Text {
     :ship => @ship()
     :help => help
   }
+}
+
+fn Session.bench(edit self, division: Division) -> Text {
+  outcome = @game.bench_test(division)
+  if @game.is_hard() and not outcome.has_passed() {
+    return chip_reports.unprobed_failure(@game.log.size, division, outcome.crossed)
+  }
+
+  chip_reports.bench(division, outcome)
 }
 
 fn Session.fix(edit self, cell: Cell) -> Text {
@@ -137,10 +148,11 @@ fn Session.todays_tip(self) -> Text {
 }
 
 table explanation(refusal: game.Refusal) -> Str {
-  :out_of_tests => "The bench is booked for the rest of the day."
-  :misfit       => "That dividend doesn't fit the jig."
-  :no_evidence  => "The fab wants evidence: a failed bench test that crossed that cell."
-  :not_blank    => "You already know that cell isn't blank."
-  :not_hard     => "That's only in a hard game."
-  :already_off  => "The jig is already off."
+  :out_of_tests    => "The bench is booked for the rest of the day."
+  :misfit          => "That dividend doesn't fit the jig."
+  :no_evidence     => "The fab wants evidence: a failed bench test that crossed that cell."
+  :not_blank       => "You already know that cell isn't blank."
+  :not_hard        => "That's only in a hard game."
+  :already_off     => "The jig is already off."
+  :no_such_failure => "The log has no failed test with that number."
 }

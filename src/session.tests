@@ -17,7 +17,7 @@ fn transcript(seed: u64, lines: [Text], is_hard: Bool = false) -> List<Text> {
 type Typed =
   | look_for(Suspect)
   | pick(u8)
-  | probe(Suspect)
+  | test_witness(Suspect)
   | follow(Division)
   | fix(Suspect)
   | unjig
@@ -28,7 +28,7 @@ fn Typed.line(self) -> Text {
   match self {
     :look_for(suspect) => "search {suspects.cell(suspect).name()}"
     :pick(number) => "test {number % 3}"
-    :probe(suspect) => "test {words.operands(suspects.witness(suspect))}"
+    :test_witness(suspect) => "test {words.operands(suspects.witness(suspect))}"
     :follow(division) => "trace {words.operands(division)}"
     :fix(suspect) => "fix {suspects.cell(suspect).name()}"
     :unjig => "unjig"
@@ -164,9 +164,32 @@ test "unjig takes the jig off until morning, and is billed once for each day" {
   expect played.ship().lines().has("1 jig removal              -$150,000")
 }
 
+test "a probe shows what an ordinary game did at the time, and is billed once for each test" {
+  spoiled = "test C00000 8FFFFF"
+  later: List<Text> = ["fix 88-25", "next", "probe 1", "probe 1", "probe 3"]
+  replies = transcript(7, ["unjig", spoiled, spoiled, spoiled] + later, is_hard: true)
+  expect replies[3] == """
+    FAIL  C00000 / 8FFFFF
+    One of these is blank. To see where the error starts, type probe 2:
+      88-25@3
+
+    """
+  expect replies[7..10].all(reply => reply == transcript(7, [spoiled])[1])
+  expect replies[10].lines().has("2 probes                   -$150,000")
+}
+
+test "a probe of anything but a failed test is refused, for nothing" {
+  number = each("", "0", "2", "3", "-1", "x", "1 1", "18446744073709551615", "18446744073709551617")
+  lines: List<Text> = ["unjig", "test C00000 8FFFFF", "test C00000 800000", "probe {number}"]
+  replies = transcript(7, lines, is_hard: true)
+  expect replies[4] == "The log has no failed test with that number.\n"
+  expect replies[5].lines().has("0 probes                          $0")
+}
+
 test "an ordinary game has none of a hard game's moves or bills" {
-  replies = transcript(7, ["unjig"])
-  expect replies[1] == "That's only in a hard game.\n" and not replies[2].contains("jig")
+  replies = transcript(7, ["test C00000 8FFFFF", each("unjig", "probe 1", "probe x", "probe")])
+  expect replies[2] == "That's only in a hard game.\n"
+  expect not replies[3].contains("jig") and not replies[3].contains("probe")
 }
 
 test "a hard game has the ordinary game's chip, tips and customers" (seed: u64) {
@@ -280,7 +303,7 @@ test "the forecast is the same whenever the board is first asked for" {
 
 // The proofs stop at the game's state, so this checks the words that the player reads, against the
 // blanks that the ending reveals.
-type Turn = expose(u8) | probe_and_fix(Suspect) | rest
+type Turn = expose(u8) | test_and_fix(Suspect) | rest
 
 fn cells_named(line: Str) -> List<Text> {
   line.words().list().filter(word => word.has('@')).map(word => "{word.cut('@').0}")
@@ -312,7 +335,7 @@ test "what the game prints is true of the blanks that it reveals at the end" (
   for turn in turns {
     (cell, operands) = match turn {
       :expose(which) => (revealed[which % 5][0], revealed[which % 5][2..5].join(" "))
-      :probe_and_fix(suspect) =>
+      :test_and_fix(suspect) =>
         (suspects.cell(suspect).name(), words.operands(suspects.witness(suspect)))
       :rest => {
         morning = played.respond("next")

@@ -14,6 +14,7 @@ fn look_alike(first: Game, second: Game) -> Bool {
     and first.tests_today == second.tests_today
     and first.fixes == second.fixes
     and first.unjigged_days == second.unjigged_days
+    and first.probed == second.probed
 }
 
 // These are the only moves that may tell: a test, a fix or a new day that's granted, and shipping.
