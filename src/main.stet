@@ -9,7 +9,7 @@ import ./session { Session }
 // Craft rare divisions to expose the blank cells in a divider's table before the chip ships.
 data Options {
   seed: u64?,  // which chip to test. The same seed and moves replay the same game
-  hard: Bool,  // a jig limits each day's tests, and a failure hides its answer
+  hard: Bool,  // a hard game: a jig limits the dividends, and failures hide answers
 }
 
 Options is cli.Cli { seed as "--seed N" }

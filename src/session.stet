@@ -18,6 +18,7 @@ import ./search
 import ./suspects
 
 const help: Str = embed "help.txt"
+const hard_help: Str = embed "hard_help.txt"
 
 // How much work the searches and the simulated customers do. Only tests ask for less.
 pub data Scale { search_effort: Int = search.full_effort, market_size: Size = customers.full_size }
@@ -111,7 +112,7 @@ fn Session.play(edit self, move: Move) -> Text {
     :log => chip_reports.log(@game.log)
     :next => if @game.next_day() { @morning() } else { "This is the last day. Type ship.\n" }
     :ship => @ship()
-    :help => help
+    :help => if @game.is_hard() { hard_help } else { help }
   }
 }
 

@@ -192,6 +192,16 @@ test "an ordinary game has none of a hard game's moves or bills" {
   expect not replies[3].contains("jig") and not replies[3].contains("probe")
 }
 
+test "help lists the moves of the game being played" {
+  (ordinary, hard) = (transcript(7, ["help"])[1], transcript(7, ["help"], is_hard: true)[1])
+  expect ordinary.contains("\nlog ")
+    and not ordinary.contains("jig")
+    and not ordinary.contains("probe")
+  expect ordinary.cut_text("\n\n").0.lines().all(move => hard.lines().has(move))
+  expect hard.contains("\nunjig ") and hard.contains("\nprobe ")
+  expect hard.lines().all(line => line.size <= 80)
+}
+
 test "a hard game has the ordinary game's chip, tips and customers" (seed: u64) {
   lines: List<Text> = List.filled(4, "next")
   (ordinary, hard) = (transcript(seed, lines), transcript(seed, lines, is_hard: true))
