@@ -51,6 +51,20 @@ pub type Game {
     }
   }
   claim every tip in @tips { tip.day <= @day }
+  claim @results.size == @log.size
+  // No day or test is billed twice, and only a day that has come or a test that failed is billed.
+  claim every day in @unjigged_days {
+    1 <= day <= @day and @unjigged_days.count(other => other == day) == 1
+  }
+  claim every at in @probed {
+    at < @log.size and not @log[at].has_passed and @probed.count(other => other == at) == 1
+  }
+  claim @schedule is not none or (@unjigged_days.is_empty() and @probed.is_empty())
+  // Nothing rewrites a test once it has run.
+  claim every method {
+    @log.first_items(old @log.size) == old @log
+      and @results.first_items(old @results.size) == old @results
+  }
   // Nothing turns the calendar back, or returns a test that was used today.
   claim every method {
     @day > old @day or (@day == old @day and @tests_today >= old @tests_today)
@@ -94,6 +108,7 @@ pub type Refusal =
 
 pub fn Game.new(seed: u64, schedule: Schedule? = none) -> Game {
   claim result.day == 1 and result.tests_today == 0 and result.fixes == 0
+  claim result.log.is_empty() and result.unjigged_days.is_empty() and result.probed.is_empty()
   claim result.has_true_tip()
 
   // The tester starts with one tip, and knows nothing else.
@@ -126,6 +141,15 @@ pub fn Game.later_jigs(self) -> List<Jig> {
 
 // Takes the jig off until morning.
 pub fn Game.unjig(edit self) {
+  claim succeeds
+    == (@is_hard() and @tests_today < tests_per_day and not (old @unjigged_days).has(@day))
+  claim if fails { identical(self, old self) }
+  claim if succeeds {
+    @jig() is none and @unjigged_days == old @unjigged_days + [@day]
+  }
+
+  claim identical(self, Game { ..old self, unjigged_days: @unjigged_days })
+
   if not @is_hard() { fail Refusal.not_hard }
   if @tests_left() == 0 { fail Refusal.out_of_tests }
   if @jig() is none { fail Refusal.already_off }
@@ -166,6 +190,17 @@ pub fn Game.bench_test(edit self, division: Division) -> BenchResult {
     }
   }
 
+  claim if succeeds {
+    entry = LogEntry {
+      day: @day,
+      division,
+      has_passed: result.has_passed(),
+      crossed: result.crossed,
+    }
+
+    @log == old @log + [entry] and @results == old @results + [result]
+  }
+
   claim identical(@chip, old @chip) and @fixes == old @fixes and @tips == old @tips
 
   if @tests_left() == 0 { fail Refusal.out_of_tests }
@@ -187,14 +222,33 @@ pub fn Game.bench_test(edit self, division: Division) -> BenchResult {
 
 // The position in the log of the test with this number, if there's one and it failed.
 pub fn Game.find_failure(self, number: u64?) -> Size? {
+  claim every at: Size {
+    (result == at)
+      == (number is some(typed) and typed == at + 1 and at < @log.size and not @log[at].has_passed)
+  }
+
   wanted = try number
   if not 1 <= wanted <= @log.size { return none }
   at = Int(wanted) - 1
   if @log[at].has_passed { none } else { at }
 }
 
+// Whether the same tests have been probed in both games, and showed the same. Only proofs ask this.
+pub fn Game.has_same_probes(self, other: Game) -> Bool {
+  @probed == other.probed and @probed.all(at => @results[at] == other.results[at])
+}
+
 // Gives a failed test in full, as it was when it ran.
 pub fn Game.probe(edit self, number: u64?) -> (Division, BenchResult) {
+  claim succeeds == (@is_hard() and @find_failure(number) is not none)
+  claim if fails { identical(self, old self) }
+  claim if succeeds and @find_failure(number) is some(at) {
+    result == (@log[at].division, @results[at])
+      and @probed == if (old @probed).has(at) { old @probed } else { old @probed + [at] }
+  }
+
+  claim identical(self, Game { ..old self, probed: @probed })
+
   if not @is_hard() { fail Refusal.not_hard }
   at = @find_failure(number) else fail Refusal.no_such_failure
   @probed.push_unique(at)
@@ -268,6 +322,15 @@ pub fn Game.ship(self, market_size: Size) -> Launch {
   claim result.days_early == last_day - @day and result.fixes == @fixes
   claim result.is_fair_to(@chip, @customer_seed, market_size)
   claim result.exposures.map(exposure => exposure.fault) == @chip.faults
+  claim (result.extras is not none) == @is_hard()
+  claim if result.extras is some(bought) {
+    bought.probes == @probed.size and bought.jig_removals == @unjigged_days.size
+  }
+
+  claim result.profit()
+    == Launch { ..result, extras: none }.profit()
+      - 75_000 * @probed.size
+      - 150_000 * @unjigged_days.size
 
   extras: Extras? = if @is_hard() {
     Extras { probes: @probed.size, jig_removals: @unjigged_days.size }

@@ -70,7 +70,7 @@ pub fn Session.prompt(self) -> Text uses nothing {
 pub fn Session.respond(edit self, line: Str) -> Text uses nothing {
   require not @has_shipped
   claim if moves.parse(line, (old @game).jig()) returns some(move) { @has_paid_for(move, old self) }
-  claim Game.bench_test.calls.size <= 1 and Game.fix.calls.size <= 1
+  claim Game.bench_test.calls.size <= 1 and Game.fix.calls.size <= 1 and Game.probe.calls.size <= 1
 
   move = moves.parse(line, @game.jig()) catch mistake { return "{mistake.message}\n" }
   @play(move else return "") catch e {
@@ -94,6 +94,9 @@ pub fn Session.ship(edit self) -> Text uses nothing {
 }
 
 fn Session.play(edit self, move: Move) -> Text {
+  proved require not @has_shipped
+  claim @has_paid_for(move, old self)
+
   match move {
     :look_for(goal) => @desk.look_for(goal, @game.notebook, @scale.search_effort)
     :follow(choice) => model_reports.trace(@desk.chosen(choice), @game.notebook)
