@@ -52,6 +52,14 @@ pub type Game {
   }
   claim every tip in @tips { tip.day <= @day }
   claim @results.size == @log.size
+  // Every division that the bench has run fits its day's jig, unless that day is on the bill.
+  claim if @schedule is some(schedule) {
+    every entry in @log {
+      1 <= entry.day <= @day
+        and (entry.division.dividend / 0x1_0000 == schedule.on_day(entry.day)
+          or @unjigged_days.has(entry.day))
+    }
+  }
   // No day or test is billed twice, and only a day that has come or a test that failed is billed.
   claim every day in @unjigged_days {
     1 <= day <= @day and @unjigged_days.count(other => other == day) == 1
@@ -109,6 +117,7 @@ pub type Refusal =
 pub fn Game.new(seed: u64, schedule: Schedule? = none) -> Game {
   claim result.day == 1 and result.tests_today == 0 and result.fixes == 0
   claim result.log.is_empty() and result.unjigged_days.is_empty() and result.probed.is_empty()
+  claim result.schedule == schedule
   claim result.has_true_tip()
 
   // The tester starts with one tip, and knows nothing else.
@@ -174,6 +183,7 @@ pub fn Game.bench_test(edit self, division: Division) -> BenchResult {
   claim if succeeds {
     result.found == divider.divide(@chip.table(), division)
       and result.expected == divider.long_division(division)
+      and result.crossed == (old @notebook).open_on_path(division)
   }
 
   // A test never raises a false alarm.
@@ -218,6 +228,19 @@ pub fn Game.bench_test(edit self, division: Division) -> BenchResult {
   @log.push(LogEntry { day: @day, division, has_passed, crossed: outcome.crossed })
   @results.push(outcome)
   outcome
+}
+
+// Whatever the jig, a tester who has a test left can make any blank fail on the bench, and fix it
+// with no probe. Nothing calls this. It's proved to return true.
+pub fn no_jig_hides_a_blank(start: Game, blank: Suspect) -> Bool {
+  proved require start.tests_left() > 0 and start.chip.is_blank(blank)
+  claim succeeds and result
+
+  var game = copy start
+  if game.jig() is not none { game.unjig() }
+  proof suspects.can_be_exposed(blank)
+  outcome = game.bench_test(suspects.witness(blank))
+  not outcome.has_passed() and game.fix(blank)
 }
 
 // The position in the log of the test with this number, if there's one and it failed.

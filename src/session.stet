@@ -35,9 +35,15 @@ pub type Session {
     @game.day > old @game.day
       or (@game.day == old @game.day and @game.tests_today >= old @game.tests_today)
   }
+  claim every method { @game.schedule == old @game.schedule }
 
 pub fn Session.new(seed: u64, scale: Scale = Scale {}, is_hard: Bool = false) -> Session
     uses nothing {
+  claim result.game.is_hard() == is_hard
+  claim if result.game.schedule is some(week) {
+    every day in 1..=game.last_day { week.on_day(day) == 128 + (seed + 45 * day) % 128 }
+  }
+
   var seeds = random.new(seed)
   schedule: Schedule? = if is_hard { Schedule(seed) } else { none }
   Session {

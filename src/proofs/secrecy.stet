@@ -86,6 +86,37 @@ pub fn removing_the_jig_tells_nothing(start: Session, other: Game, seed: u64) ->
   )
 }
 
+// If a hard game's test passes on both chips, or fails on both, it gets the same reply. The games
+// still look alike afterward, so no later free line can tell them apart either.
+pub fn unprobed_test_tells_only_whether_it_passed(
+  start: Session,
+  other: Game,
+  seed: u64,
+  choice: moves.Choice,
+) -> ProofOnly<Bool> {
+  claim if succeeds { result }
+
+  if start.has_shipped or not start.game.is_hard() or not look_alike(start.game, other) {
+    return proof_only(true)
+  }
+
+  var first = copy start, second = Session { ..start, game: other, seed }
+  proof {
+    unfold Session.play
+    unfold Session.bench
+  }
+
+  is_same_reply =
+    first.play(:bench(choice)) == second.play(:bench(choice)) and first.prompt() == second.prompt()
+  at = start.game.log.size
+  if first.game.log[at].has_passed != second.game.log[at].has_passed { return proof_only(true) }
+  proof_only(
+    is_same_reply
+      and look_alike(first.game, second.game)
+      and identical(second, Session { ..first, game: second.game, seed })
+  )
+}
+
 pub fn looking_ahead_tells_nothing(
   start: Session,
   other: Game,
