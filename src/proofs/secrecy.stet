@@ -64,9 +64,14 @@ pub fn free_line_tells_nothing(start: Session, other: Game, seed: u64, line: Str
     unfold Session.fix
   }
 
-  is_same_reply = first.respond(line) == second.respond(line) and first.prompt() == second.prompt()
+  is_same_reply = first.respond(line) == second.respond(line)
+  prove identical(first.game, start.game)
+  prove identical(second.game, other)
+  prove is_same_reply
+  prove identical(second, Session { ..first, game: other, seed })
   proof_only(
     is_same_reply
+      and first.prompt() == second.prompt()
       and identical(first.game, start.game)
       and identical(second, Session { ..first, game: other, seed })
   )
