@@ -7,6 +7,7 @@ expose them. Any that you miss become a recall, priced by four million customers
     stet build
     tmp/main              # a new chip
     tmp/main --seed 7     # the same seed and moves replay the same game
+    tmp/main --hard       # with a jig and a probe
 
 Moves are lines of standard input, so a file of them replays a game:
 
@@ -20,12 +21,26 @@ Moves are lines of standard input, so a file of them replays a game:
 | `trace 1`, `trace 800BF6 BFFFFC` | Follows a search result, or your own division, across the intact table |
 | `test 1`, `test 800BF6 BFFFFC` | Uses one bench test, on the real chip. A pass clears every suspect on its path |
 | `fix B8+31` | Rewrites a cell that a failed test crossed, for $100,000, whether or not it was blank |
+| `log` | Lists your bench tests so far, each with the suspects that it listed at the time |
 | `next`, `ship`, `help` | End the day, end the game, or explain how to craft a division |
 
 Fifteen tests won't cover fifty suspects one at a time, so craft divisions that cross several. Your
 score is the profit: $10 million in sales and $200,000 for each day early, less the fixes, $500,000
 for each blank that ships, and a refund for each customer who gets a wrong answer. The ending shows
 a division that each blank spoils.
+
+## The hard game
+`--hard` gives the seed's same chip, tips and customers, but divisions that you saved from other
+games are seldom any use. Each day a jig limits the bench to dividends that begin with two given hex
+digits. Searches keep to those digits unless you give a dividend pattern other than `?`, so `??`
+searches every dividend. A failed test lists its suspects, but hides the chip's answer.
+
+| Move | What it does |
+|-|-|
+| `unjig` | Takes the jig off until morning, for $150,000. Under some jigs, the search can't reach a few of the suspects |
+| `probe 2` | Shows the chip's answer to test 2 in the log, and where its error starts. It costs $75,000 the first time for each test |
+
+Both come out of the profit.
 
 ## The divider
 Operands are 24-bit significands, written in hex. Sixteen steps each pick a digit from -2 to 2, by
@@ -62,6 +77,8 @@ src/proofs/.
   stops if one misses its cell.
 - The ending has all five, fixed or not, each with the answer that the chip gave before any fix,
   whose quotient isn't long division's.
+- Whatever the jig, if you have a test left, you can take it off, see any blank's division fail, and
+  fix that blank with no probe.
 
 **The game doesn't mislead you**
 - A bench test gives the chip's answer and long division's, and fails exactly when it crosses a
@@ -73,9 +90,11 @@ src/proofs/.
 - Each morning has one tip unless every blank is fixed. Its columns are in order, none is settled,
   and exactly one has a blank. There are four, unless the decoys have run out. That no decoy is
   named twice, and that a new blank comes first, is only tested.
-- A bench test of a division is refused exactly when the day's three are used. A line that's granted
-  a test uses one, and a line that's granted a fix is billed for one. Only `next` brings more tests,
-  and never beyond day five.
+- A bench test of a division is refused exactly when the day's three are used, or a jig is on that
+  it doesn't fit. A line that's granted a test uses one, and a line that's granted a fix is billed
+  for one. Only `next` brings more tests, and never beyond day five.
+- Each granted test goes at the end of the log, with its day, verdict and suspects, and its entry
+  never changes.
 - A search is refused only if no divisor in the cell's column fits your pattern. Otherwise it lists
   at least one division. Each fits your patterns and is in that column, and it comes as near as the
   search says, first at the step that it says. That holds for searches that are run ahead too.
@@ -83,9 +102,20 @@ src/proofs/.
 **The free tools give nothing away**
 - A game begins with one tip, and with every suspect untested.
 - Take two games that have shown you the same, but have different chips. Every line gets the same
-  reply and prompt in both, and changes neither game, unless it ships or is a test, a fix or a `next`
-  that's granted. That covers `board`, `map`, `search`, `trace`, `help` and every refusal. It says
-  nothing of how long a reply takes. Nor is the seed a secret: replaying it shows you the blanks.
+  reply and prompt in both, and changes neither game, unless it ships or is a test, a first probe, a
+  fix, an `unjig` or a `next` that's granted. That covers `board`, `map`, `log`, `search`, `trace`,
+  `help`, a repeated probe and every refusal. It says nothing of how long a reply takes. Nor is the
+  seed a secret: replaying it shows you the blanks.
+
+**The hard game**
+- Each day's jig follows the formula in NOTES.md, for every seed. Every division that the bench has
+  run fits its day's jig, unless you're billed for taking it off that day.
+- In two games that have shown you the same, a test that passes on both chips, or fails on both,
+  gets the same reply, and leaves nothing that a free line could tell apart. So does `unjig`.
+- A probe is granted for just the failed tests, and gives the result that the test had when it ran.
+- The first probe of a test, and a granted `unjig`, each go on the bill once. No other line puts
+  either there or takes one off, and no test or day is there twice. The profit is $75,000 less for
+  each probe, and $150,000 less for each removal.
 
 **The recall**
 - The customers who are refunded are just those for whom the shipped chip gets a division wrong, and
@@ -102,12 +132,16 @@ src/proofs/.
 ## What's only tested
 - The text. The proofs stop at the values that the reports are given, and begin after a move is
   parsed. Generated games check that the printed tips, verdicts, fixes and ending agree with the
-  blanks, and that every reply fits 80 columns.
+  blanks, and that every reply fits 80 columns. Generated hard games are compared with a model of the
+  hard rules, and test/transcripts/ has whole games that are replayed byte for byte.
+- That a search takes the jig's digits, and that a hard game has the ordinary one's chip, tips and
+  customers.
 - That no search gets beyond the suspects in half a column, as the map's legend says.
 - The search reaches every suspect, ranks its results and lists one for each set of open suspects.
   Searches that are run ahead give the same replies as those that aren't.
 - A failed test's error starts at the step that reads the blank, and the suspects are seldom visited.
-- What each market's divisions look like, the forecast's totals, the prices and the profit.
+- What each market's divisions look like, the forecast's totals, the other prices and the rest of
+  the profit.
 - The same seed and moves replay the same game, whether they arrive together or one at a time. The
   compiler does check that a session reads no clock, file or other port.
 - A search or a recall takes seconds at most.
