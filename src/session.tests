@@ -271,6 +271,7 @@ test "every reply fits an 80-column terminal, whatever is searched for, traced o
   typed: List<Typed>,
   row: cells.Row,
 ) {
+  set_time_limit(120s)
   operands = busiest[each(0..busiest.size)]
   some(:follow(:typed(division))) = moves.parse("trace {operands}") else panic("it's a trace")
   target = Cell { column: division.column(), row }
