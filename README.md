@@ -77,8 +77,8 @@ src/proofs/.
   stops if one misses its cell.
 - The ending has all five, fixed or not, each with the answer that the chip gave before any fix,
   whose quotient isn't long division's.
-- Whatever the jig, if you have a test left, you can take it off, see any blank's division fail, and
-  fix that blank with no probe.
+- Whenever you have a test left, you can take any jig off, see any blank's division fail, and fix
+  that blank with no probe.
 
 **The game doesn't mislead you**
 - A bench test gives the chip's answer and long division's, and fails exactly when it crosses a
