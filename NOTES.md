@@ -1,7 +1,10 @@
 # Notes
 
 ## Open questions
-None.
+- What should `fix` alone do in a hard game when its test hasn't been probed? The ticket has it go by
+  the error row, but rule 9 keeps that row secret, and naming the cell would be a free probe. So it's
+  refused for free, in the usual words, unless what I've been shown already singles out the blank.
+  It doesn't buy the probe, or move on to an older failure in another column.
 
 ## What must always hold
 1. With the table intact, every quotient and remainder matches ordinary long division.
@@ -19,6 +22,8 @@ None.
    take it off that day, and every blank can still be exposed.
 9. Until I probe it, a hard game's test tells me nothing about the chip except whether it passed.
 10. I pay exactly once for each test that I probe and each jig that I remove.
+11. `fix` alone never bills me for a cell that wasn't blank.
+12. When `fix` alone is granted, it does and costs exactly what typing that cell would.
 
 ## Other rules that a player would notice
 - The suspects are the same 50 cells in every game. Each is visited by fewer than one random
@@ -49,7 +54,12 @@ None.
 - While the jig is on, only a dividend pattern that's absent or a lone `?` stands for its digits.
 - `unjig` is refused when no tests are left, and otherwise when the jig is already off.
 - A probe prints the ordinary game's report as it was when the test ran, even after a fix. It uses
-  no bench test, and is refused for anything but a failed test's number. A fix needs no probe.
+  no bench test, and is refused for anything but a failed test's number. `fix CELL` needs no probe.
 - An ordinary game answers `unjig`, and `probe` with anything or nothing after it, with "That's only
   in a hard game." Words after `unjig` or `log` are refused first, in both kinds of game.
 - A hard game's accounts always have lines for probes and jig removals, even if there were none.
+- `fix` alone goes by the newest failed test, from any day, whose column's blank isn't fixed. It
+  stands for the suspect that was read where that test's error starts, and needs no test to be left.
+  With nothing to go on, it says "Name one cell, as in: fix B8+30".
+- In a hard game, `fix` alone is granted only if a failure in that column has been probed, or just
+  one open suspect is listed by all of that column's failures.
