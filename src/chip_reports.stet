@@ -18,15 +18,12 @@ pub fn bench(division: Division, outcome: BenchResult) -> Text {
     return "PASS  {words.operands(division)} = {words.decimal(outcome.found)}\n{lesson}\n"
   }
 
-  // A blank costs its step's digit about 2, which the later steps can't make up. So the error's
-  // leading digit in base four is at that step.
-  error = (outcome.found.quotient - outcome.expected.quotient).abs()
   """
     FAIL  {words.operands(division)}
                    quotient       in base four, a digit for each step   remainder
     {answer_line("long division", outcome.expected)}
     {answer_line("the chip", outcome.found)}
-    {"error".pad_end(29)} {base_four(error)}
+    {"error".pad_end(29)} {base_four(outcome.error())}
     {"step".pad_end(29)} 1       5       9       13
     One of these is blank. Fix the one that was read where the error starts:
       {on_path}

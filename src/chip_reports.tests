@@ -19,6 +19,10 @@ test "a pass lists what it cleared" {
     == "PASS  800BF6 / BFFFFC = 0.6669102237\nCleared: B8+30@8 B8+31@9 B8+29@10\n"
 }
 
+test "a pass points to no cell" {
+  expect tested_on(cells.intact, famous).cell_at_error(famous) is none
+}
+
 test "a failure lines up the error with the steps" {
   flawed = Table.with_blanks([cells.Cell { column: 7, row: 31 }])
   expect bench(famous, tested_on(flawed, famous)) == """
@@ -50,6 +54,7 @@ test "the error starts at the step that first reads the blank, as the report say
         else continue
       error = divider.divide(flawed, division).quotient - divider.long_division(division).quotient
       expect error.abs().to_radix(4).size == 16 - step
+      expect tested_on(flawed, division).cell_at_error(division) == blank
       steps_seen.add(step)
     }
   }

@@ -16,6 +16,13 @@ pub const step_count = 16
 // The first digit is the quotient's whole part, and each later one adds two bits of fraction.
 pub const fraction_bits = 2 * (step_count - 1)
 
+// What a 1 in this step's digit adds to the quotient.
+pub fn place_value(step: Int) -> Int {
+  require 0 <= step < step_count
+
+  1 << (fraction_bits - 2 * step)
+}
+
 // A register has 4 bits before the point and 28 after it, which is 5 more than an operand has.
 pub const padding = 5
 pub const one = 1 << 28

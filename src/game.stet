@@ -1,12 +1,13 @@
 // The rules of the game. The chip is private to this module until it ships.
 import random
-import ./cells { Column }
+import ./cells { Cell, Column }
 import ./chip { Chip }
 import ./customers
 import ./divider { Answer, Division }
 import ./jigs { Jig, Schedule }
 import ./launch { Extras, Launch }
 import ./notebook { Notebook }
+import ./reference
 import ./suspects { Suspect }
 
 pub const last_day = 5
@@ -169,6 +170,19 @@ pub fn Game.unjig(edit self) {
 pub data BenchResult { found: Answer, expected: Answer, crossed: List<Suspect> }
 
 pub fn BenchResult.has_passed(self) -> Bool { @found == @expected }
+
+// In base four, this has a digit for each step.
+pub fn BenchResult.error(self) -> Int { (@found.quotient - @expected.quotient).abs() }
+
+// The cell that the division read at the error's first digit that isn't 0. A blank costs its step's
+// digit about 2, which the later steps can't make up, so after a failure this is the blank.
+pub fn BenchResult.cell_at_error(self, division: Division) -> Cell? {
+  for at, step in reference.trace(division).steps {
+    if @error() >= divider.place_value(at) { return step.cell }
+  }
+
+  none
+}
 
 pub fn Game.bench_test(edit self, division: Division) -> BenchResult {
   spec is_misfit = (old self).jig() is some(jig) and not jigs.fits(division.dividend, jig)
