@@ -339,6 +339,33 @@ pub fn Game.fix(edit self, suspect: Suspect) -> Bool {
   was_blank
 }
 
+// What `fix` alone stands for: the blank behind the newest failure that isn't mended, if what the
+// tester has been shown singles it out. Naming it any sooner would be a probe for nothing.
+pub fn Game.evident_blank(self) -> Suspect? {
+  failure = try @log.last_where(entry => @is_unmended(entry))
+  candidates = failure.crossed.filter(suspect => @fits_evidence(suspect))
+  blank = try candidates.first()
+  if candidates.all(other => other == blank) { blank } else { none }
+}
+
+fn Game.is_unmended(self, entry: LogEntry) -> Bool {
+  not entry.has_passed and not @notebook.is_settled(entry.division.column())
+}
+
+// Whether the suspect is open, and would explain every failure in its column.
+fn Game.fits_evidence(self, suspect: Suspect) -> Bool {
+  cell = suspects.cell(suspect)
+  for at, entry in @log {
+    if entry.has_passed or entry.division.column() != cell.column { continue }
+    if not entry.crossed.has(suspect) { return false }
+    if @has_shown_error(at) and @results[at].cell_at_error(entry.division) != cell { return false }
+  }
+
+  @notebook.may_be_blank(suspect)
+}
+
+fn Game.has_shown_error(self, at: Size) -> Bool { not @is_hard() or @probed.has(at) }
+
 // Returns false on the last day, after which there's only shipping.
 pub fn Game.next_day(edit self) -> Bool {
   claim result == (old @day < last_day)

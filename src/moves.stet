@@ -11,7 +11,7 @@ pub type Move =
   | look_for(Goal)
   | follow(Choice)
   | bench(Choice)
-  | fix(Cell)
+  | fix(Cell?)   // With no cell, the game works out which is meant.
   | probe(u64?)  // The game refuses one with no number, in words that depend on its kind.
   | unjig
   | board
@@ -42,9 +42,10 @@ pub fn parse(line: Str, jig: Jig? = none) -> Move? {
     "search" | "s" => :look_for(goal(rest, jig))
     "trace" | "r" => :follow(choice(rest))
     "test" | "t" => :bench(choice(rest))
-    "fix" | "f" => {
-      [name] = rest else fail Mistake.bad_fix
-      :fix(cell(name))
+    "fix" | "f" => match rest {
+      [] => :fix(none)
+      [name] => :fix(cell(name))
+      else => fail Mistake.bad_fix
     }
     "probe" => :probe(if rest is [number] { number.to_u64() } else { none })
     "unjig" => alone(:unjig, rest)

@@ -35,6 +35,7 @@ test "the jig's digits stand in for a dividend pattern that's absent or a lone ?
 
 test "the other commands" {
   expect parse("fix B8+31") == :fix(corner)
+  expect parse(each("fix", "f", " FIX  # the older one")) == :fix(none)
   expect parse("next") == :next and parse("ship") == :ship and parse("?") == :help
   expect parse(each("log", "l")) == :log
   expect parse(each("", "  ", "# a note")) is none
@@ -44,7 +45,7 @@ test "each mistake is named" {
   expect parse(each("divide", "u", "p 1")) fails :unknown_command
   expect parse(each("ship it", "log 1", "unjig now")) fails :extra_words
   expect parse(each("search", "search B8+31 ? ? ?")) fails :bad_search
-  expect parse(each("fix", "fix B8+30 B8+31")) fails :bad_fix
+  expect parse(each("fix B8+30 B8+31", "f x y")) fails :bad_fix
   expect parse(each("test", "test x", "test -1", "test 800000 * 800000")) fails :bad_choice
   expect parse(each("fix B9+31", "search 31")) fails :bad_cell
   expect parse(

@@ -107,7 +107,11 @@ fn Session.play(edit self, move: Move) -> Text {
     :look_for(goal) => @desk.look_for(goal, @game.notebook, @scale.search_effort)
     :follow(choice) => model_reports.trace(@desk.chosen(choice), @game.notebook)
     :bench(choice) => @bench(@desk.chosen(choice))
-    :fix(cell) => @fix(cell)
+    :fix(some(cell)) => @fix(cell)
+    :fix(none) => {
+      blank = @game.evident_blank() else return "{moves.Mistake.bad_fix.message}\n"
+      @fix(suspects.cell(blank))
+    }
     :probe(number) => {
       (division, outcome) = @game.probe(number)
       chip_reports.bench(division, outcome)

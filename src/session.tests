@@ -20,6 +20,7 @@ type Typed =
   | test_witness(Suspect)
   | follow(Division)
   | fix(Suspect)
+  | fix_alone
   | probe(u8)
   | unjig
   | log
@@ -33,6 +34,7 @@ fn Typed.line(self) -> Text {
     :test_witness(suspect) => "test {words.operands(suspects.witness(suspect))}"
     :follow(division) => "trace {words.operands(division)}"
     :fix(suspect) => "fix {suspects.cell(suspect).name()}"
+    :fix_alone => "fix"
     :probe(number) => "probe {number % 3}"
     :unjig => "unjig"
     :log => "log"
@@ -194,6 +196,60 @@ test "an ordinary game has none of a hard game's moves or bills" {
   replies = transcript(7, ["test C00000 8FFFFF", each("unjig", "probe 1", "probe x", "probe")])
   expect replies[2] == "That's only in a hard game.\n"
   expect not replies[3].contains("jig") and not replies[3].contains("probe")
+}
+
+const name_a_cell = "Name one cell, as in: fix B8+30\n"
+
+// After these lines, `fix` alone has the same reply, board and ending as naming this blank.
+fn expect_fix_means(blank: Str, lines: [Text], is_hard: Bool = false) {
+  replies = transcript(7, lines + ["fix", "board"], is_hard)
+  expect replies[lines.size + 1].starts_with("{blank} was blank")
+  expect replies == transcript(7, lines + ["fix {blank}", "board"], is_hard)
+}
+
+fn expect_fix_refused(lines: [Text], is_hard: Bool = false) {
+  replies = transcript(7, lines + ["fix", "board"], is_hard)
+  expect replies[lines.size + 1] == name_a_cell
+  expect replies.last_items(2) == transcript(7, lines + ["board"], is_hard).last_items(2)
+}
+
+// Seed 7's chip fails these.
+const fails_in_80 = "test 8913A8 85FD38"  // It crosses 80-22, and then the blank 80+19.
+const fails_in_e8 = "test F4C000 EFBFFF"  // It crosses E8-40, and then the blank E8-41.
+
+test "fix alone mends the newest failure first, from any day, and with no test left" {
+  lines: List<Text> = [fails_in_80, fails_in_e8, "test C00000 800000", each("", "next")]
+  expect_fix_means("E8-41", lines)
+  expect_fix_means("E8-41", lines + ["fix E8-40"])
+  expect_fix_means("80+19", lines + [each("fix", "fix E8-41")])
+}
+
+test "fix alone is refused for nothing when no failure is left to mend" {
+  expect_fix_refused([])
+  expect_fix_refused(["test C00000 800000"])
+  expect_fix_refused([fails_in_e8, fails_in_e8, each("fix", "fix E8-41")])
+}
+
+test "fix alone doesn't stand in for a probe, or move on to an older failure" {
+  expect_fix_refused(["unjig", fails_in_e8], is_hard: true)
+  expect_fix_refused(["unjig", fails_in_e8, fails_in_e8], is_hard: true)
+  expect_fix_refused(["unjig", fails_in_80, "probe 1", fails_in_e8], is_hard: true)
+}
+
+test "in a hard game, fix alone goes by a probe of any failure in the column" {
+  lines: List<Text> = ["unjig", fails_in_e8, "test F1181C EFD6D8", "probe {each(1, 2)}"]
+  expect_fix_means("E8-41", lines, is_hard: true)
+}
+
+test "fix alone needs no probe when only one suspect could be the blank" {
+  expect_fix_means("88-25", ["unjig", "test C00000 8FFFFF"], is_hard: true)
+
+  // A wrong fix or a pass clears the other suspect.
+  cleared: List<Text> = ["unjig", fails_in_e8, each("fix E8-40", "test F4A28D EF6BD0")]
+  expect_fix_means("E8-41", cleared, is_hard: true)
+
+  // The first of these lists 80+20 and 80+19, so the two failures share only the blank.
+  expect_fix_means("80+19", ["unjig", "test 9D02C5 87F830", fails_in_80], is_hard: true)
 }
 
 test "help lists the moves of the game being played" {

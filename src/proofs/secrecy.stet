@@ -29,7 +29,8 @@ fn Session.asks_chip_or_fab(self, move: Move) -> Bool {
     :bench(:typed(division)) => @may_test(division)
     :bench(:listed(number)) =>
       1 <= number <= @desk.listed.size and @may_test(@desk.listed[Int(number) - 1])
-    :fix(cell) =>
+    :fix(none) => @game.evident_blank() is not none
+    :fix(some(cell)) =>
       suspects.at(cell) is some(suspect) and @game.notebook.status(suspect) is :implicated
     :probe(number) =>
       @game.is_hard() and @game.find_failure(number) is some(at) and not @game.probed.has(at)
