@@ -7,6 +7,7 @@ test N | test A B    run a division on the real chip                    1 test
 unjig                take the jig off for the rest of the day           $150,000
 probe T              see where failed test T's error starts             $75,000
 fix CELL             rewrite a cell that a failed test crossed          $100,000
+fix                  rewrite the cell where a test's error starts       $100,000
 next                 go home for the night. Unused tests are lost
 ship                 end the game. Each day to spare earns $200,000
 help                 show this
@@ -18,7 +19,12 @@ N is a number from the last search's list, and T is one from the log.
 While the day's jig is on, the bench takes only dividends that begin with its
 two digits. So does a search whose A is left out or is a lone ?. A failed test
 hides the chip's answer until you probe it. That uses no bench test, and probing
-the same test again is free. A fix needs no probe.
+the same test again is free. A fix that names its cell needs no probe.
+
+With no cell, fix goes by your newest failed test whose column isn't mended yet,
+and rewrites the suspect that was read where its error starts. If there's no
+such test, it's refused for free. It's also refused until you probe a failure
+in that column, unless only one suspect could be the blank.
 
 A test that passes clears every suspect on its path, and no column has two
 blanks. A division stays in one column, so try to cross all of its suspects at

@@ -5,6 +5,7 @@ search CELL [A [B]]  look for divisions A / B that approach a cell      free
 trace N | trace A B  follow a division on the reference model           free
 test N | test A B    run a division on the real chip                    1 test
 fix CELL             rewrite a cell that a failed test crossed          $100,000
+fix                  rewrite the cell where a test's error starts       $100,000
 next                 go home for the night. Unused tests are lost
 ship                 end the game. Each day to spare earns $200,000
 help                 show this
@@ -12,6 +13,10 @@ help                 show this
 A cell such as B8+30 is a column, for divisors from B80000 to BFFFFF, and a row,
 for remainders near +30/8. An operand is six hex digits from 800000 to FFFFFF.
 N is a number from the last search's list.
+
+With no cell, fix goes by your newest failed test whose column isn't mended yet,
+and rewrites the suspect that was read where its error starts. If there's no
+such test, it's refused for free.
 
 A test that passes clears every suspect on its path, and no column has two
 blanks. A division stays in one column, so try to cross all of its suspects at

@@ -262,6 +262,11 @@ test "help lists the moves of the game being played" {
   expect hard.lines().all(line => line.size <= 80)
 }
 
+test "help explains fix alone in both kinds of game" {
+  text = transcript(7, ["help"], is_hard: each(false, true))[1]
+  expect text.contains("\nfix  ") and text.contains("With no cell, fix goes by")
+}
+
 test "a hard game has the ordinary game's chip, tips and customers" (seed: u64) {
   lines: List<Text> = List.filled(4, "next")
   (ordinary, hard) = (transcript(seed, lines), transcript(seed, lines, is_hard: true))
