@@ -549,3 +549,74 @@ test "a hard game is the ordinary one under the hard rules" (seed: u64, turns: L
   expect played.respond("log") == model.log
   expect profit_in(played.ship()) == profit_in(model.ordinary.ship()) - model.bill
 }
+
+// A player who does what `fix` alone should, by reading the reports and counting the steps.
+type Reader {
+  failures: List<List<Text>> = [],  // The suspects that each failure listed, until it's mended.
+  counted: List<Text> = [],         // The cells that were read where an error row starts.
+  cleared: List<Text> = [],
+}
+
+fn Reader.study(edit self, reply: Str) {
+  named = cells_named(reply)
+  if reply.lines().first_where(line => line.starts_with("error ")) is some(row) {
+    zeros = row.words().list()[1..].find_where(digit => digit != "0") else panic("it's an error")
+    suspect = reply.words().first_where(word => word.ends_with("@{zeros + 1}"))
+      else panic("a suspect is read there")
+    @counted.extend(cells_named(suspect))
+  }
+
+  if reply.starts_with("PASS") { @cleared.extend(named) }
+  if reply.contains("wasn't blank") { @cleared.push(reply.cut(' ').0) }
+  if reply.contains("is fixed") { @failures.retain(listed => listed[0][..2] != reply[..2]) }
+}
+
+fn Reader.cell_to_fix(self) -> Text? {
+  newest = try @failures.last()
+  if newest.first_where(cell => @counted.has(cell)) is some(cell) { return cell }
+  in_column = @failures.filter(listed => listed[0][..2] == newest[0][..2])
+  left = newest.filter(cell => not @cleared.has(cell) and in_column.all(listed => listed.has(cell)))
+  if left is [only] { only } else { none }
+}
+
+// Most of these cross several suspects, in the columns where seed 7 has its blanks.
+const crowded = [
+  "B4D1BB 87FFA8", "8913A8 85FD38", "9D02C5 87F830", "BA0668 87E167", "C02FF7 8FFFFE",
+  "EFFFF3 8FFFFC", "C00000 8FFFFF", "D74BB5 97FFCB", "852E17 C7FD17", "F1181C EFD6D8",
+  "B43300 EFD8FF", "F4A28D EF6BD0",
+]
+
+type FixTurn = bench(u8) | guess(u8) | probe(u8) | fix_alone | rest
+
+test "fix alone does what a player could work out from the reports" (
+  any_seed: u64,
+  turns: List<FixTurn>,
+) {
+  var played = Session(each(7, any_seed), small, is_hard: each(false, true)), reader = Reader {}
+  for turn in turns {
+    listed = reader.failures.flat_map(names => names)
+    line: Text = match turn {
+      :bench(which) => "test {crowded[Int(which) % crowded.size]}"
+      :guess(_) if listed.is_empty() => continue
+      :guess(which) => "fix {listed[Int(which) % listed.size]}"
+      :probe(which) => "probe {1 + Int(which) % (played.game.log.size + 1)}"
+      :fix_alone => "fix"
+      :rest => "next"
+    }
+
+    _ = played.respond("unjig")
+    reply = played.respond(line)
+    if turn is :bench(_) and reply.starts_with("FAIL") { reader.failures.push(cells_named(reply)) }
+    reader.study(reply)
+
+    var short = copy played, long = copy played
+    if reader.cell_to_fix() is some(cell) {
+      expected = long.respond("fix {cell}")
+      expect expected.starts_with("{cell} was blank") and short.respond("fix") == expected
+    } else {
+      expect short.respond("fix") == name_a_cell
+    }
+
+    expect short.game.fixes == long.game.fixes and short.game.notebook == long.game.notebook
+  }
+}
