@@ -38,6 +38,9 @@ pub fn Cell.is_in_use(self) -> Bool {
   6 * @row < limit and 6 * (@row + 2) > -limit
 }
 
+// Whether every remainder in the cell is at least twice its divisor.
+pub fn Cell.is_far_out(self) -> Bool { @row >= 17 + @column or -(@row + 2) >= 17 + @column }
+
 // The digit that the designers meant the cell to hold. A digit q is safe if it leaves the remainder
 // within 2/3 of the divisor, which takes a remainder of at least (|q| - 2/3) times the divisor.
 // Where two digits are safe for the whole cell, this is the one further from 0.

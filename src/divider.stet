@@ -1,5 +1,5 @@
 // The radix-four SRT divider, modeled bit for bit.
-part proofs/divider
+part proofs/divider, proofs/error_start
 
 import ./cells { Cell, Column, Digit, Row, Table }
 
@@ -62,6 +62,8 @@ pub inline fn divide_visiting(chip: Table, division: Division, visit: fn(Int, Ro
     not is_right_quotient(division, result.quotient)
   }
 
+  claim errs_from_first_blank(chip, division, result.quotient)
+
   var remainder = Remainder { sum: division.dividend << padding, carry: 0 }, quotient = 0
   for step in 0..step_count {
     invariant if reads_as_designed(chip, division, step) {
@@ -73,8 +75,10 @@ pub inline fn divide_visiting(chip: Table, division: Division, visit: fn(Int, Ro
     }
 
     invariant quotient.abs() < 1 << (2 * step)
+    invariant keeps_its_zeros(chip, division, step, quotient)
 
     proof step_on_chip(chip, division, step, remainder, quotient)
+    proof step_keeps_zeros(chip, division, step, remainder, quotient)
     row = remainder.estimate()
     visit(step, row, remainder.value())
     digit = chip.digit(Cell { column: division.column(), row })
@@ -87,6 +91,7 @@ pub inline fn divide_visiting(chip: Table, division: Division, visit: fn(Int, Ro
   // Signed digits can overshoot by one, which leaves a negative remainder.
   left = remainder.value() >> (padding + 2)
   overshoot = Int(left < 0)
+  proof kept_zeros_show(chip, division, quotient, overshoot)
   Answer { quotient: quotient - overshoot, remainder: left + overshoot * division.divisor }
 }
 
@@ -100,6 +105,8 @@ pub fn divide(chip: Table, division: Division) -> Answer {
   claim if chip.has_only_outer_blanks() and not reads_as_designed(chip, division, step_count) {
     result.quotient != long_division(division).quotient
   }
+
+  claim errs_from_first_blank(chip, division, result.quotient)
 
   divide_visiting(chip, division, (_, _, _) => {})
 }

@@ -10,12 +10,14 @@ pub type Suspect = Int where 0 <= it < count
 type Entry { cell: Cell, witness: Division }
   claim @witness.crosses(@cell)
   claim @cell.designed_digit().abs() == 2
+  claim @cell.is_far_out()
 
 // This only runs in the build, so a suspect that couldn't be exposed is a compile error.
 fn entry(column: Column, row: Row, dividend: Operand, divisor: Operand) -> Entry {
   (place, division) = (Cell { column, row }, Division { dividend, divisor })
   if not reference.trace(division).crosses(place) { panic("a witness must cross its suspect") }
   if place.designed_digit().abs() != 2 { panic("a suspect must hold 2 or -2") }
+  if not place.is_far_out() { panic("a suspect must be at twice the divisor or beyond") }
   Entry { cell: place, witness: division }
 }
 
@@ -88,6 +90,8 @@ pub proof fn can_be_exposed(suspect: Suspect) {
   claim witness(suspect).crosses(cell(suspect))
   claim cell(suspect).designed_digit().abs() == 2
 }
+
+pub proof fn is_far_out(suspect: Suspect) { claim cell(suspect).is_far_out() }
 
 // A cell's suspect, or `count` if it isn't one.
 type Number = u8 where it <= count
