@@ -155,11 +155,12 @@ pub proof fn every_blank_can_be_exposed(chip: Chip, at: Int) {
 // A failed division's error starts at a step that reads the blank.
 pub proof fn error_points_to_blank(chip: Chip, division: Division, blank: Suspect) {
   spec (cell, found) = (suspects.cell(blank), divider.divide(chip.table(), division))
+  spec error = found.quotient - divider.long_division(division).quotient
 
   require chip.is_blank(blank), division.crosses(cell)
 
   claim any at in 0..divider.step_count {
-    division.cell_at(at) == cell and divider.error_starts_at(division, found.quotient, at)
+    division.cell_at(at) == cell and divider.error_starts_at(error, at)
   }
 
   suspects.is_far_out(blank)
@@ -167,5 +168,5 @@ pub proof fn error_points_to_blank(chip: Chip, division: Division, blank: Suspec
   prove every fault in chip.faults { fault.cell().column != cell.column or fault.cell() == cell }
   prove divider.reads_zero_at(chip.table(), division, first)
   unfold divider.errs_from_first_blank(chip.table(), division, found.quotient)
-  prove divider.error_starts_at(division, found.quotient, first)
+  prove divider.error_starts_at(error, first)
 }

@@ -1,4 +1,6 @@
 // The rules of the game. The chip is private to this module until it ships.
+part proofs/evidence
+
 import random
 import ./cells { Cell, Column }
 import ./chip { Chip }
@@ -51,8 +53,20 @@ pub type Game {
       not @chip.is_sound_in(suspects.cell(suspect).column)
     }
   }
+  // Fixing a blank settles its column for good.
+  claim every mended: Suspect {
+    every other: Suspect {
+      if @chip.was_fixed(mended) and suspects.cell(other).column == suspects.cell(mended).column {
+        not @notebook.may_be_blank(other)
+      }
+    }
+  }
   claim every tip in @tips { tip.day <= @day }
   claim @results.size == @log.size
+  // Each failure points to a cell that's still blank and implicated, or has been fixed since.
+  claim every at, entry in @log {
+    entry.has_passed or is_explained(entry, @results[at], @chip, @notebook)
+  }
   // Every division that the bench has run fits its day's jig, unless that day is on the bill.
   claim if @schedule is some(schedule) {
     every entry in @log {
@@ -174,10 +188,26 @@ pub fn BenchResult.has_passed(self) -> Bool { @found == @expected }
 // In base four, this has a digit for each step.
 pub fn BenchResult.error(self) -> Int { (@found.quotient - @expected.quotient).abs() }
 
+// Whether the division read this cell at the step where the error starts.
+spec fn BenchResult.points_to(self, cell: Cell, division: Division) -> Bool {
+  opaque
+
+  any at in 0..divider.step_count {
+    division.cell_at(at) == cell
+      and divider.error_starts_at(@found.quotient - @expected.quotient, at)
+  }
+}
+
 // The cell that the division read at the error's first digit that isn't 0. A blank costs its step's
 // digit about 2, which the later steps can't make up, so after a failure this is the blank.
 pub fn BenchResult.cell_at_error(self, division: Division) -> Cell? {
+  claim every cell: Cell {
+    if @points_to(cell, division) { result == cell }
+  }
+
   for at, step in reference.trace(division).steps {
+    invariant every earlier in 0..at { @error() < divider.place_value(earlier) }
+
     if @error() >= divider.place_value(at) { return step.cell }
   }
 
@@ -238,8 +268,23 @@ pub fn Game.bench_test(edit self, division: Division) -> BenchResult {
 
   @tests_today += 1
   has_passed = outcome.has_passed()
+  logged = LogEntry { day: @day, division, has_passed, crossed: outcome.crossed }
+  proof failure_has_a_cause(@chip, @notebook, logged, outcome)
   @notebook.record_test(outcome.crossed, has_passed)
-  @log.push(LogEntry { day: @day, division, has_passed, crossed: outcome.crossed })
+  prove every fault in @chip.faults {
+    if not fault.is_fixed and division.crosses(fault.cell()) {
+      @chip.is_blank(fault.suspect)
+        and logged.crossed.has(fault.suspect)
+        and is_caused_by(logged, outcome, fault.suspect)
+    }
+  }
+
+  prove has_passed or is_explained(logged, outcome, @chip, @notebook)
+  prove every at, entry in @log {
+    entry.has_passed or is_explained(entry, @results[at], @chip, @notebook)
+  }
+
+  @log.push(logged)
   @results.push(outcome)
   outcome
 }
@@ -342,10 +387,63 @@ pub fn Game.fix(edit self, suspect: Suspect) -> Bool {
 // What `fix` alone stands for: the blank behind the newest failure that isn't mended, if what the
 // tester has been shown singles it out. Naming it any sooner would be a probe for nothing.
 pub fn Game.evident_blank(self) -> Suspect? {
-  failure = try @log.last_where(entry => @is_unmended(entry))
-  candidates = failure.crossed.filter(suspect => @fits_evidence(suspect))
+  // It never names a cell that isn't blank, or one that the fab would refuse.
+  claim if result is some(named) {
+    @chip.is_blank(named) and @notebook.status(named) is :implicated
+  }
+
+  // It's the cell where that failure's error starts.
+  claim result is none or any at in 0..@log.size { @still_fails(at) }
+  claim every at, entry in @log {
+    if @is_newest_to_fail(at) and result is some(named) {
+      @results[at].points_to(suspects.cell(named), entry.division)
+    }
+  }
+
+  // It's withheld only while no error has been shown in that column, and a second cell could be to
+  // blame.
+  claim every at, entry in @log {
+    if @is_newest_to_fail(at) { (result is none) == @is_in_doubt(entry.division.column()) }
+  }
+
+  prove every at, entry in @log { @is_unmended(entry) == @still_fails(at) } by {
+    notebook_knows_what_is_mended(self, at)
+  }
+
+  newest = try @log.find_last_where(entry => @is_unmended(entry))
+  prove every at in 0..@log.size { @is_newest_to_fail(at) == (at == newest) }
+  proof evidence_leaves_the_blank(self, newest)
+  candidates = @log[newest].crossed.filter(suspect => @fits_evidence(suspect))
+  prove every suspect: Suspect {
+    candidates.has(suspect) == (@log[newest].crossed.has(suspect) and @could_be_blank(suspect))
+  }
+
   blank = try candidates.first()
   if candidates.all(other => other == blank) { blank } else { none }
+}
+
+spec fn Game.still_fails(self, at: Size) -> Bool {
+  require at < @log.size
+
+  not @log[at].has_passed and not @chip.is_sound_in(@log[at].division.column())
+}
+
+spec fn Game.is_newest_to_fail(self, at: Size) -> Bool {
+  require at < @log.size
+
+  @still_fails(at) and every later in at + 1..@log.size { not @still_fails(later) }
+}
+
+spec fn LogEntry.failed_in(self, column: Column) -> Bool {
+  not @has_passed and @division.column() == column
+}
+
+spec fn Game.is_in_doubt(self, column: Column) -> Bool {
+  @is_hard() and (every at in @probed { not @log[at].failed_in(column) }) and any other: Suspect {
+    @notebook.may_be_blank(other)
+      and not @chip.is_blank(other)
+      and every entry in @log { not entry.failed_in(column) or entry.crossed.has(other) }
+  }
 }
 
 fn Game.is_unmended(self, entry: LogEntry) -> Bool {
@@ -354,10 +452,15 @@ fn Game.is_unmended(self, entry: LogEntry) -> Bool {
 
 // Whether the suspect is open, and would explain every failure in its column.
 fn Game.fits_evidence(self, suspect: Suspect) -> Bool {
+  claim result == @could_be_blank(suspect)
+
   cell = suspects.cell(suspect)
   for at, entry in @log {
+    invariant every earlier in 0..at { not @rules_out(suspect, earlier) }
+
     if entry.has_passed or entry.division.column() != cell.column { continue }
     if not entry.crossed.has(suspect) { return false }
+    prove any cause: Suspect { @results[at].points_to(suspects.cell(cause), entry.division) }
     if @has_shown_error(at) and @results[at].cell_at_error(entry.division) != cell { return false }
   }
 

@@ -17,10 +17,10 @@ pub spec fn Division.steps_before(self, cell: Cell, steps: Int) -> Int {
 }
 
 // Whether the error's first digit that isn't 0 is this step's.
-pub spec fn error_starts_at(division: Division, quotient: Int, at: Int) -> Bool {
+pub spec fn error_starts_at(error: Int, at: Int) -> Bool {
   require 0 <= at < step_count
 
-  place_value(at) <= (quotient - long_division(division).quotient).abs() < 4 * place_value(at)
+  place_value(at) <= error.abs() < 4 * place_value(at)
 }
 
 // Whether the chip keeps to the path as far as this step, and reads 0 there.
@@ -33,7 +33,7 @@ pub spec fn errs_from_first_blank(chip: Table, division: Division, quotient: Int
 
   every at in 0..step_count {
     if reads_zero_at(chip, division, at) and division.cell_at(at).is_far_out() {
-      error_starts_at(division, quotient, at)
+      error_starts_at(quotient - long_division(division).quotient, at)
     }
   }
 }
@@ -89,7 +89,7 @@ proof fn step_keeps_zeros(
 proof fn far_zero_shows(division: Division, quotient: Int, overshoot: Int, at: Int) {
   require 0 <= at < step_count, 0 <= overshoot <= 1
   require has_zero_at(division, step_count, quotient, at), division.cell_at(at).is_far_out()
-  claim error_starts_at(division, quotient - overshoot, at)
+  claim error_starts_at(quotient - overshoot - long_division(division).quotient, at)
 
   path_is_exact(division, at)
   path_is_in_use(division, at)
@@ -110,7 +110,7 @@ proof fn kept_zeros_show(chip: Table, division: Division, quotient: Int, oversho
 
   prove every at in 0..step_count {
     if reads_zero_at(chip, division, at) and division.cell_at(at).is_far_out() {
-      error_starts_at(division, quotient - overshoot, at)
+      error_starts_at(quotient - overshoot - long_division(division).quotient, at)
     }
   } by {
     far_zero_shows(division, quotient, overshoot, at)

@@ -1,0 +1,175 @@
+// Why the log always leads `fix` alone to a blank.
+part of game
+
+spec fn is_caused_by(failure: LogEntry, outcome: BenchResult, cause: Suspect) -> Bool {
+  opaque
+
+  failure.crossed.has(cause)
+    and outcome.points_to(suspects.cell(cause), failure.division)
+    and every suspect in failure.crossed {
+      suspects.cell(suspect).column == failure.division.column()
+    }
+}
+
+spec fn is_explained(
+  failure: LogEntry,
+  outcome: BenchResult,
+  secret: Chip,
+  notes: Notebook,
+) -> Bool {
+  any cause: Suspect {
+    is_caused_by(failure, outcome, cause)
+      and (secret.was_fixed(cause)
+        or (secret.is_blank(cause) and notes.status(cause) is :implicated))
+  }
+}
+
+// Whether this test has shown the tester that its column's blank is some other suspect.
+spec fn Game.rules_out(self, suspect: Suspect, at: Size) -> Bool {
+  require at < @log.size
+
+  (cell, entry) = (suspects.cell(suspect), @log[at])
+  entry.failed_in(cell.column)
+    and (not entry.crossed.has(suspect)
+      or (@has_shown_error(at) and not @results[at].points_to(cell, entry.division)))
+}
+
+spec fn Game.could_be_blank(self, suspect: Suspect) -> Bool {
+  @notebook.may_be_blank(suspect) and every at in 0..@log.size { not @rules_out(suspect, at) }
+}
+
+proof fn failure_has_a_cause(secret: Chip, notes: Notebook, entry: LogEntry, outcome: BenchResult) {
+  spec division = entry.division
+
+  require outcome.found == divider.divide(secret.table(), division)
+  require outcome.expected == divider.long_division(division)
+  require every suspect: Suspect {
+    entry.crossed.has(suspect)
+      == (division.crosses(suspects.cell(suspect)) and notes.may_be_blank(suspect))
+  }
+
+  claim every blank in entry.crossed {
+    if secret.is_blank(blank) { is_caused_by(entry, outcome, blank) }
+  }
+
+  prove every blank in entry.crossed {
+    if secret.is_blank(blank) { outcome.points_to(suspects.cell(blank), division) }
+  } by {
+    chip.error_points_to_blank(secret, division, blank)
+  }
+}
+
+proof fn error_starts_once(outcome: BenchResult, division: Division, cell: Cell) {
+  require outcome.points_to(cell, division)
+  claim every other: Cell { other == cell or not outcome.points_to(other, division) }
+}
+
+proof fn notebook_knows_what_is_mended(game: Game, at: Size) {
+  require at < game.log.size
+  claim game.is_unmended(game.log[at]) == game.still_fails(at)
+
+  column = game.log[at].division.column()
+  prove every cause: Suspect {
+    if is_caused_by(game.log[at], game.results[at], cause) { suspects.in_column(column).has(cause) }
+  }
+
+  prove every fault in game.chip.faults {
+    if not fault.is_fixed and fault.cell().column == column {
+      game.notebook.may_be_blank(fault.suspect) and suspects.in_column(column).has(fault.suspect)
+    }
+  }
+}
+
+// A failure in a column that still has its blank lists that blank, and its error starts there.
+proof fn blank_is_the_cause(game: Game, at: Size, blank: Suspect) {
+  spec (entry, cell) = (game.log[at], suspects.cell(blank))
+
+  require at < game.log.size, game.chip.is_blank(blank), entry.failed_in(cell.column)
+
+  claim is_caused_by(entry, game.results[at], blank) and entry.crossed.has(blank)
+  claim every other: Cell {
+    game.results[at].points_to(other, entry.division) == (other == cell)
+  }
+
+  claim game.notebook.status(blank) is :implicated
+
+  prove every cause: Suspect {
+    if is_caused_by(entry, game.results[at], cause) { suspects.cell(cause).column == cell.column }
+  }
+
+  prove every other: Suspect {
+    if suspects.cell(other).column == cell.column {
+      not game.chip.was_fixed(other) and (other == blank or not game.chip.is_blank(other))
+    }
+  }
+
+  prove is_caused_by(entry, game.results[at], blank)
+  prove game.results[at].points_to(cell, entry.division)
+  error_starts_once(game.results[at], entry.division, cell)
+}
+
+// Whether the evidence leaves this blank among a failure's suspects, and leaves another just if the
+// column is in doubt.
+spec fn Game.leaves(self, blank: Suspect, at: Size) -> Bool {
+  require at < @log.size
+
+  entry = @log[at]
+  @chip.is_blank(blank)
+    and @notebook.status(blank) is :implicated
+    and @results[at].points_to(suspects.cell(blank), entry.division)
+    and entry.crossed.has(blank)
+    and @could_be_blank(blank)
+    and @is_in_doubt(entry.division.column())
+      == any other in entry.crossed { other != blank and @could_be_blank(other) }
+}
+
+proof fn blank_is_left(game: Game, at: Size, blank: Suspect) {
+  spec cell = suspects.cell(blank)
+
+  require at < game.log.size, game.chip.is_blank(blank), game.log[at].failed_in(cell.column)
+
+  claim game.leaves(blank, at)
+
+  blank_is_the_cause(game, at, blank)
+  unfold is_caused_by(game.log[at], game.results[at], blank)
+  prove every index, entry in game.log {
+    if entry.failed_in(cell.column) {
+      entry.crossed.has(blank) and every other: Cell {
+        game.results[index].points_to(other, entry.division) == (other == cell)
+      }
+    }
+  } by {
+    blank_is_the_cause(game, index, blank)
+  }
+
+  prove game.could_be_blank(blank)
+  is_hidden = game.is_hard()
+    and every index in game.probed { not game.log[index].failed_in(cell.column) }
+  prove every other in game.log[at].crossed {
+    other == blank or (not game.chip.is_blank(other) and suspects.cell(other) != cell)
+  } by {
+    prove suspects.at(suspects.cell(other)) == other
+    prove suspects.at(cell) == blank
+  }
+
+  prove every other in game.log[at].crossed {
+    other == blank
+      or game.could_be_blank(other)
+        == (is_hidden and game.notebook.may_be_blank(other) and every entry in game.log {
+          not entry.failed_in(cell.column) or entry.crossed.has(other)
+        })
+  }
+}
+
+proof fn evidence_leaves_the_blank(game: Game, at: Size) {
+  require at < game.log.size, game.still_fails(at)
+  claim any blank: Suspect { game.leaves(blank, at) }
+
+  prove every fault in game.chip.faults {
+    if not fault.is_fixed and game.log[at].failed_in(fault.cell().column) {
+      game.leaves(fault.suspect, at)
+    }
+  } by {
+    blank_is_left(game, at, fault.suspect)
+  }
+}
