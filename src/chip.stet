@@ -106,6 +106,10 @@ pub fn Chip.table(self) -> Table {
   Table.with_blanks(blank_cells)
 }
 
+pub spec fn Chip.faults_after_fixing(self, suspect: Suspect) -> [Fault] {
+  @faults.map(fault => Fault { ..fault, is_fixed: fault.is_fixed or fault.suspect == suspect })
+}
+
 // Writes the designed digit into a cell, and returns whether it was blank.
 pub fn Chip.fix(edit self, suspect: Suspect) -> Bool {
   claim result == (old self).is_blank(suspect)

@@ -358,6 +358,8 @@ pub fn Game.fix(edit self, suspect: Suspect) -> Bool {
     }
   }
 
+  claim if succeeds { @chip.faults == (old @chip).faults_after_fixing(suspect) }
+
   // It settles its cell, and the rest of the column if that was blank. It tells nothing more.
   claim if succeeds {
     every other: Suspect {
@@ -393,7 +395,7 @@ pub fn Game.evident_blank(self) -> Suspect? {
   }
 
   // It's the cell where that failure's error starts.
-  claim result is none or any at in 0..@log.size { @still_fails(at) }
+  claim result is none or any at in 0..@log.size { @is_newest_to_fail(at) }
   claim every at, entry in @log {
     if @is_newest_to_fail(at) and result is some(named) {
       @results[at].points_to(suspects.cell(named), entry.division)
@@ -404,6 +406,11 @@ pub fn Game.evident_blank(self) -> Suspect? {
   // blame.
   claim every at, entry in @log {
     if @is_newest_to_fail(at) { (result is none) == @is_in_doubt(entry.division.column()) }
+  }
+
+  // It's the only one of that failure's suspects that fits what the tester has been shown.
+  claim every at in 0..@log.size {
+    if @is_newest_to_fail(at) { @singles_out(result, at) }
   }
 
   prove every at, entry in @log { @is_unmended(entry) == @still_fails(at) } by {

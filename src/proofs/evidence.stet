@@ -35,7 +35,22 @@ spec fn Game.rules_out(self, suspect: Suspect, at: Size) -> Bool {
 }
 
 spec fn Game.could_be_blank(self, suspect: Suspect) -> Bool {
+  opaque
+
   @notebook.may_be_blank(suspect) and every at in 0..@log.size { not @rules_out(suspect, at) }
+}
+
+spec fn Game.singles_out(self, named: Suspect?, at: Size) -> Bool {
+  require at < @log.size
+
+  listed = @log[at].crossed
+  if named is some(only) {
+    listed.has(only) and every suspect in listed { @could_be_blank(suspect) == (suspect == only) }
+  } else {
+    any one in listed {
+      @could_be_blank(one) and any other in listed { other != one and @could_be_blank(other) }
+    }
+  }
 }
 
 proof fn failure_has_a_cause(secret: Chip, notes: Notebook, entry: LogEntry, outcome: BenchResult) {
@@ -172,4 +187,60 @@ proof fn evidence_leaves_the_blank(game: Game, at: Size) {
   } by {
     blank_is_left(game, at, fault.suspect)
   }
+}
+
+// Only what the tester has been shown decides whether there's an evident blank, and in a hard game
+// which it is. An ordinary game has shown every error, which these two games needn't share.
+pub proof fn evidence_alone_decides(first: Game, second: Game) {
+  require first.log == second.log, first.notebook == second.notebook
+  require first.schedule == second.schedule, first.has_same_probes(second)
+
+  claim (first.evident_blank() is none) == (second.evident_blank() is none)
+  claim if first.is_hard() { first.evident_blank() == second.evident_blank() }
+
+  prove every at in 0..first.log.size { first.still_fails(at) == second.still_fails(at) } by {
+    notebook_knows_what_is_mended(first, at)
+    notebook_knows_what_is_mended(second, at)
+  }
+
+  prove every at in 0..first.log.size {
+    first.is_newest_to_fail(at) == second.is_newest_to_fail(at)
+  }
+
+  (one, other) = (first.evident_blank(), second.evident_blank())
+  if first.is_hard() {
+    prove every suspect: Suspect {
+      every at in 0..first.log.size {
+        first.rules_out(suspect, at) == second.rules_out(suspect, at)
+      }
+    }
+
+    prove every suspect: Suspect {
+      first.could_be_blank(suspect) == second.could_be_blank(suspect)
+    }
+
+    prove every at in 0..first.log.size {
+      if first.is_newest_to_fail(at) { one == other }
+    } by {
+      same_one_is_singled_out(first, second, one, other, at)
+    }
+  }
+}
+
+proof fn same_one_is_singled_out(
+  first: Game,
+  second: Game,
+  one: Suspect?,
+  other: Suspect?,
+  at: Size,
+) {
+  require first.log == second.log, at < first.log.size
+  require first.singles_out(one, at), second.singles_out(other, at)
+  require every suspect: Suspect {
+    first.could_be_blank(suspect) == second.could_be_blank(suspect)
+  }
+
+  claim one == other
+
+  prove first.log[at].crossed == second.log[at].crossed
 }

@@ -59,6 +59,7 @@ pub fn free_line_tells_nothing(start: Session, other: Game, seed: u64, line: Str
   var first = copy start, second = Session { ..start, game: other, seed }
   prove first.game.jig() == second.game.jig()
   proof {
+    game.evidence_alone_decides(start.game, other)
     unfold Session.respond
     unfold Session.play
     unfold Session.bench
@@ -116,6 +117,30 @@ pub fn unprobed_test_tells_only_whether_it_passed(
     first.play(:bench(choice)) == second.play(:bench(choice)) and first.prompt() == second.prompt()
   at = start.game.log.size
   if first.game.log[at].has_passed != second.game.log[at].has_passed { return proof_only(true) }
+  proof_only(
+    is_same_reply
+      and look_alike(first.game, second.game)
+      and identical(second, Session { ..first, game: second.game, seed })
+  )
+}
+
+// `fix` alone is no way around a probe: granted or not, it gets the same reply on both chips.
+pub fn fix_alone_tells_nothing(start: Session, other: Game, seed: u64) -> ProofOnly<Bool> {
+  claim succeeds and result
+
+  if start.has_shipped or not start.game.is_hard() or not look_alike(start.game, other) {
+    return proof_only(true)
+  }
+
+  var first = copy start, second = Session { ..start, game: other, seed }
+  proof {
+    game.evidence_alone_decides(start.game, other)
+    unfold Session.play
+    unfold Session.fix
+  }
+
+  is_same_reply =
+    first.play(:fix(none)) == second.play(:fix(none)) and first.prompt() == second.prompt()
   proof_only(
     is_same_reply
       and look_alike(first.game, second.game)

@@ -1,0 +1,49 @@
+// What `fix` alone does and costs. Nothing calls these functions. Each is proved to return true.
+part of session
+
+// It has the same reply and effect as typing the evident blank. If there's none, it changes
+// nothing.
+pub fn fix_alone_is_like_typing_the_cell(start: Session) -> ProofOnly<Bool> {
+  proved require not start.has_shipped
+  claim succeeds and result
+
+  var short = copy start, long = copy start
+  proof {
+    unfold Session.play
+    unfold Session.fix
+  }
+
+  reply = short.play(:fix(none))
+  blank = start.game.evident_blank() else return proof_only(identical(short, start))
+  is_same_reply = long.play(:fix(suspects.cell(blank))) == reply
+  prove short.game.notebook.status(blank) is :fixed and long.game.notebook.status(blank) is :fixed
+  prove every suspect: suspects.Suspect {
+    short.game.notebook.status(suspect) == long.game.notebook.status(suspect)
+  }
+
+  prove short.game.notebook == long.game.notebook
+  prove is_same_reply
+  prove identical(short.game, long.game)
+  proof_only(is_same_reply and identical(short, long))
+}
+
+// If it's billed, one more cell is called fixed, and only a cell that was blank is ever called
+// that.
+pub fn fix_alone_bills_only_for_a_blank(start: Session) -> ProofOnly<Bool> {
+  proved require not start.has_shipped
+  claim succeeds and result
+
+  var played = copy start
+  proof {
+    unfold Session.play
+    unfold Session.fix
+  }
+
+  _ = played.play(:fix(none))
+  proof_only(
+    played.game.fixes == start.game.fixes or any suspect: suspects.Suspect {
+      start.game.notebook.status(suspect) is not :fixed
+        and played.game.notebook.status(suspect) is :fixed
+    }
+  )
+}
