@@ -21,6 +21,7 @@ Moves are lines of standard input, so a file of them replays a game:
 | `trace 1`, `trace 800BF6 BFFFFC` | Follows a search result, or your own division, across the intact table |
 | `test 1`, `test 800BF6 BFFFFC` | Uses one bench test, on the real chip. A pass clears every suspect on its path |
 | `fix B8+31` | Rewrites a cell that a failed test crossed, for $100,000, whether or not it was blank |
+| `fix` | Counts the steps for you. It takes your newest failed test whose column isn't mended, and fixes the suspect that was read where its error starts. With no such test, it's refused for free |
 | `log` | Lists your bench tests so far, each with the suspects that it listed at the time |
 | `next`, `ship`, `help` | End the day, end the game, or explain how to craft a division |
 
@@ -41,6 +42,9 @@ searches every dividend. A failed test lists its suspects, but hides the chip's 
 | `probe 2` | Shows the chip's answer to test 2 in the log, and where its error starts. It costs $75,000 the first time for each test |
 
 Both come out of the profit.
+
+`fix` alone is no way around a probe. It's refused for free until you probe a failure in that test's
+column, unless just one open suspect is listed by all of that column's failures.
 
 ## The divider
 Operands are 24-bit significands, written in hex. Sixteen steps each pick a digit from -2 to 2, by
@@ -69,6 +73,7 @@ src/proofs/.
 - In any column of the table without a blank, and so everywhere in an intact one, the quotient and
   remainder are exactly long division's.
 - A chip gets a division wrong exactly when the division's path on the intact table crosses a blank.
+- The error's first base-four digit that isn't 0 is at a step that reads that blank.
 - A trace has that path's sixteen cells and remainders, and the right answer.
 
 **Every blank can be exposed**
@@ -85,7 +90,7 @@ src/proofs/.
   blank. A pass clears just the open suspects on its path, and a failure implicates just those.
 - At every point in a game, a cell that's called clear isn't blank, and the cells that are called
   fixed are just the blanks that you fixed.
-- A fix is accepted exactly when its cell is implicated. It says truly whether the cell was blank,
+- `fix CELL` is accepted exactly when its cell is implicated. It says truly whether that was blank,
   and mends no other. It settles that cell, the rest of its column if it was blank, and no more.
 - Each morning has one tip unless every blank is fixed. Its columns are in order, none is settled,
   and exactly one has a blank. There are four, unless the decoys have run out. That no decoy is
@@ -98,6 +103,16 @@ src/proofs/.
 - A search is refused only if no divisor in the cell's column fits your pattern. Otherwise it lists
   at least one division. Each fits your patterns and is in that column, and it comes as near as the
   search says, first at the step that it says. That holds for searches that are run ahead too.
+
+**`fix` alone**
+- It's only ever billed for a cell that was blank. That's the cell read where the error starts, in
+  the newest failed test whose column still has its blank.
+- When it's granted, the reply and the whole game are just as if you had typed that cell. Otherwise
+  nothing changes.
+- It's refused exactly when there's no such test, or in a hard game when no failure in that column
+  has been probed and all of them list some second open suspect.
+- In two hard games that have shown you the same, it gets the same reply, and leaves nothing that a
+  free line could tell apart.
 
 **The free tools give nothing away**
 - A game begins with one tip, and with every suspect untested.
@@ -139,7 +154,9 @@ src/proofs/.
 - That no search gets beyond the suspects in half a column, as the map's legend says.
 - The search reaches every suspect, ranks its results and lists one for each set of open suspects.
   Searches that are run ahead give the same replies as those that aren't.
-- A failed test's error starts at the step that reads the blank, and the suspects are seldom visited.
+- That counting along the printed error row, to the suspect listed at that step, gives the cell that
+  `fix` alone picks.
+- The suspects are seldom visited.
 - What each market's divisions look like, the forecast's totals, the other prices and the rest of
   the profit.
 - The same seed and moves replay the same game, whether they arrive together or one at a time. The
