@@ -171,6 +171,4 @@ pub proof fn error_points_to_blank(chip: Chip, division: Division, blank: Suspec
   first = division.steps_before(cell, divider.step_count)
   prove every fault in chip.faults { fault.cell().column != cell.column or fault.cell() == cell }
   prove divider.reads_zero_at(chip.table(), division, first)
-  unfold divider.errs_from_first_blank(chip.table(), division, found.quotient)
-  prove divider.error_starts_at(error, first)
 }

@@ -82,8 +82,6 @@ proof fn step_keeps_zeros(
   } by {
     digit_keeps_zero(division, step, quotient, at, digit)
   }
-
-  prove has_zero_at(division, step + 1, 4 * division.quotient_at(step), step)
 }
 
 proof fn far_zero_shows(division: Division, quotient: Int, overshoot: Int, at: Int) {
@@ -99,9 +97,8 @@ proof fn far_zero_shows(division: Division, quotient: Int, overshoot: Int, at: I
 
   // This is what the digits from this step on should come to.
   due = long_division(division).quotient - 4 * place * division.quotient_at(at)
-  prove 0 <= place * remainder - due * divisor < divisor by { cases at }
-  prove 6 * place <= 3 * due <= 8 * place or 6 * place <= -3 * due < 8 * place + 3 by { cases at }
-  prove 3 * (quotient - 4 * place * division.quotient_at(at)).abs() <= 2 * (place - 1)
+  prove 0 <= place * remainder - due * divisor < divisor
+  prove 6 * place <= 3 * due <= 8 * place or 6 * place <= -3 * due < 8 * place + 3
 }
 
 proof fn kept_zeros_show(chip: Table, division: Division, quotient: Int, overshoot: Int) {

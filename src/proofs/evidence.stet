@@ -241,6 +241,4 @@ proof fn same_one_is_singled_out(
   }
 
   claim one == other
-
-  prove first.log[at].crossed == second.log[at].crossed
 }

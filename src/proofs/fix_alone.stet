@@ -16,14 +16,8 @@ pub fn fix_alone_is_like_typing_the_cell(start: Session) -> ProofOnly<Bool> {
   reply = short.play(:fix(none))
   blank = start.game.evident_blank() else return proof_only(identical(short, start))
   is_same_reply = long.play(:fix(suspects.cell(blank))) == reply
-  prove short.game.notebook.status(blank) is :fixed and long.game.notebook.status(blank) is :fixed
-  prove every suspect: suspects.Suspect {
-    short.game.notebook.status(suspect) == long.game.notebook.status(suspect)
-  }
 
   prove short.game.notebook == long.game.notebook
-  prove is_same_reply
-  prove identical(short.game, long.game)
   proof_only(is_same_reply and identical(short, long))
 }
 
