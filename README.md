@@ -67,7 +67,8 @@ and each needs 2.5 MB.
 
 ## What's proved
 `stet prove` proves these for all inputs, and leaves no claim to tests. The longer proofs are in
-src/proofs/.
+src/proofs/. A suspect is *open* until it's cleared or fixed, and then it's *settled*, as is a column
+with no open suspect. An open suspect is *implicated* once a failed test has crossed it.
 
 **The divider**
 - In any column of the table without a blank, and so everywhere in an intact one, the quotient and
@@ -109,24 +110,25 @@ src/proofs/.
   the newest failed test whose column still has its blank.
 - When it's granted, the reply and the whole game are just as if you had typed that cell. Otherwise
   nothing changes.
-- It's refused exactly when there's no such test, or in a hard game when no failure in that column
-  has been probed and all of them list some second open suspect.
-- In two hard games that have shown you the same, it gets the same reply, and leaves nothing that a
-  free line could tell apart.
+- It's refused when there's no such test. A hard game also refuses it while you've probed none of
+  that column's failures and they have two or more open suspects in common. Otherwise it's granted.
 
-**The free tools give nothing away**
+**The blanks are kept secret**
 - A game begins with one tip, and with every suspect untested.
-- Take two games that have shown you the same, but have different chips. Every line gets the same
-  reply and prompt in both, and changes neither game, unless it ships or is a test, a first probe, a
-  fix, an `unjig` or a `next` that's granted. That covers `board`, `map`, `log`, `search`, `trace`,
-  `help`, a repeated probe and every refusal. It says nothing of how long a reply takes. Nor is the
-  seed a secret: replaying it shows you the blanks.
+- The free moves tell you nothing new about the chip: with any other chip that fits what you've been
+  shown, you'd get the same reply and prompt. They are `board`, `map`, `log`, `search`, `trace`,
+  `help`, a repeated probe and any move that's refused. None of them changes the chip, the day, your
+  tests or your bill.
+- In a hard game, `unjig` and `fix` alone tell you nothing new either, and a test tells you only
+  whether it passed. No later free move gives away more.
+
+These proofs swap the chip, but keep the random numbers that the search and the forecast use. That a
+new game draws those without looking at its chip isn't proved, and nor is anything about how long a
+reply takes. The seed is no secret: replaying it shows you the blanks.
 
 **The hard game**
 - Each day's jig follows the formula in NOTES.md, for every seed. Every division that the bench has
   run fits its day's jig, unless you're billed for taking it off that day.
-- In two games that have shown you the same, a test that passes on both chips, or fails on both,
-  gets the same reply, and leaves nothing that a free line could tell apart. So does `unjig`.
 - A probe is granted for just the failed tests, and gives the result that the test had when it ran.
 - The first probe of a test, and a granted `unjig`, each go on the bill once. No other line puts
   either there or takes one off, and no test or day is there twice. The profit is $75,000 less for
@@ -149,6 +151,8 @@ src/proofs/.
   parsed. Generated games check that the printed tips, verdicts, fixes and ending agree with the
   blanks, and that every reply fits 80 columns. Generated hard games are compared with a model of the
   hard rules, and test/transcripts/ has whole games that are replayed byte for byte.
+- That `test` and `trace` run the very division that you typed, or that the search listed under that
+  number. What's proved is the result for the division that they do run.
 - That a search takes the jig's digits, and that a hard game has the ordinary one's chip, tips and
   customers.
 - That no search gets beyond the suspects in half a column, as the map's legend says.
