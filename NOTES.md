@@ -1,10 +1,7 @@
 # Notes
 
 ## Open questions
-- What should `fix` alone do in a hard game when its test hasn't been probed? The ticket has it go by
-  the error row, but rule 9 keeps that row secret, and naming the cell would be a free probe. So it's
-  refused for free, in the usual words, unless what I've been shown already singles out the blank.
-  It doesn't buy the probe, or move on to an older failure in another column.
+None.
 
 ## What must always hold
 1. With the table intact, every quotient and remainder matches ordinary long division.
@@ -24,13 +21,17 @@
 10. I pay exactly once for each test that I probe and each jig that I remove.
 11. `fix` alone never bills me for a cell that wasn't blank.
 12. When `fix` alone is granted, it does and costs exactly what typing that cell would.
+13. When `fix` alone tells me to probe a test, probing that test and typing `fix` again mends a blank.
+14. A refused move costs nothing, and every reply fits 80 columns.
 
 ## Other rules that a player would notice
 - The suspects are the same 50 cells in every game. Each is visited by fewer than one random
   division in 2,000. The seed picks five, never two in one column.
 - Each morning the fab names up to four columns, exactly one of which has a blank. It prefers a
   blank that no earlier tip was about, and its decoys are columns that the player hasn't settled.
-- Unused tests don't carry over. A move that's refused costs nothing.
+- The board always ends with "The fab tips a new blank when it can, so a column named twice is
+  seldom blank."
+- Unused tests don't carry over.
 - Finding a column's blank clears its other suspects. A fix takes effect at once.
 - Repeating a search tries new divisions, and one that's refused for its column counts as a try.
   It lists up to six, one for each set of open suspects crossed. Searching changes neither the tips
@@ -41,7 +42,7 @@
 - `next` on day five is refused. `quit` and the end of the input both ship the chip.
 - Moves ignore case and anything after `#`. Most can be shortened to their first letter, but `trace`
   is `r`, and `ship`, `probe` and `unjig` have to be typed in full.
-- A line has no greatest length. Every reply fits 80 columns.
+- A line has no greatest length.
 - Moves that have already arrived, as from a file, are answered in batches of up to 256. The game
   never waits for more input before it answers a whole line.
 - With no `--seed`, the game picks one and prints it. Nothing is saved. The opening always has the
@@ -52,6 +53,9 @@
 - On day D of a hard game, the jig's digits are 128 + (seed + 45 × D) mod 128, in hex. Any other
   reason to refuse a test comes before the jig's. `trace` takes any division.
 - While the jig is on, only a dividend pattern that's absent or a lone `?` stands for its digits.
+- A search that misses a suspect adds "The jig may rule it out. A dividend pattern of ?? searches
+  without the jig." just when the jig is on, and the dividend pattern stands for its two digits or
+  begins with them.
 - `unjig` is refused when no tests are left, and otherwise when the jig is already off.
 - A probe prints the ordinary game's report as it was when the test ran, even after a fix. It uses
   no bench test, and is refused for anything but a failed test's number. `fix CELL` needs no probe.
@@ -62,4 +66,6 @@
   stands for the suspect that was read where that test's error starts, and needs no test to be left.
   With nothing to go on, it says "Name one cell, as in: fix B8+30".
 - In a hard game, `fix` alone is granted only if a failure in that column has been probed, or just
-  one open suspect is listed by all of that column's failures.
+  one open suspect is listed by all of that column's failures. Otherwise it says "Test 1 isn't
+  probed. Type probe 1 first, or name one cell.", with the log's number for the test that it goes by.
+  It never buys the probe, or moves on to an older failure in another column.
