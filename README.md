@@ -25,6 +25,9 @@ Moves are lines of standard input, so a file of them replays a game:
 | `log` | Lists your bench tests so far, each with the suspects that it listed at the time |
 | `next`, `ship`, `help` | End the day, end the game, or explain how to craft a division |
 
+Each morning the fab names up to four columns, exactly one of which has a blank. The fab tips a new
+blank when it can, so a column named twice is seldom blank.
+
 Fifteen tests won't cover fifty suspects one at a time, so craft divisions that cross several. Your
 score is the profit: $10 million in sales and $200,000 for each day early, less the fixes, $500,000
 for each blank that ships, and a refund for each customer who gets a wrong answer. The ending shows

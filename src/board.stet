@@ -19,7 +19,10 @@ pub fn suspect_list(notes: Notebook, tips: [Tip], forecast: [Int]) -> Text {
     )
   }
 
-  report + "Blanks fixed: {notes.fixed_count()}. A ! marks a suspect that a failed test crossed.\n"
+  report.add(
+    "Blanks fixed: {notes.fixed_count()}. A ! marks a suspect that a failed test crossed.\n"
+  )
+  report + "The fab tips a new blank when it can, so a column named twice is seldom blank.\n"
 }
 
 fn entry(suspect: Suspect, notes: Notebook, at_stake: Int) -> Text {

@@ -377,6 +377,21 @@ test "a search keeps to the jig after an unjig that's refused, even if it was ru
   expect played.respond("trace 1").starts_with("B4")
 }
 
+test "the board always ends by warning that a repeated tip is no evidence" (
+  seed: u64,
+  typed: List<Typed>,
+  is_hard: Bool,
+) {
+  var played = Session(seed, small, is_hard)
+  for move in typed {
+    _ = played.respond(move.line())
+    if played.has_shipped { return }
+  }
+
+  expect played.respond("board").lines().last()
+    == "The fab tips a new blank when it can, so a column named twice is seldom blank."
+}
+
 test "the forecast is the same whenever the board is first asked for" {
   scale = Scale { ..small, market_size: 6 }
   var early = Session(3, scale), late = Session(3, scale)

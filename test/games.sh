@@ -8,7 +8,7 @@ for seed in 1 2 3 4 5 6 7 8 9 10; do "$PROGRAM" --seed "$seed" < "$seed.moves"; 
 
 [ "$(grep -c '> search' played)" = 450 ]
 sum=$(cksum < played)
-[ "$sum" = "4081488410 372020" ] || { echo "the games' checksum is now $sum"; exit 1; }
+[ "$sum" = "3194459274 375970" ] || { echo "the games' checksum is now $sum"; exit 1; }
 
 # These searches are unlike the load's: every try ties, or none changes anything, or the cell is off
 # the table or in its middle.

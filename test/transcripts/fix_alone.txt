@@ -60,6 +60,7 @@ column  tip days   each suspect's row, and the refunds forecast if it's blank
   F0               +38 $77k    +37 $946k   -40 $556k
   F8    1          +38 $169k   +37 $2.3M   -40 $3.5M
 Blanks fixed: 1. A ! marks a suspect that a failed test crossed.
+The fab tips a new blank when it can, so a column named twice is seldom blank.
 
 day 1, 1 test left> log
  1  day 1  PASS  800000 / 800000  none
