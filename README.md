@@ -37,7 +37,8 @@ a division that each blank spoils.
 `--hard` gives the seed's same chip, tips and customers, but divisions that you saved from other
 games are seldom any use. Each day a jig limits the bench to dividends that begin with two given hex
 digits. Searches keep to those digits unless you give a dividend pattern other than `?`, so `??`
-searches every dividend. A failed test lists its suspects, but hides the chip's answer.
+searches every dividend. A search that keeps to them and misses a suspect reminds you of that. A
+failed test lists its suspects, but hides the chip's answer.
 
 | Move | What it does |
 |-|-|

@@ -62,13 +62,19 @@ pub fn Desk.show_board(edit self, notes: Notebook, tips: [Tip], market_size: Siz
   board.suspect_list(notes, tips, forecast)
 }
 
-pub fn Desk.look_for(edit self, goal: Goal, notes: Notebook, effort: Int) -> Text {
+pub fn Desk.look_for(
+  edit self,
+  goal: Goal,
+  notes: Notebook,
+  effort: Int,
+  jig: Jig? = none,
+) -> Text {
   // Whether or not it was run ahead, a search shows something, and all that it shows is true.
   claim if fails {
     every divisor: Operand { not goal.allows_divisor(divisor) }
   }
 
-  claim before model_reports.search_results(target, shown, _) {
+  claim before model_reports.search_results(target, shown, _, _) {
     target == goal.cell and shown.size > 0 and every end in shown { goal.is_answered_by(end) }
   }
 
@@ -88,7 +94,8 @@ pub fn Desk.look_for(edit self, goal: Goal, notes: Notebook, effort: Int) -> Tex
 
   shortlist = model_reports.shortlist(approaches, notes)
   @listed = shortlist.map(approach => approach.division)
-  model_reports.search_results(goal.cell, shortlist, notes)
+  has_kept_to_jig = jig is some(digits) and goal.dividend.keeps_to(digits)
+  model_reports.search_results(goal.cell, shortlist, notes, has_kept_to_jig)
 }
 
 pub type NotListed {}

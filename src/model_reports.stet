@@ -79,8 +79,14 @@ const advice = """
   divisor is at the very top of its column.
 
   """
+const jig_advice = "The jig may rule it out. A dividend pattern of ?? searches without the jig.\n"
 
-pub fn search_results(target: Cell, listed: [Approach], notes: Notebook) -> Text {
+pub fn search_results(
+  target: Cell,
+  listed: [Approach],
+  notes: Notebook,
+  has_kept_to_jig: Bool = false,
+) -> Text {
   var report =
     "    division         {"nearest to {target.name()}".pad_end(17)} open suspects @step\n"
   for at, approach in listed {
@@ -94,7 +100,9 @@ pub fn search_results(target: Cell, listed: [Approach], notes: Notebook) -> Text
   }
 
   if listed.all(approach => approach.gap > 0) {
-    report.add(if suspects.at(target) is none { no_need } else { advice })
+    if suspects.at(target) is none { return report + no_need }
+    report.add(advice)
+    if has_kept_to_jig { report.add(jig_advice) }
   }
 
   report

@@ -11,6 +11,7 @@ import cpu/simd
 import cpu/simd512
 import ./cells { Cell, Column, Row }
 import ./divider { Division, Operand }
+import ./jigs { Jig }
 import ./lane_divider { Thresholds, in_lane }
 import ./lanes { Lane, Operands, Streams, Words }
 import ./picks { Picks, batch_size, most_rounds }
@@ -40,6 +41,9 @@ pub fn Pattern.parse(text: Str) -> Pattern? {
 }
 
 pub fn Pattern.matches(self, operand: Operand) -> Bool { (operand & @mask) == @bits }
+
+// Whether the pattern spells out both of the jig's digits.
+pub fn Pattern.keeps_to(self, jig: Jig) -> Bool { @mask >> 16 == 0xff and jigs.fits(@bits, jig) }
 
 // Keeps the bits of `raw` that the pattern leaves free.
 inline fn Pattern.fit(self, raw: u32) -> Operand { (raw & (0x7f_ffff & ~@mask)) | @bits }

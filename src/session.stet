@@ -104,7 +104,7 @@ fn Session.play(edit self, move: Move) -> Text {
   claim @has_paid_for(move, old self)
 
   match move {
-    :look_for(goal) => @desk.look_for(goal, @game.notebook, @scale.search_effort)
+    :look_for(goal) => @desk.look_for(goal, @game.notebook, @scale.search_effort, @game.jig())
     :follow(choice) => model_reports.trace(@desk.chosen(choice), @game.notebook)
     :bench(choice) => @bench(@desk.chosen(choice))
     :fix(some(cell)) => @fix(cell)

@@ -155,6 +155,46 @@ test "the jig refuses a test for nothing, after any other refusal, and never a t
   expect played.respond("test C00000 8FFFFF") == "The bench is booked for the rest of the day.\n"
 }
 
+const jig_advice = "The jig may rule it out. A dividend pattern of ?? searches without the jig."
+
+test "a miss points to the jig just when it's on, and the dividend pattern keeps to it" {
+  // Every jig has its turn, since ?4 and B? are a bit or a digit away from spelling out 84 and B0.
+  var played = Session(u64(each(0..128)), small, is_hard: true)
+  jig = jigs.name(played.game.jig() else panic("it's a hard game"))
+  (high, low) = (jig[..1], jig[1..])
+  keeping: List<Text> = ["", "?", "? B8", jig, jig.lower_ascii(), "{jig}?3", "{jig}0000 B8"]
+  others: List<Text> = [
+    "??",
+    "???",
+    high,
+    "{high}?",
+    "?{low}",
+    "??{jig}",
+    "{high}{if low == "0" { 1 } else { 0 }}",
+  ]
+  for is_jig_on in [true, false] {
+    for patterns in keeping + others {
+      reply = played.respond("search B8+31 {patterns}")
+      is_due = is_jig_on and keeping.has(patterns) and not reply.contains("hit at")
+      expect reply.ends_with("very top of its column.\n{jig_advice}\n") == is_due
+      expect reply.contains("jig") == is_due
+    }
+
+    _ = played.respond("unjig")
+  }
+}
+
+test "a hit, a miss of a cell that isn't a suspect and an ordinary game say nothing of the jig" {
+  (line, is_hard, verdict) = each(
+    ("search E8-41 B43FE4 EFFFC5", true, "hit at step 11"),
+    ("search B8+40", true, "isn't a suspect"),
+    ("search B8+31 B4", false, "Try other patterns"),
+  )
+
+  reply = transcript(7, [line], is_hard)[1]
+  expect reply.contains(verdict) and not reply.contains("jig")
+}
+
 test "unjig takes the jig off until morning, and is billed once for each day" {
   var played = Session(7, small, is_hard: true)
   expect played.respond("unjig") == "The jig is off for the rest of the day.\n"
