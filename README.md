@@ -48,7 +48,8 @@ failed test lists its suspects, but hides the chip's answer.
 Both come out of the profit.
 
 `fix` alone is no way around a probe. It's refused for free until you probe a failure in that test's
-column, unless just one open suspect is listed by all of that column's failures.
+column, unless just one open suspect is listed by all of that column's failures. The refusal
+says which test to probe.
 
 ## The divider
 Operands are 24-bit significands, written in hex. Sixteen steps each pick a digit from -2 to 2, by

@@ -386,6 +386,18 @@ pub fn Game.fix(edit self, suspect: Suspect) -> Bool {
   was_blank
 }
 
+// The position in the log of the test that `fix` alone goes by.
+pub fn Game.newest_unmended(self) -> Size? {
+  claim if result is some(newest) { newest < @log.size }
+  claim every at in 0..@log.size { @is_newest_to_fail(at) == (result == at) }
+
+  prove every at, entry in @log { @is_unmended(entry) == @still_fails(at) } by {
+    notebook_knows_what_is_mended(self, at)
+  }
+
+  @log.find_last_where(entry => @is_unmended(entry))
+}
+
 // What `fix` alone stands for: the blank behind the newest failure that isn't mended, if what the
 // tester has been shown singles it out. Naming it any sooner would be a probe for nothing.
 pub fn Game.evident_blank(self) -> Suspect? {
@@ -413,12 +425,7 @@ pub fn Game.evident_blank(self) -> Suspect? {
     if @is_newest_to_fail(at) { @singles_out(result, at) }
   }
 
-  prove every at, entry in @log { @is_unmended(entry) == @still_fails(at) } by {
-    notebook_knows_what_is_mended(self, at)
-  }
-
-  newest = try @log.find_last_where(entry => @is_unmended(entry))
-  prove every at in 0..@log.size { @is_newest_to_fail(at) == (at == newest) }
+  newest = try @newest_unmended()
   proof evidence_leaves_the_blank(self, newest)
   candidates = @log[newest].crossed.filter(suspect => @fits_evidence(suspect))
   prove every suspect: Suspect {

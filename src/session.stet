@@ -109,7 +109,7 @@ fn Session.play(edit self, move: Move) -> Text {
     :bench(choice) => @bench(@desk.chosen(choice))
     :fix(some(cell)) => @fix(cell)
     :fix(none) => {
-      blank = @game.evident_blank() else return "{moves.Mistake.bad_fix.message}\n"
+      blank = @game.evident_blank() else return @what_fix_needs()
       @fix(suspects.cell(blank))
     }
     :probe(number) => {
@@ -147,6 +147,12 @@ fn Session.fix(edit self, cell: Cell) -> Text {
   left = chip.blank_count - @game.notebook.fixed_count()
   outlook = if left == 0 { "That was the last: ship it!" } else { "{left} to go." }
   "{cell.name()} was blank, and is fixed. That clears the rest of its column.\n{outlook}\n"
+}
+
+// With no evident blank, a failure that isn't mended can only be waiting for its probe.
+fn Session.what_fix_needs(self) -> Text {
+  at = @game.newest_unmended() else return "{moves.Mistake.bad_fix.message}\n"
+  "Test {at + 1} isn't probed. Type probe {at + 1} first, or name one cell.\n"
 }
 
 fn Session.morning(self) -> Text {

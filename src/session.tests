@@ -240,6 +240,10 @@ test "an ordinary game has none of a hard game's moves or bills" {
 
 const name_a_cell = "Name one cell, as in: fix B8+30\n"
 
+fn probe_first(number: Int) -> Text {
+  "Test {number} isn't probed. Type probe {number} first, or name one cell.\n"
+}
+
 // After these lines, `fix` alone has the same reply, board and ending as naming this blank.
 fn expect_fix_means(blank: Str, lines: [Text], is_hard: Bool = false) {
   replies = transcript(7, lines + ["fix", "board"], is_hard)
@@ -247,9 +251,9 @@ fn expect_fix_means(blank: Str, lines: [Text], is_hard: Bool = false) {
   expect replies == transcript(7, lines + ["fix {blank}", "board"], is_hard)
 }
 
-fn expect_fix_refused(lines: [Text], is_hard: Bool = false) {
+fn expect_fix_refused(reply: Str, lines: [Text], is_hard: Bool = false) {
   replies = transcript(7, lines + ["fix", "board"], is_hard)
-  expect replies[lines.size + 1] == name_a_cell
+  expect replies[lines.size + 1] == reply
   expect replies.last_items(2) == transcript(7, lines + ["board"], is_hard).last_items(2)
 }
 
@@ -265,15 +269,28 @@ test "fix alone mends the newest failure first, from any day, and with no test l
 }
 
 test "fix alone is refused for nothing when no failure is left to mend" {
-  expect_fix_refused([])
-  expect_fix_refused(["test C00000 800000"])
-  expect_fix_refused([fails_in_e8, fails_in_e8, each("fix", "fix E8-41")])
+  expect_fix_refused(name_a_cell, [])
+  expect_fix_refused(name_a_cell, ["test C00000 800000"])
+  expect_fix_refused(name_a_cell, [fails_in_e8, fails_in_e8, each("fix", "fix E8-41")])
+  expect_fix_refused(name_a_cell, ["unjig", fails_in_e8, "fix E8-41"], is_hard: true)
 }
 
 test "fix alone doesn't stand in for a probe, or move on to an older failure" {
-  expect_fix_refused(["unjig", fails_in_e8], is_hard: true)
-  expect_fix_refused(["unjig", fails_in_e8, fails_in_e8], is_hard: true)
-  expect_fix_refused(["unjig", fails_in_80, "probe 1", fails_in_e8], is_hard: true)
+  expect_fix_refused(probe_first(1), ["unjig", fails_in_e8], is_hard: true)
+  expect_fix_refused(probe_first(2), ["unjig", fails_in_e8, fails_in_e8], is_hard: true)
+  expect_fix_refused(probe_first(2), ["unjig", fails_in_80, "probe 1", fails_in_e8], is_hard: true)
+}
+
+test "fix alone asks for a probe by the log's number, past later passes and mended failures" {
+  earlier: List<Text> = ["unjig", "test C00000 800000", "next", "unjig"]
+  later: List<Text> = ["test C00000 8FFFFF", "fix", "test C00000 800000"]
+  lines = earlier + [fails_in_e8] + later
+  expect_fix_refused(probe_first(2), lines, is_hard: true)
+  expect_fix_means("E8-41", lines + ["fix", "probe 2"], is_hard: true)
+}
+
+test "fix with more than one word keeps its old reply while a probe is wanted" {
+  expect transcript(7, ["unjig", fails_in_e8, "fix E8-40 E8-41"], is_hard: true)[3] == name_a_cell
 }
 
 test "in a hard game, fix alone goes by a probe of any failure in the column" {
@@ -605,10 +622,13 @@ test "a hard game is the ordinary one under the hard rules" (seed: u64, turns: L
   expect profit_in(played.ship()) == profit_in(model.ordinary.ship()) - model.bill
 }
 
+type Failure { number: Int, listed: List<Text> }
+
 // A player who does what `fix` alone should, by reading the reports and counting the steps.
 type Reader {
-  failures: List<List<Text>> = [],  // The suspects that each failure listed, until it's mended.
-  counted: List<Text> = [],         // The cells that were read where an error row starts.
+  tests: Int = 0,
+  failures: List<Failure> = [],  // Each is kept until it's mended.
+  counted: List<Text> = [],      // The cells that were read where an error row starts.
   cleared: List<Text> = [],
 }
 
@@ -623,13 +643,16 @@ fn Reader.study(edit self, reply: Str) {
 
   if reply.starts_with("PASS") { @cleared.extend(named) }
   if reply.contains("wasn't blank") { @cleared.push(reply.cut(' ').0) }
-  if reply.contains("is fixed") { @failures.retain(listed => listed[0][..2] != reply[..2]) }
+  if reply.contains("is fixed") {
+    @failures.retain(failure => failure.listed[0][..2] != reply[..2])
+  }
 }
 
 fn Reader.cell_to_fix(self) -> Text? {
-  newest = try @failures.last()
+  newest = (try @failures.last()).listed
   if newest.first_where(cell => @counted.has(cell)) is some(cell) { return cell }
-  in_column = @failures.filter(listed => listed[0][..2] == newest[0][..2])
+  in_column =
+    @failures.map(failure => failure.listed).filter(listed => listed[0][..2] == newest[0][..2])
   left = newest.filter(cell => not @cleared.has(cell) and in_column.all(listed => listed.has(cell)))
   if left is [only] { only } else { none }
 }
@@ -649,7 +672,7 @@ test "fix alone does what a player could work out from the reports" (
 ) {
   var played = Session(each(7, any_seed), small, is_hard: each(false, true)), reader = Reader {}
   for turn in turns {
-    listed = reader.failures.flat_map(names => names)
+    listed = reader.failures.flat_map(failure => failure.listed)
     line: Text = match turn {
       :bench(which) => "test {crowded[Int(which) % crowded.size]}"
       :guess(_) if listed.is_empty() => continue
@@ -661,17 +684,29 @@ test "fix alone does what a player could work out from the reports" (
 
     _ = played.respond("unjig")
     reply = played.respond(line)
-    if turn is :bench(_) and reply.starts_with("FAIL") { reader.failures.push(cells_named(reply)) }
+    if turn is :bench(_) and not reply.starts_with("The bench is booked") {
+      reader.tests += 1
+      if reply.starts_with("FAIL") {
+        reader.failures.push(Failure { number: reader.tests, listed: cells_named(reply) })
+      }
+    }
+
     reader.study(reply)
 
     var short = copy played, long = copy played
     if reader.cell_to_fix() is some(cell) {
       expected = long.respond("fix {cell}")
       expect expected.starts_with("{cell} was blank") and short.respond("fix") == expected
+    } else if reader.failures.last() is some(newest) {
+      expect short.respond("fix") == probe_first(newest.number)
+      var obedient = copy short
+      _ = obedient.respond("probe {newest.number}")
+      expect obedient.respond("fix").contains("was blank, and is fixed")
     } else {
       expect short.respond("fix") == name_a_cell
     }
 
     expect short.game.fixes == long.game.fixes and short.game.notebook == long.game.notebook
+    expect short.game.probed == played.game.probed
   }
 }
