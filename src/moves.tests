@@ -12,6 +12,49 @@ test "any division reads back" (division: Division) {
     == :bench(:typed(division))
 }
 
+// A slip of the fingers, at some place in a word.
+type Typo = insert(at: u8, key: u8) | drop(at: u8)
+
+const keys = "0089aFfgx+-_?."
+
+fn mistyped(word: Str, typos: [Typo]) -> Text {
+  var typed: Text = word
+  for typo in typos {
+    match typo {
+      :insert(at, key) =>
+        typed.insert(Int(at) % (typed.size + 1), "{Char(keys[Int(key) % keys.size])}")
+      :drop(at) if typed.size > 1 => {
+        place = Int(at) % typed.size
+        typed = "{typed[..place]}{typed[place + 1..]}"
+      }
+      :drop(_) => {}
+    }
+  }
+
+  typed
+}
+
+test "an operand is accepted just when it's spelled as the game prints it, in either case" (
+  meant: Operand,
+  typos: List<Typo>,
+) {
+  word = mistyped(meant.hex(6), typos.first_items(each(1, 2, 8)))
+  is_spelled = word.size == 6
+    and "89abcdefABCDEF".has(word[0])
+    and word.bytes.all(key => "0123456789abcdefABCDEF".has(key))
+  (dividend, divisor) = each((word[..], "BFFFFC"), ("800BF6", word[..]))
+  line = "{each("test", "trace")} {dividend}{each(" ", " / ")}{divisor}"
+  if not is_spelled {
+    expect parse(line) fails :bad_operand
+    return
+  }
+
+  some(:bench(:typed(division)) | :follow(:typed(division))) =
+    parse(line) else panic("it has operands")
+  expect division.dividend.hex(6) == dividend.lower_ascii()
+  expect division.divisor.hex(6) == divisor.lower_ascii()
+}
+
 test "a search's patterns are optional" {
   narrow = pattern("BFFF")
   expect parse("search b8+31") == :look_for(Goal { cell: corner })
