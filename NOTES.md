@@ -42,6 +42,8 @@ None.
 - `next` on day five is refused. `quit` and the end of the input both ship the chip.
 - Moves ignore case and anything after `#`. Most can be shortened to their first letter, but `trace`
   is `r`, and `ship`, `probe` and `unjig` have to be typed in full.
+- An operand has exactly six hex digits, and a bad one is refused ahead of the bench's own refusals.
+  Cells and numbers, as in `test 01`, may have leading zeros.
 - A line has no greatest length.
 - Moves that have already arrived, as from a file, are answered in batches of up to 256. The game
   never waits for more input before it answers a whole line.

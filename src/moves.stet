@@ -96,5 +96,6 @@ fn dividend_pattern(word: Str, jig: Jig?) -> Pattern {
 }
 
 fn operand(word: Str) -> Operand {
+  if word.size != 6 { fail Mistake.bad_operand }
   Operand.of(word.parse_digits(16) else fail Mistake.bad_operand) else fail Mistake.bad_operand
 }
