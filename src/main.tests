@@ -7,8 +7,23 @@ test "a bad option is refused before the game starts" with scenarios {
       outcome = run_command(arguments)
       expect outcome.exit_code == 2 and outcome.stdout == "" and outcome.stderr != ""
     }
+  })
+}
 
-    expect run_command("--help").stdout.contains("--seed")
-    expect run_command("--help").stdout.contains("--hard")
+const usage = """
+  usage: divider-recall [options]
+  Craft rare divisions to expose the blank cells in a divider's table before the chip ships.
+    --seed N  which chip to test. The same seed and moves replay the same game
+    --hard    a hard game: a jig limits the dividends, and failures hide answers
+    -h, --help
+
+  """
+
+test "asking for help prints the usage, and starts no game" with scenarios {
+  scenarios.run(main, autostart: false, () => {
+    for arguments in ["--help", "-h", "--hard --help", "--seed x -h"] {
+      outcome = run_command(arguments)
+      expect outcome.exit_code == 0 and outcome.stdout == usage and outcome.stderr == ""
+    }
   })
 }
