@@ -57,6 +57,10 @@ fn read_moves(edit input: io.Reader) -> List<Text> {
 }
 
 fn main() -> u8 {
+  // Lost output always exits with 1. Console can't report a failure, so nothing prints through it.
+  claim never uses Console except [io.write_stdout]
+  claim if io.write_stdout failed { result == 1 }
+
   options = cli.read<Options>("divider-recall") catch e { return cli.report(e) }
   play(options.seed else u64(Random.below(1_000_000)), options.hard) catch e {
     return io.report(1, "divider-recall: {e}")
