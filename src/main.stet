@@ -56,14 +56,26 @@ fn read_moves(edit input: io.Reader) -> List<Text> {
   lines
 }
 
+fn run() {
+  options = cli.parse<Options>("divider-recall", Env.args().map(word => word[..])) catch e {
+    if e.reason is not :help { fail e }
+    io.write_stdout(e.help.map(line => "{line}\n").join(""))
+    return
+  }
+
+  play(options.seed else u64(Random.below(1_000_000)), options.hard)
+}
+
 fn main() -> u8 {
   // Lost output always exits with 1. Console can't report a failure, so nothing prints through it.
   claim never uses Console except [io.write_stdout]
   claim if io.write_stdout failed { result == 1 }
 
-  options = cli.read<Options>("divider-recall") catch e { return cli.report(e) }
-  play(options.seed else u64(Random.below(1_000_000)), options.hard) catch e {
-    return io.report(1, "divider-recall: {e}")
+  run() catch e {
+    return match e {
+      cli.Error(mistake) => io.report(2, "divider-recall: {mistake} (see --help)")
+      io.Error(reason) => io.report(1, "divider-recall: {reason}")
+    }
   }
 
   0
