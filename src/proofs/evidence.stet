@@ -189,12 +189,14 @@ proof fn evidence_leaves_the_blank(game: Game, at: Size) {
   }
 }
 
-// Only what the tester has been shown decides whether there's an evident blank, and in a hard game
-// which it is. An ordinary game has shown every error, which these two games needn't share.
+// Only what the tester has been shown decides which test `fix` alone goes by, whether there's an
+// evident blank, and in a hard game which it is. An ordinary game has shown every error, which
+// these two games needn't share.
 pub proof fn evidence_alone_decides(first: Game, second: Game) {
   require first.log == second.log, first.notebook == second.notebook
   require first.schedule == second.schedule, first.has_same_probes(second)
 
+  claim first.newest_unmended() == second.newest_unmended()
   claim (first.evident_blank() is none) == (second.evident_blank() is none)
   claim if first.is_hard() { first.evident_blank() == second.evident_blank() }
 

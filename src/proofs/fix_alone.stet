@@ -41,3 +41,35 @@ pub fn fix_alone_bills_only_for_a_blank(start: Session) -> ProofOnly<Bool> {
     }
   )
 }
+
+// If it's refused while a failure isn't mended, it names that test, which isn't probed. Probing it
+// is granted, and `fix` alone then mends a blank.
+pub fn probe_that_fix_asks_for_is_enough(start: Session) -> ProofOnly<Bool> {
+  proved require not start.has_shipped
+  claim succeeds and result
+
+  if start.game.evident_blank() is not none { return proof_only(true) }
+  at = start.game.newest_unmended() else return proof_only(true)
+  var played = copy start
+  proof {
+    unfold Session.play
+    unfold Session.fix
+  }
+
+  prove start.game.is_hard() and not start.game.probed.has(at) and not start.game.log[at].has_passed
+  is_asked = played.play(:fix(none))
+    == "Test {at + 1} isn't probed. Type probe {at + 1} first, or name one cell.\n"
+  prove is_asked
+  prove identical(played, start)
+  _ = played.play(:probe(u64(at + 1)))
+  prove played.game.probed.has(at)
+  prove played.game.newest_unmended() == at
+  prove played.game.evident_blank() is not none
+  _ = played.play(:fix(none))
+  proof_only(
+    is_asked and not start.game.probed.has(at) and any suspect: suspects.Suspect {
+      start.game.notebook.status(suspect) is not :fixed
+        and played.game.notebook.status(suspect) is :fixed
+    }
+  )
+}
