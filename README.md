@@ -117,6 +117,8 @@ with no open suspect. An open suspect is *implicated* once a failed test has cro
   nothing changes.
 - It's refused when there's no such test. A hard game also refuses it while you've probed none of
   that column's failures and they have two or more open suspects in common. Otherwise it's granted.
+- When it's refused and there is such a test, it tells you to probe that test, which you haven't
+  probed. That probe is granted, and `fix` alone then mends a blank.
 
 **The blanks are kept secret**
 - A game begins with one tip, and with every suspect untested.
@@ -143,6 +145,9 @@ reply takes. The seed is no secret: replaying it shows you the blanks.
 - The customers who are refunded are just those for whom the shipped chip gets a division wrong, and
   a mask is counted for just the blanks that shipped. With every blank fixed, there's neither.
 
+**The command**
+- It only writes to standard output in a way that reports failure, and exits with 1 if a write fails.
+
 **The vector code**
 - The search's climbs, the recall's count and the suspects that the forecast finds for each customer
   are the same as those of plain versions that run every division on the proved divider.
@@ -152,14 +157,16 @@ reply takes. The seed is no secret: replaying it shows you the blanks.
   out. It takes a second or two, and the game never does it.
 
 ## What's only tested
-- The text. The proofs stop at the values that the reports are given, and begin after a move is
-  parsed. Generated games check that the printed tips, verdicts, fixes and ending agree with the
-  blanks, and that every reply fits 80 columns. Generated hard games are compared with a model of the
-  hard rules, and test/transcripts/ has whole games that are replayed byte for byte.
+- The text, apart from the request for a probe. The proofs stop at the values that the reports are
+  given, and begin after a move is parsed. Generated games check that the printed tips, verdicts,
+  fixes and ending agree with the blanks, and that every reply fits 80 columns. Generated hard games
+  are compared with a model of the hard rules, and test/transcripts/ has whole games that are
+  replayed byte for byte.
+- That an operand is refused unless it's six hex digits, and the other exit codes.
 - That `test` and `trace` run the very division that you typed, or that the search listed under that
   number. What's proved is the result for the division that they do run.
-- That a search takes the jig's digits, and that a hard game has the ordinary one's chip, tips and
-  customers.
+- That a search takes the jig's digits, and points to the jig after just the misses that kept to
+  them. That a hard game has the ordinary one's chip, tips and customers.
 - That no search gets beyond the suspects in half a column, as the map's legend says.
 - The search reaches every suspect, ranks its results and lists one for each set of open suspects.
   Searches that are run ahead give the same replies as those that aren't.
