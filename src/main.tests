@@ -10,6 +10,13 @@ test "a bad option is refused before the game starts" with scenarios {
   })
 }
 
+test "a seed that's too large is refused by name, and no move is played" with scenarios {
+  scenarios.run(main, autostart: false, () => {
+    outcome = run_command("--seed 18446744073709551616", input: "board\n")
+    expect outcome.exit_code == 2 and outcome.stdout == "" and outcome.stderr.contains("seed")
+  })
+}
+
 const usage = """
   usage: divider-recall [options]
   Craft rare divisions to expose the blank cells in a divider's table before the chip ships.
@@ -21,7 +28,7 @@ const usage = """
 
 test "asking for help prints the usage, and starts no game" with scenarios {
   scenarios.run(main, autostart: false, () => {
-    for arguments in ["--help", "-h", "--hard --help", "--seed x -h"] {
+    for arguments in ["--help", "-h", "--hard --help", "--hard -h", "--seed x -h"] {
       outcome = run_command(arguments)
       expect outcome.exit_code == 0 and outcome.stdout == usage and outcome.stderr == ""
     }
