@@ -9,6 +9,7 @@ import ./jigs { Jig }
 import ./model_reports
 import ./moves { Choice }
 import ./notebook { Notebook }
+import ./refusals { Refusal }
 import ./search { Approach, Goal, Request }
 
 pub type Desk {
@@ -98,13 +99,11 @@ pub fn Desk.look_for(
   model_reports.search_results(goal.cell, shortlist, notes, has_kept_to_jig)
 }
 
-pub type NotListed {}
-
 pub fn Desk.chosen(self, choice: Choice) -> Division {
   match choice {
     :typed(division) => division
     :listed(number) => {
-      if not 1 <= number <= @listed.size { fail NotListed {} }
+      if not 1 <= number <= @listed.size { fail Refusal.not_listed }
       @listed[Int(number) - 1]
     }
   }

@@ -6,7 +6,7 @@ test "looking ahead runs just the searches that will be asked for" {
   expect desk.found_ahead.size == 1
 
   some(:look_for(refused)) = moves.parse("search B8+31 ? C") else panic("it's a search")
-  expect desk.look_for(refused, Notebook(), 20) fails search.WrongColumn {}
+  expect desk.look_for(refused, Notebook(), 20) fails :wrong_column
 
   // Asking for no effort shows that the result is used, and not worked out again.
   goal = Goal { cell: Cell { column: 0, row: 20 } }

@@ -10,6 +10,7 @@ import ./jigs { Jig, Schedule }
 import ./launch { Extras, Launch }
 import ./notebook { Notebook }
 import ./reference
+import ./refusals { Refusal }
 import ./suspects { Suspect }
 
 pub const last_day = 5
@@ -119,15 +120,6 @@ spec fn decoys_below(end: Int, secret: Chip, notes: Notebook) -> Int {
 
   range_list(0, end).count(column => secret.is_sound_in(column) and not notes.is_settled(column))
 }
-
-pub type Refusal =
-  | out_of_tests
-  | misfit
-  | no_evidence
-  | not_blank
-  | not_hard
-  | already_off
-  | no_such_failure
 
 pub fn Game.new(seed: u64, schedule: Schedule? = none) -> Game {
   claim result.day == 1 and result.tests_today == 0 and result.fixes == 0
@@ -436,6 +428,11 @@ pub fn Game.evident_blank(self) -> Suspect? {
   if candidates.all(other => other == blank) { blank } else { none }
 }
 
+// With no evident blank, a failure that isn't mended can only be waiting for its probe.
+pub fn Game.why_no_blank_is_evident(self) -> Refusal {
+  if @newest_unmended() is some(at) { :unprobed(at + 1) } else { :nothing_to_fix }
+}
+
 spec fn Game.still_fails(self, at: Size) -> Bool {
   require at < @log.size
 
@@ -483,19 +480,23 @@ fn Game.fits_evidence(self, suspect: Suspect) -> Bool {
 
 fn Game.has_shown_error(self, at: Size) -> Bool { not @is_hard() or @probed.has(at) }
 
-// Returns false on the last day, after which there's only shipping.
-pub fn Game.next_day(edit self) -> Bool {
-  claim result == (old @day < last_day)
-  claim if result { @day == old @day + 1 and @tests_today == 0 } else { identical(self, old self) }
+// After the last day there's only shipping.
+pub fn Game.next_day(edit self) {
+  claim succeeds == (old @day < last_day)
+  claim if succeeds {
+    @day == old @day + 1 and @tests_today == 0
+  } else {
+    identical(self, old self)
+  }
+
   claim identical(@chip, old @chip) and @notebook == old @notebook and @fixes == old @fixes
-  claim if result { @has_true_tip() }
+  claim if succeeds { @has_true_tip() }
   claim @tips.size <= old @tips.size + 1 and @tips.first_items(old @tips.size) == old @tips
 
-  if @day == last_day { return false }
+  if @day == last_day { fail Refusal.last_day }
   @day += 1
   @tests_today = 0
   @hear_from_fab()
-  true
 }
 
 pub fn Game.ship(self, market_size: Size) -> Launch {

@@ -2,12 +2,12 @@ const harmless = Division { dividend: 0xc0_0000, divisor: 0x80_0000 }
 
 test "each day has three tests, and unused ones aren't kept" {
   var game = Game(1)
-  expect game.next_day()
+  game.next_day()
   for _ in 0..3 { expect game.bench_test(harmless).has_passed() }
   expect game.bench_test(harmless) fails :out_of_tests
-  for _ in 0..3 { expect game.next_day() }
+  for _ in 0..3 { game.next_day() }
   expect game.day == 5 and game.tests_left() == 3
-  expect not game.next_day()
+  expect game.next_day() fails :last_day
 }
 
 test "a blank can be fixed once a test has failed on it, and only once" (seed: u64) {
@@ -60,7 +60,7 @@ fn Game.act(edit self, action: Action) {
     :check_suspect(suspect, to_fix) => @test_and_fix(suspects.witness(suspect), to_fix)
     :check_fault(which, to_fix) => @test_and_fix(@chip.faults[which % 5].witness, to_fix)
     :divide(division) => @test_and_fix(division, 0)
-    :rest => _ = @next_day()
+    :rest => @next_day() catch :last_day {}
   }
 }
 
@@ -92,7 +92,7 @@ test "each morning's tip names exactly one column with a blank" (seed: u64, acti
 
 test "five mornings' tips cover all five blanks" (seed: u64) {
   var game = Game(seed)
-  while game.next_day() {}
+  while game.day < last_day { game.next_day() }
   expect game.tips.size == 5 and game.tips.all(tip => tip.columns.size == 4)
   for blank in game.chip.blanks() {
     expect game.tips.any(tip => tip.columns.has(suspects.cell(blank).column))
@@ -119,7 +119,7 @@ test "a tip is about a new blank while there's one, among as many open decoys as
       if action is not :rest { game.act(action) }
     }
 
-    expect game.next_day()
+    game.next_day()
     blanks = game.blank_columns()
     if blanks.is_empty() { return }
     columns = game.tips[game.day - 1].columns
@@ -142,7 +142,7 @@ fn Game.blank_columns(self) -> List<Column> {
 
 test "shipping counts the fixes that were made, and the days to spare" {
   var game = Game(1)
-  expect game.next_day()
+  game.next_day()
   fault = copy game.chip.faults[2]
   _ = game.bench_test(fault.witness)
   expect game.fix(fault.suspect)

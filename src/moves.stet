@@ -2,6 +2,7 @@
 import ./cells { Cell }
 import ./divider { Division, Operand }
 import ./jigs { Jig }
+import ./refusals { Refusal }
 import ./search { Goal, Pattern }
 
 // A division is either typed out, or picked by its number in the last search's list.
@@ -21,17 +22,6 @@ pub type Move =
   | ship
   | help
 
-pub table Mistake | message: Str {
-  unknown_command | "That isn't a command. Type help for the list."
-  extra_words     | "That command takes nothing after it."
-  bad_search      | "Search for one cell, with up to two patterns, as in: search B8+30 A3 BFF"
-  bad_fix         | "Name one cell, as in: fix B8+30"
-  bad_choice      | "Give a search result's number, or two operands such as 800BF6 BFFFFC."
-  bad_cell        | "A cell is a column (80, 88, 90 ... F8) and a signed row, such as B8+30."
-  bad_operand     | "An operand is six hex digits, from 800000 to FFFFFF."
-  bad_pattern     | "A pattern is up to six hex digits or ?s, and begins with 8 to F or a ?."
-}
-
 // Returns none for a line that has only spaces, or a comment after #. `jig` is the one that's on.
 pub fn parse(line: Str, jig: Jig? = none) -> Move? {
   lowered = line.cut('#').0.lower_ascii()
@@ -45,7 +35,7 @@ pub fn parse(line: Str, jig: Jig? = none) -> Move? {
     "fix" | "f" => match rest {
       [] => :fix(none)
       [name] => :fix(cell(name))
-      else => fail Mistake.bad_fix
+      else => fail Refusal.bad_fix
     }
     "probe" => :probe(if rest is [number] { number.to_u64() } else { none })
     "unjig" => alone(:unjig, rest)
@@ -55,12 +45,12 @@ pub fn parse(line: Str, jig: Jig? = none) -> Move? {
     "next" | "n" => alone(:next, rest)
     "ship" | "quit" => alone(:ship, rest)
     "help" | "h" | "?" => alone(:help, rest)
-    else => fail Mistake.unknown_command
+    else => fail Refusal.unknown_command
   }
 }
 
 fn alone(move: Move, rest: [Str]) -> Move {
-  if not rest.is_empty() { fail Mistake.extra_words }
+  if not rest.is_empty() { fail Refusal.extra_words }
   move
 }
 
@@ -73,22 +63,22 @@ fn goal(words: [Str], jig: Jig?) -> Goal {
       dividend: dividend_pattern(dividend, jig),
       divisor: pattern(divisor),
     }
-    else => fail Mistake.bad_search
+    else => fail Refusal.bad_search
   }
 }
 
 fn choice(words: [Str]) -> Choice {
   match words {
-    [number] => :listed(number.to_u64() else fail Mistake.bad_choice)
+    [number] => :listed(number.to_u64() else fail Refusal.bad_choice)
     [dividend, divisor] | [dividend, "/", divisor] =>
       :typed(Division { dividend: operand(dividend), divisor: operand(divisor) })
-    else => fail Mistake.bad_choice
+    else => fail Refusal.bad_choice
   }
 }
 
-fn cell(word: Str) -> Cell { Cell.parse(word) else fail Mistake.bad_cell }
+fn cell(word: Str) -> Cell { Cell.parse(word) else fail Refusal.bad_cell }
 
-fn pattern(word: Str) -> Pattern { Pattern.parse(word) else fail Mistake.bad_pattern }
+fn pattern(word: Str) -> Pattern { Pattern.parse(word) else fail Refusal.bad_pattern }
 
 // Only a lone ? stands for the jig's digits, so that ?? can still search every dividend.
 fn dividend_pattern(word: Str, jig: Jig?) -> Pattern {
@@ -96,6 +86,6 @@ fn dividend_pattern(word: Str, jig: Jig?) -> Pattern {
 }
 
 fn operand(word: Str) -> Operand {
-  if word.size != 6 { fail Mistake.bad_operand }
-  Operand.of(word.parse_digits(16) else fail Mistake.bad_operand) else fail Mistake.bad_operand
+  if word.size != 6 { fail Refusal.bad_operand }
+  Operand.of(word.parse_digits(16) else fail Refusal.bad_operand) else fail Refusal.bad_operand
 }

@@ -15,6 +15,7 @@ import ./jigs { Jig }
 import ./lane_divider { Thresholds, in_lane }
 import ./lanes { Lane, Operands, Streams, Words }
 import ./picks { Picks, batch_size, most_rounds }
+import ./refusals { Refusal }
 import ./sieve { Sieve }
 
 const climb_count = 64
@@ -69,15 +70,12 @@ pub spec fn Goal.is_answered_by(self, end: Approach) -> Bool {
     and end.is_true_for(@cell.row)
 }
 
-// The goal's pattern for the divisor rules out its cell's column.
-pub type WrongColumn {}
-
 // A goal whose pattern for the divisor keeps to its cell's column.
 type Aim { cell: Cell, dividend: Pattern, divisor: Pattern }
   where (divisor.mask & 0xf8_0000) == 0xf8_0000 and divisor.bits >> 19 == 16 + cell.column
 
 fn Aim.of_goal(goal: Goal) -> Aim {
-  divisor = goal.divisor.in_column(goal.cell.column) else fail WrongColumn {}
+  divisor = goal.divisor.in_column(goal.cell.column) else fail Refusal.wrong_column
   Aim { cell: goal.cell, dividend: goal.dividend, divisor }
 }
 

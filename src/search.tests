@@ -43,7 +43,7 @@ test "a divisor from another column is refused" {
   expect approach(
     Goal { cell: cell("B8+31"), divisor: pattern(each("B7", "C", "?0")) },
     1,
-  ) fails WrongColumn {}
+  ) fails :wrong_column
 }
 
 test "a search reaches a cell that one division in 40,000 does" {

@@ -14,6 +14,7 @@ import ./game { Game }
 import ./jigs { Schedule }
 import ./model_reports
 import ./moves { Move }
+import ./refusals { Refusal }
 import ./search
 import ./suspects
 
@@ -78,14 +79,7 @@ pub fn Session.respond(edit self, line: Str) -> Text uses nothing {
   claim if moves.parse(line, (old @game).jig()) returns some(move) { @has_paid_for(move, old self) }
   claim Game.bench_test.calls.size <= 1 and Game.fix.calls.size <= 1 and Game.probe.calls.size <= 1
 
-  move = moves.parse(line, @game.jig()) catch mistake { return "{mistake.message}\n" }
-  @play(move else return "") catch e {
-    match e {
-      game.Refusal(refusal) => "{explanation(refusal)}\n"
-      search.WrongColumn(_) => "No divisor that fits that pattern is in that cell's column.\n"
-      desk.NotListed(_) => "The last search's list has no division with that number.\n"
-    }
-  }
+  @play(moves.parse(line, @game.jig()) else return "") catch refusal { refusals.reply(refusal) }
 }
 
 // Gets ready for the lines that are expected next. This changes no reply.
@@ -109,7 +103,7 @@ fn Session.play(edit self, move: Move) -> Text {
     :bench(choice) => @bench(@desk.chosen(choice))
     :fix(some(cell)) => @fix(cell)
     :fix(none) => {
-      blank = @game.evident_blank() else return @what_fix_needs()
+      blank = @game.evident_blank() else fail @game.why_no_blank_is_evident()
       @fix(suspects.cell(blank))
     }
     :probe(number) => {
@@ -123,7 +117,10 @@ fn Session.play(edit self, move: Move) -> Text {
     :board => @desk.show_board(@game.notebook, @game.tips, @scale.market_size)
     :map => board.map(@game.notebook)
     :log => chip_reports.log(@game.log)
-    :next => if @game.next_day() { @morning() } else { "This is the last day. Type ship.\n" }
+    :next => {
+      @game.next_day()
+      @morning()
+    }
     :ship => @ship()
     :help => if @game.is_hard() { hard_help } else { help }
   }
@@ -139,7 +136,7 @@ fn Session.bench(edit self, division: Division) -> Text {
 }
 
 fn Session.fix(edit self, cell: Cell) -> Text {
-  suspect = suspects.at(cell) else return "{cell.name()} isn't a suspect.\n"
+  suspect = suspects.at(cell) else fail Refusal.not_a_suspect(cell)
   if not @game.fix(suspect) {
     return "{cell.name()} wasn't blank. The fab sends its bill anyway.\n"
   }
@@ -147,12 +144,6 @@ fn Session.fix(edit self, cell: Cell) -> Text {
   left = chip.blank_count - @game.notebook.fixed_count()
   outlook = if left == 0 { "That was the last: ship it!" } else { "{left} to go." }
   "{cell.name()} was blank, and is fixed. That clears the rest of its column.\n{outlook}\n"
-}
-
-// With no evident blank, a failure that isn't mended can only be waiting for its probe.
-fn Session.what_fix_needs(self) -> Text {
-  at = @game.newest_unmended() else return "{moves.Mistake.bad_fix.message}\n"
-  "Test {at + 1} isn't probed. Type probe {at + 1} first, or name one cell.\n"
 }
 
 fn Session.morning(self) -> Text {
@@ -165,14 +156,4 @@ fn Session.todays_tip(self) -> Text {
     else return "Day {@game.day}. The fab sees no more blanks.\n"
   names = tip.columns.map(column => cells.column_name(column)).join(" ")
   "Day {@game.day}. The fab sees a blank in exactly one of these columns: {names}\n"
-}
-
-table explanation(refusal: game.Refusal) -> Str {
-  :out_of_tests    => "The bench is booked for the rest of the day."
-  :misfit          => "That dividend doesn't fit the jig."
-  :no_evidence     => "The fab wants evidence: a failed bench test that crossed that cell."
-  :not_blank       => "You already know that cell isn't blank."
-  :not_hard        => "That's only in a hard game."
-  :already_off     => "The jig is already off."
-  :no_such_failure => "The log has no failed test with that number."
 }

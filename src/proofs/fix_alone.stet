@@ -1,8 +1,8 @@
 // What `fix` alone does and costs. Nothing calls these functions. Each is proved to return true.
 part of session
 
-// It has the same reply and effect as typing the evident blank. If there's none, it changes
-// nothing.
+// It has the same reply and effect as typing the evident blank. If there's none, it's refused
+// and changes nothing.
 pub fn fix_alone_is_like_typing_the_cell(start: Session) -> ProofOnly<Bool> {
   proved require not start.has_shipped
   claim succeeds and result
@@ -13,8 +13,11 @@ pub fn fix_alone_is_like_typing_the_cell(start: Session) -> ProofOnly<Bool> {
     unfold Session.fix
   }
 
-  reply = short.play(:fix(none))
-  blank = start.game.evident_blank() else return proof_only(identical(short, start))
+  reply = short.play(:fix(none)) catch _ {
+    return proof_only(start.game.evident_blank() is none and identical(short, start))
+  }
+
+  blank = start.game.evident_blank() else return proof_only(false)
   is_same_reply = long.play(:fix(suspects.cell(blank))) == reply
 
   prove short.game.notebook == long.game.notebook
@@ -33,7 +36,7 @@ pub fn fix_alone_bills_only_for_a_blank(start: Session) -> ProofOnly<Bool> {
     unfold Session.fix
   }
 
-  _ = played.play(:fix(none))
+  _ = played.play(:fix(none)) catch _ { "" }
   proof_only(
     played.game.fixes == start.game.fixes or any suspect: suspects.Suspect {
       start.game.notebook.status(suspect) is not :fixed
@@ -57,8 +60,8 @@ pub fn probe_that_fix_asks_for_is_enough(start: Session) -> ProofOnly<Bool> {
   }
 
   prove start.game.is_hard() and not start.game.probed.has(at) and not start.game.log[at].has_passed
-  is_asked = played.play(:fix(none))
-    == "Test {at + 1} isn't probed. Type probe {at + 1} first, or name one cell.\n"
+  reply = played.play(:fix(none)) catch refusal { refusals.reply(refusal) }
+  is_asked = reply == "Test {at + 1} isn't probed. Type probe {at + 1} first, or name one cell.\n"
   prove identical(played, start)
   _ = played.play(:probe(u64(at + 1)))
 

@@ -139,8 +139,9 @@ pub fn fix_alone_tells_nothing(start: Session, other: Game, seed: u64) -> ProofO
     unfold Session.fix
   }
 
-  is_same_reply =
-    first.play(:fix(none)) == second.play(:fix(none)) and first.prompt() == second.prompt()
+  first_reply = first.play(:fix(none)) catch refusal { refusals.reply(refusal) }
+  second_reply = second.play(:fix(none)) catch refusal { refusals.reply(refusal) }
+  is_same_reply = first_reply == second_reply and first.prompt() == second.prompt()
   proof_only(
     is_same_reply
       and look_alike(first.game, second.game)
