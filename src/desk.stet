@@ -9,8 +9,9 @@ import ./jigs { Jig }
 import ./model_reports
 import ./moves { Choice }
 import ./notebook { Notebook }
+import ./query { Query }
 import ./refusals { Refusal }
-import ./search { Approach, Goal, Request }
+import ./search { Approach, Request }
 
 pub type Desk {
   search_rng: random.Rng,  // This is apart from the game's, so searching changes nothing else.
@@ -30,17 +31,12 @@ pub fn Desk.new(search_seed: u64, forecast_seed: u64) -> Desk {
 // Runs together the searches among the lines that are expected next. A search depends only on its
 // line, the jig and how many came before it. This changes no reply, even if other lines come
 // instead, or an `unjig` turns out to be refused.
-pub fn Desk.look_ahead(
-  edit self,
-  lines: [Text],
-  effort: Int,
-  jig_now: Jig? = none,
-  later_jigs: [Jig] = [],
-) {
+pub fn Desk.look_ahead(edit self, lines: [Text], effort: Int, jig_now: Jig?, later_jigs: [Jig]) {
   var seeds = copy @search_rng, requests = List<Request>(), jig = jig_now, nights = 0
   for line in lines {
-    match moves.parse(line, jig) catch _ { continue } {
-      some(:look_for(goal)) => requests.push(Request(goal, seeds.next()) catch _ { continue })
+    match moves.parse(line) catch _ { continue } {
+      some(:look_for(typed)) =>
+        requests.push(Request(typed.goal(jig), seeds.next()) catch _ { continue })
       some(:unjig) => jig = none
       some(:next) if nights < later_jigs.size => {
         jig = later_jigs[nights]
@@ -63,28 +59,25 @@ pub fn Desk.show_board(edit self, notes: Notebook, tips: [Tip], market_size: Siz
   board.suspect_list(notes, tips, forecast)
 }
 
-pub fn Desk.look_for(
-  edit self,
-  goal: Goal,
-  notes: Notebook,
-  effort: Int,
-  jig: Jig? = none,
-) -> Text {
+pub fn Desk.look_for(edit self, typed: Query, jig: Jig?, notes: Notebook, effort: Int) -> Text {
+  spec wanted = typed.goal(jig)
+
   // Whether or not it was run ahead, a search shows something, and all that it shows is true.
   claim if fails {
-    every divisor: Operand { not goal.allows_divisor(divisor) }
+    every divisor: Operand { not wanted.allows_divisor(divisor) }
   }
 
-  claim before model_reports.search_results(target, shown, _, _) {
-    target == goal.cell and shown.size > 0 and every end in shown { goal.is_answered_by(end) }
+  claim before model_reports.search_results(target, shown, _) {
+    target == wanted.cell and shown.size > 0 and every end in shown { wanted.is_answered_by(end) }
   }
 
   claim if succeeds {
     every division in @listed {
-      goal.dividend.matches(division.dividend) and goal.allows_divisor(division.divisor)
+      wanted.dividend.matches(division.dividend) and wanted.allows_divisor(division.divisor)
     }
   }
 
+  goal = typed.goal(jig)
   seed = @search_rng.next()
   request = Request(goal, seed)
   approaches = if @found_ahead.pop_front() is some((expected, found)) and expected == request {
@@ -95,8 +88,7 @@ pub fn Desk.look_for(
 
   shortlist = model_reports.shortlist(approaches, notes)
   @listed = shortlist.map(approach => approach.division)
-  has_kept_to_jig = jig is some(digits) and goal.dividend.keeps_to(digits)
-  model_reports.search_results(goal.cell, shortlist, notes, has_kept_to_jig)
+  model_reports.search_results(goal.cell, shortlist, notes) + typed.jig_advice(jig, shortlist)
 }
 
 pub fn Desk.chosen(self, choice: Choice) -> Division {

@@ -79,14 +79,8 @@ const advice = """
   divisor is at the very top of its column.
 
   """
-const jig_advice = "The jig may rule it out. A dividend pattern of ?? searches without the jig.\n"
 
-pub fn search_results(
-  target: Cell,
-  listed: [Approach],
-  notes: Notebook,
-  has_kept_to_jig: Bool = false,
-) -> Text {
+pub fn search_results(target: Cell, listed: [Approach], notes: Notebook) -> Text {
   var report =
     "    division         {"nearest to {target.name()}".pad_end(17)} open suspects @step\n"
   for at, approach in listed {
@@ -99,11 +93,12 @@ pub fn search_results(
     report.add("{start}{on_path}\n")
   }
 
-  if listed.all(approach => approach.gap > 0) {
-    if suspects.at(target) is none { return report + no_need }
-    report.add(advice)
-    if has_kept_to_jig { report.add(jig_advice) }
-  }
+  if has_missed_a_suspect(target, listed) { return report + advice }
+  if has_missed(listed) { report + no_need } else { report }
+}
 
-  report
+fn has_missed(listed: [Approach]) -> Bool { listed.all(approach => approach.gap > 0) }
+
+pub fn has_missed_a_suspect(target: Cell, listed: [Approach]) -> Bool {
+  has_missed(listed) and suspects.at(target) is not none
 }

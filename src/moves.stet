@@ -1,15 +1,15 @@
 // What the player types.
 import ./cells { Cell }
 import ./divider { Division, Operand }
-import ./jigs { Jig }
+import ./query { Query }
 import ./refusals { Refusal }
-import ./search { Goal, Pattern }
+import ./search { Pattern }
 
 // A division is either typed out, or picked by its number in the last search's list.
 pub type Choice = typed(Division) | listed(u64)
 
 pub type Move =
-  | look_for(Goal)
+  | look_for(Query)
   | follow(Choice)
   | bench(Choice)
   | fix(Cell?)   // With no cell, the game works out which is meant.
@@ -22,14 +22,14 @@ pub type Move =
   | ship
   | help
 
-// Returns none for a line that has only spaces, or a comment after #. `jig` is the one that's on.
-pub fn parse(line: Str, jig: Jig? = none) -> Move? {
+// Returns none for a line that has only spaces, or a comment after #.
+pub fn parse(line: Str) -> Move? {
   lowered = line.cut('#').0.lower_ascii()
   words = lowered.words().list()
   command = try words.first()
   rest = words[1..]
   match command {
-    "search" | "s" => :look_for(goal(rest, jig))
+    "search" | "s" => :look_for(search_query(rest))
     "trace" | "r" => :follow(choice(rest))
     "test" | "t" => :bench(choice(rest))
     "fix" | "f" => match rest {
@@ -54,13 +54,13 @@ fn alone(move: Move, rest: [Str]) -> Move {
   move
 }
 
-fn goal(words: [Str], jig: Jig?) -> Goal {
+fn search_query(words: [Str]) -> Query {
   match words {
-    [name] => Goal { cell: cell(name), dividend: dividend_pattern("?", jig) }
-    [name, dividend] => Goal { cell: cell(name), dividend: dividend_pattern(dividend, jig) }
-    [name, dividend, divisor] => Goal {
+    [name] => Query { cell: cell(name) }
+    [name, dividend] => Query { cell: cell(name), dividend: dividend_pattern(dividend) }
+    [name, dividend, divisor] => Query {
       cell: cell(name),
-      dividend: dividend_pattern(dividend, jig),
+      dividend: dividend_pattern(dividend),
       divisor: pattern(divisor),
     }
     else => fail Refusal.bad_search
@@ -80,9 +80,8 @@ fn cell(word: Str) -> Cell { Cell.parse(word) else fail Refusal.bad_cell }
 
 fn pattern(word: Str) -> Pattern { Pattern.parse(word) else fail Refusal.bad_pattern }
 
-// Only a lone ? stands for the jig's digits, so that ?? can still search every dividend.
-fn dividend_pattern(word: Str, jig: Jig?) -> Pattern {
-  if word == "?" and jig is some(digits) { pattern(jigs.name(digits)) } else { pattern(word) }
+fn dividend_pattern(word: Str) -> Pattern? {
+  if query.leaves_it_to_the_jig(word) { none } else { pattern(word) }
 }
 
 fn operand(word: Str) -> Operand {

@@ -57,23 +57,9 @@ test "an operand is accepted just when it's spelled as the game prints it, in ei
 
 test "a search's patterns are optional" {
   narrow = pattern("BFFF")
-  expect parse("search b8+31") == :look_for(Goal { cell: corner })
-  expect parse("search B8+31 BFFF") == :look_for(Goal { cell: corner, dividend: narrow })
-  expect parse("s B8+31 ? BFFF") == :look_for(Goal { cell: corner, divisor: narrow })
-}
-
-test "the jig's digits stand in for a dividend pattern that's absent or a lone ?" {
-  for (typed, meant) in [
-    ("", "B4"),
-    ("?", "B4"),
-    ("? BFF", "B4 BFF"),
-    ("? ?", "B4 ?"),
-    ("??", "?"),
-    ("?3", "?3"),
-    ("C ?", "C ?"),
-  ] {
-    expect parse("search B8+31 {typed}", 0xb4) == parse("search B8+31 {meant}")
-  }
+  expect parse("search b8+31") == :look_for(Query { cell: corner })
+  expect parse("search B8+31 BFFF") == :look_for(Query { cell: corner, dividend: narrow })
+  expect parse("s B8+31 ? BFFF") == :look_for(Query { cell: corner, divisor: narrow })
 }
 
 test "the other commands" {

@@ -11,7 +11,6 @@ import cpu/simd
 import cpu/simd512
 import ./cells { Cell, Column, Row }
 import ./divider { Division, Operand }
-import ./jigs { Jig }
 import ./lane_divider { Thresholds, in_lane }
 import ./lanes { Lane, Operands, Streams, Words }
 import ./picks { Picks, batch_size, most_rounds }
@@ -41,10 +40,19 @@ pub fn Pattern.parse(text: Str) -> Pattern? {
   Pattern { mask, bits: try Operand.of(bits) }
 }
 
+// The operands that begin with these two hex digits.
+pub fn Pattern.beginning(digits: u32) -> Pattern {
+  require 0x80 <= digits <= 0xff
+
+  Pattern { mask: 0xff_0000, bits: digits << 16 }
+}
+
 pub fn Pattern.matches(self, operand: Operand) -> Bool { (operand & @mask) == @bits }
 
-// Whether the pattern spells out both of the jig's digits.
-pub fn Pattern.keeps_to(self, jig: Jig) -> Bool { @mask >> 16 == 0xff and jigs.fits(@bits, jig) }
+// Whether every operand that matches this pattern matches the other too.
+pub fn Pattern.is_within(self, other: Pattern) -> Bool {
+  (other.mask & ~@mask) == 0 and other.matches(@bits)
+}
 
 // Keeps the bits of `raw` that the pattern leaves free.
 inline fn Pattern.fit(self, raw: u32) -> Operand { (raw & (0x7f_ffff & ~@mask)) | @bits }

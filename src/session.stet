@@ -76,10 +76,10 @@ pub fn Session.prompt(self) -> Text uses nothing {
 
 pub fn Session.respond(edit self, line: Str) -> Text uses nothing {
   require not @has_shipped
-  claim if moves.parse(line, (old @game).jig()) returns some(move) { @has_paid_for(move, old self) }
+  claim if moves.parse(line) returns some(move) { @has_paid_for(move, old self) }
   claim Game.bench_test.calls.size <= 1 and Game.fix.calls.size <= 1 and Game.probe.calls.size <= 1
 
-  @play(moves.parse(line, @game.jig()) else return "") catch refusal { refusals.reply(refusal) }
+  @play(moves.parse(line) else return "") catch refusal { refusals.reply(refusal) }
 }
 
 // Gets ready for the lines that are expected next. This changes no reply.
@@ -98,7 +98,7 @@ fn Session.play(edit self, move: Move) -> Text {
   claim @has_paid_for(move, old self)
 
   match move {
-    :look_for(goal) => @desk.look_for(goal, @game.notebook, @scale.search_effort, @game.jig())
+    :look_for(query) => @desk.look_for(query, @game.jig(), @game.notebook, @scale.search_effort)
     :follow(choice) => model_reports.trace(@desk.chosen(choice), @game.notebook)
     :bench(choice) => @bench(@desk.chosen(choice))
     :fix(some(cell)) => @fix(cell)

@@ -51,7 +51,7 @@ pub fn free_line_tells_nothing(start: Session, other: Game, seed: u64, line: Str
   claim result
 
   if start.has_shipped or not look_alike(start.game, other) { return proof_only(true) }
-  if (moves.parse(line, start.game.jig()) catch _ { none }) is some(move)
+  if (moves.parse(line) catch _ { none }) is some(move)
       and (start.asks_chip_or_fab(move) or start.removes_jig(move)) {
     return proof_only(true)
   }
