@@ -11,15 +11,13 @@ import ./customers
 import ./desk { Desk }
 import ./divider { Division }
 import ./game { Game }
+import ./help
 import ./jigs { Schedule }
 import ./model_reports
 import ./moves { Move }
 import ./refusals { Refusal }
 import ./search
 import ./suspects
-
-const help: Str = embed "help.txt"
-const hard_help: Str = embed "hard_help.txt"
 
 // How much work the searches and the simulated customers do. Only tests ask for less.
 pub data Scale { search_effort: Int = search.full_effort, market_size: Size = customers.full_size }
@@ -122,7 +120,7 @@ fn Session.play(edit self, move: Move) -> Text {
       @morning()
     }
     :ship => @ship()
-    :help => if @game.is_hard() { hard_help } else { help }
+    :help => if @game.is_hard() { help.hard } else { help.ordinary }
   }
 }
 
