@@ -1,6 +1,6 @@
 // Overviews of what the tester knows. They get the notebook, and never the chip.
 import ./cells { Cell, Row }
-import ./game { Tip }
+import ./fab { Tip }
 import ./model_reports
 import ./notebook { Notebook }
 import ./suspects { Suspect }

@@ -4,7 +4,7 @@ import random
 import ./board
 import ./customers
 import ./divider { Division, Operand }
-import ./game { Tip }
+import ./fab { Tip }
 import ./jigs { Jig }
 import ./model_reports
 import ./moves { Choice }

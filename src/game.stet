@@ -6,6 +6,7 @@ import ./cells { Cell, Column }
 import ./chip { Chip }
 import ./customers
 import ./divider { Answer, Division }
+import ./fab { Fab, Tip }
 import ./jigs { Jig, Schedule }
 import ./launch { Extras, Launch }
 import ./notebook { Notebook }
@@ -15,22 +16,16 @@ import ./suspects { Suspect }
 
 pub const last_day = 5
 pub const tests_per_day = 3
-const decoys_per_tip = 3
-
-// Exactly one of the columns held a blank on the morning of that day.
-pub data Tip { day: Int, columns: List<Column> }
 
 // A bench test that was granted. `crossed` has the suspects that it listed at the time.
 pub data LogEntry { day: Int, division: Division, has_passed: Bool, crossed: List<Suspect> }
 
 pub type Game {
   chip: Chip,
-  rng: random.Rng,
+  fab: Fab,
   customer_seed: u64,
-  tipped: List<Suspect> = [],
   results: List<BenchResult> = [],   // The log's tests in full, with the chip's answers.
   pub readonly schedule: Schedule?,  // Only a hard game has jigs.
-  pub readonly tips: List<Tip> = [],
   pub readonly notebook: Notebook = Notebook(),
   pub readonly log: List<LogEntry> = [],
   pub readonly day: Int = 1,
@@ -62,7 +57,7 @@ pub type Game {
       }
     }
   }
-  claim every tip in @tips { tip.day <= @day }
+  claim every tip in @fab.tips { tip.day <= @day }
   claim @results.size == @log.size
   // Each failure points to a cell that's still blank and implicated, or has been fixed since.
   claim every at, entry in @log {
@@ -94,50 +89,25 @@ pub type Game {
     @day > old @day or (@day == old @day and @tests_today >= old @tests_today)
   }
 
-// Today has a tip unless every blank is fixed, and just one of that tip's columns has a blank.
-pub spec fn Game.has_true_tip(self) -> Bool {
-  (any tip in @tips { tip.day == @day }) == (any fault in @chip.faults { not fault.is_fixed })
-    and every tip in @tips {
-      tip.day != @day or (is_true_of(@chip, tip) and hides_its_blank(@chip, @notebook, tip))
-    }
-}
-
-// The columns are in order, so that a column's place doesn't give it away.
-spec fn is_true_of(secret: Chip, tip: Tip) -> Bool {
-  tip.columns.size <= 4
-    and tip.columns.is_sorted()
-    and tip.columns.count(column => not secret.is_sound_in(column)) == 1
-}
-
-// None of its columns can be ruled out already, and it's only short if the decoys have run out.
-spec fn hides_its_blank(secret: Chip, notes: Notebook, tip: Tip) -> Bool {
-  (every column in tip.columns { not notes.is_settled(column) })
-    and tip.columns.size == min(4, 1 + decoys_below(cells.column_count, secret, notes))
-}
-
-spec fn decoys_below(end: Int, secret: Chip, notes: Notebook) -> Int {
-  require 0 <= end <= cells.column_count
-
-  range_list(0, end).count(column => secret.is_sound_in(column) and not notes.is_settled(column))
-}
-
 pub fn Game.new(seed: u64, schedule: Schedule? = none) -> Game {
   claim result.day == 1 and result.tests_today == 0 and result.fixes == 0
   claim result.log.is_empty() and result.unjigged_days.is_empty() and result.probed.is_empty()
   claim result.schedule == schedule
-  claim result.has_true_tip()
+  claim result.fab.has_true_tip(1, result.chip, result.notebook)
 
   // The tester starts with one tip, and knows nothing else.
-  claim result.tips.size == 1
+  claim result.fab.tips.size == 1
   claim every suspect: Suspect { result.notebook.status(suspect) is :untested }
 
   var rng = random.new(seed)
   secret = Chip.make(edit rng)
   customer_seed = rng.next()  // Drawn first, so that no move changes who the customers are.
-  var game = Game { chip: secret, rng, customer_seed, schedule }
-  game.hear_from_fab()
+  var game = Game { chip: secret, fab: Fab(rng), customer_seed, schedule }
+  game.fab.give_tip(game.day, game.chip, game.notebook)
   game
 }
+
+pub fn Game.tips(self) -> [Tip] { @fab.tips }
 
 pub fn Game.tests_left(self) -> Int { tests_per_day - @tests_today }
 
@@ -247,7 +217,7 @@ pub fn Game.bench_test(edit self, division: Division) -> BenchResult {
     @log == old @log + [entry] and @results == old @results + [result]
   }
 
-  claim identical(@chip, old @chip) and @fixes == old @fixes and @tips == old @tips
+  claim identical(@chip, old @chip) and @fixes == old @fixes and @fab.tips == old @fab.tips
 
   if @tests_left() == 0 { fail Refusal.out_of_tests }
   if @jig() is some(jig) and not jigs.fits(division.dividend, jig) { fail Refusal.misfit }
@@ -364,7 +334,7 @@ pub fn Game.fix(edit self, suspect: Suspect) -> Bool {
     }
   }
 
-  claim @day == old @day and @tests_today == old @tests_today and @tips == old @tips
+  claim @day == old @day and @tests_today == old @tests_today and @fab.tips == old @fab.tips
 
   match @notebook.status(suspect) {
     :implicated => {}
@@ -490,13 +460,14 @@ pub fn Game.next_day(edit self) {
   }
 
   claim identical(@chip, old @chip) and @notebook == old @notebook and @fixes == old @fixes
-  claim if succeeds { @has_true_tip() }
-  claim @tips.size <= old @tips.size + 1 and @tips.first_items(old @tips.size) == old @tips
+  claim if succeeds { @fab.has_true_tip(@day, @chip, @notebook) }
+  claim @fab.tips.size <= old @fab.tips.size + 1
+    and @fab.tips.first_items(old @fab.tips.size) == old @fab.tips
 
   if @day == last_day { fail Refusal.last_day }
   @day += 1
   @tests_today = 0
-  @hear_from_fab()
+  @fab.give_tip(@day, @chip, @notebook)
 }
 
 pub fn Game.ship(self, market_size: Size) -> Launch {
@@ -521,41 +492,4 @@ pub fn Game.ship(self, market_size: Size) -> Launch {
   }
 
   Launch(@chip, last_day - @day, @fixes, @customer_seed, market_size, extras)
-}
-
-// Each morning's tip is about a blank that no tip has pointed to, while there's such a one left.
-fn Game.hear_from_fab(edit self) {
-  proved require every tip in @tips { tip.day < @day }
-  claim @has_true_tip()
-  claim @tips.size <= old @tips.size + 1 and @tips.first_items(old @tips.size) == old @tips
-
-  blanks = @chip.blanks()
-  fresh = blanks.filter(blank => not @tipped.has(blank))
-  blank = @rng.choice(if fresh.is_empty() { blanks } else { fresh }) else return
-
-  // A column that the tester has settled would fool nobody.
-  var decoys = List<Column>()
-  for column in 0..cells.column_count {
-    invariant every decoy in decoys { @chip.is_sound_in(decoy) and not @notebook.is_settled(decoy) }
-
-    invariant decoys.size == decoys_below(column, @chip, @notebook)
-
-    is_sound = not suspects.in_column(column).any(suspect => blanks.has(suspect))
-    prove every suspect in suspects.in_column(column) {
-      if @chip.is_blank(suspect) { not @chip.is_sound_in(column) }
-    }
-
-    prove is_sound == @chip.is_sound_in(column)
-    if is_sound and not @notebook.is_settled(column) { decoys.push(column) }
-  }
-
-  var columns = @rng.sample(decoys, decoys_per_tip)
-  prove columns.count(column => not @chip.is_sound_in(column)) == 0
-  prove @chip.is_blank(blank)
-  prove not @notebook.is_settled(suspects.cell(blank).column)
-  columns.push(suspects.cell(blank).column)
-  prove columns.count(column => not @chip.is_sound_in(column)) == 1
-  prove hides_its_blank(@chip, @notebook, Tip { day: @day, columns: columns.sorted() })
-  @tipped.push(blank)
-  @tips.push(Tip { day: @day, columns: columns.sorted() })
 }

@@ -80,7 +80,7 @@ test "each morning's tip names exactly one column with a blank" (seed: u64, acti
   var game = Game(seed), day = 0
   for action in actions + [:rest] {
     if game.day != day and not game.chip.blanks().is_empty() {
-      tip = game.tips[game.tips.size - 1]
+      tip = game.tips()[game.tips().size - 1]
       expect tip.day == game.day and tip.columns.is_sorted() and tip.columns.size <= 4
       expect game.chip.blanks().count(blank => tip.columns.has(suspects.cell(blank).column)) == 1
     }
@@ -93,9 +93,9 @@ test "each morning's tip names exactly one column with a blank" (seed: u64, acti
 test "five mornings' tips cover all five blanks" (seed: u64) {
   var game = Game(seed)
   while game.day < last_day { game.next_day() }
-  expect game.tips.size == 5 and game.tips.all(tip => tip.columns.size == 4)
+  expect game.tips().size == 5 and game.tips().all(tip => tip.columns.size == 4)
   for blank in game.chip.blanks() {
-    expect game.tips.any(tip => tip.columns.has(suspects.cell(blank).column))
+    expect game.tips().any(tip => tip.columns.has(suspects.cell(blank).column))
   }
 }
 
@@ -113,7 +113,7 @@ test "a tip is about a new blank while there's one, among as many open decoys as
     }
   }
 
-  var named = Set.of(game.tips[0].columns.filter(column => game.blank_columns().has(column)))
+  var named = Set.of(game.tips()[0].columns.filter(column => game.blank_columns().has(column)))
   for actions in days {
     for action in actions {
       if action is not :rest { game.act(action) }
@@ -122,7 +122,7 @@ test "a tip is about a new blank while there's one, among as many open decoys as
     game.next_day()
     blanks = game.blank_columns()
     if blanks.is_empty() { return }
-    columns = game.tips[game.day - 1].columns
+    columns = game.tips()[game.day - 1].columns
     open = Set.of(
       suspects.all
         .filter(suspect => game.notebook.may_be_blank(suspect))

@@ -112,7 +112,7 @@ fn Session.play(edit self, move: Move) -> Text {
       @game.unjig()
       "The jig is off for the rest of the day.\n"
     }
-    :board => @desk.show_board(@game.notebook, @game.tips, @scale.market_size)
+    :board => @desk.show_board(@game.notebook, @game.tips(), @scale.market_size)
     :map => board.map(@game.notebook)
     :log => chip_reports.log(@game.log)
     :next => {
@@ -150,7 +150,7 @@ fn Session.morning(self) -> Text {
 }
 
 fn Session.todays_tip(self) -> Text {
-  tip = @game.tips.first_where(each_tip => each_tip.day == @game.day)
+  tip = @game.tips().first_where(each_tip => each_tip.day == @game.day)
     else return "Day {@game.day}. The fab sees no more blanks.\n"
   names = tip.columns.map(column => cells.column_name(column)).join(" ")
   "Day {@game.day}. The fab sees a blank in exactly one of these columns: {names}\n"

@@ -7,7 +7,7 @@ part of session
 // All that the player has been shown of a game.
 fn look_alike(first: Game, second: Game) -> Bool {
   first.notebook == second.notebook
-    and first.tips == second.tips
+    and first.tips() == second.tips()
     and first.schedule == second.schedule
     and first.log == second.log
     and first.day == second.day
