@@ -1,12 +1,13 @@
 // What the real chip did: on the bench, and then in customers' hands.
 import ./chip
 import ./divider { Answer, Division }
-import ./game { BenchResult, LogEntry }
+import ./game { BenchTest, LogEntry }
 import ./launch { Launch }
 import ./suspects { Suspect }
 import ./words
 
-pub fn bench(division: Division, outcome: BenchResult) -> Text {
+pub fn bench(outcome: BenchTest) -> Text {
+  division = outcome.division
   on_path = words.crossings(division, outcome.crossed)
   if outcome.has_passed() {
     lesson = if outcome.crossed.is_empty() {

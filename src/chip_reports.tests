@@ -6,8 +6,10 @@ import ./reference
 
 const famous = Division { dividend: 0x80_0bf6, divisor: 0xbf_fffc }
 
-fn tested_on(table_under_test: Table, division: Division) -> BenchResult {
-  BenchResult {
+fn tested_on(table_under_test: Table, division: Division) -> BenchTest {
+  BenchTest {
+    day: 1,
+    division,
     found: divider.divide(table_under_test, division),
     expected: divider.long_division(division),
     crossed: suspects.crossed_by(division),
@@ -15,17 +17,17 @@ fn tested_on(table_under_test: Table, division: Division) -> BenchResult {
 }
 
 test "a pass lists what it cleared" {
-  expect bench(famous, tested_on(cells.intact, famous))
+  expect bench(tested_on(cells.intact, famous))
     == "PASS  800BF6 / BFFFFC = 0.6669102237\nCleared: B8+30@8 B8+31@9 B8+29@10\n"
 }
 
 test "a pass points to no cell" {
-  expect tested_on(cells.intact, famous).cell_at_error(famous) is none
+  expect tested_on(cells.intact, famous).cell_at_error() is none
 }
 
 test "a failure lines up the error with the steps" {
   flawed = Table.with_blanks([cells.Cell { column: 7, row: 31 }])
-  expect bench(famous, tested_on(flawed, famous)) == """
+  expect bench(tested_on(flawed, famous)) == """
     FAIL  800BF6 / BFFFFC
                    quotient       in base four, a digit for each step   remainder
     long division  0.6669102237   0 2 2 2 2 2 3 2 2 2 2 0 0 3 2 0        12230880
@@ -54,7 +56,7 @@ test "the error starts at the step that first reads the blank, as the report say
         else continue
       error = divider.divide(flawed, division).quotient - divider.long_division(division).quotient
       expect error.abs().to_radix(4).size == 16 - step
-      expect tested_on(flawed, division).cell_at_error(division) == blank
+      expect tested_on(flawed, division).cell_at_error() == blank
       steps_seen.add(step)
     }
   }

@@ -17,17 +17,13 @@ import ./suspects { Suspect }
 pub const last_day = 5
 pub const tests_per_day = 3
 
-// A bench test that was granted. `crossed` has the suspects that it listed at the time.
-pub data LogEntry { day: Int, division: Division, has_passed: Bool, crossed: List<Suspect> }
-
 pub type Game {
   chip: Chip,
   fab: Fab,
   customer_seed: u64,
-  results: List<BenchResult> = [],   // The log's tests in full, with the chip's answers.
+  tests: List<BenchTest> = [],  // These have the chip's answers, so others only get their `log`.
   pub readonly schedule: Schedule?,  // Only a hard game has jigs.
   pub readonly notebook: Notebook = Notebook(),
-  pub readonly log: List<LogEntry> = [],
   pub readonly day: Int = 1,
   pub readonly tests_today: Int = 0,
   pub readonly fixes: Size = 0,
@@ -58,17 +54,14 @@ pub type Game {
     }
   }
   claim every tip in @fab.tips { tip.day <= @day }
-  claim @results.size == @log.size
   // Each failure points to a cell that's still blank and implicated, or has been fixed since.
-  claim every at, entry in @log {
-    entry.has_passed or is_explained(entry, @results[at], @chip, @notebook)
-  }
+  claim every test in @tests { test.has_passed() or is_explained(test, @chip, @notebook) }
   // Every division that the bench has run fits its day's jig, unless that day is on the bill.
   claim if @schedule is some(schedule) {
-    every entry in @log {
-      1 <= entry.day <= @day
-        and (entry.division.dividend / 0x1_0000 == schedule.on_day(entry.day)
-          or @unjigged_days.has(entry.day))
+    every test in @tests {
+      1 <= test.day <= @day
+        and (test.division.dividend / 0x1_0000 == schedule.on_day(test.day)
+          or @unjigged_days.has(test.day))
     }
   }
   // No day or test is billed twice, and only a day that has come or a test that failed is billed.
@@ -76,14 +69,11 @@ pub type Game {
     1 <= day <= @day and @unjigged_days.count(other => other == day) == 1
   }
   claim every at in @probed {
-    at < @log.size and not @log[at].has_passed and @probed.count(other => other == at) == 1
+    at < @tests.size and not @tests[at].has_passed() and @probed.count(other => other == at) == 1
   }
   claim @schedule is not none or (@unjigged_days.is_empty() and @probed.is_empty())
   // Nothing rewrites a test once it has run.
-  claim every method {
-    @log.first_items(old @log.size) == old @log
-      and @results.first_items(old @results.size) == old @results
-  }
+  claim every method { @tests.first_items(old @tests.size) == old @tests }
   // Nothing turns the calendar back, or returns a test that was used today.
   claim every method {
     @day > old @day or (@day == old @day and @tests_today >= old @tests_today)
@@ -91,7 +81,7 @@ pub type Game {
 
 pub fn Game.new(seed: u64, schedule: Schedule? = none) -> Game {
   claim result.day == 1 and result.tests_today == 0 and result.fixes == 0
-  claim result.log.is_empty() and result.unjigged_days.is_empty() and result.probed.is_empty()
+  claim result.tests.is_empty() and result.unjigged_days.is_empty() and result.probed.is_empty()
   claim result.schedule == schedule
   claim result.fab.has_true_tip(1, result.chip, result.notebook)
 
@@ -142,32 +132,59 @@ pub fn Game.unjig(edit self) {
   @unjigged_days.push(@day)
 }
 
-// `crossed` has the suspects on the division's path that might have been blank before the test.
-pub data BenchResult { found: Answer, expected: Answer, crossed: List<Suspect> }
+// A test that was granted. `crossed` has the suspects on the division's path that might have been
+// blank before it ran.
+pub data BenchTest {
+  day: Int,
+  division: Division,
+  crossed: List<Suspect>,
+  found: Answer,
+  expected: Answer,
+}
 
-pub fn BenchResult.has_passed(self) -> Bool { @found == @expected }
+// What the log shows of a test. It has no answers, since a hard game sells those as probes.
+pub data LogEntry { day: Int, division: Division, has_passed: Bool, crossed: List<Suspect> }
+
+pub fn Game.log(self) -> List<LogEntry> {
+  claim result.size == @tests.size
+  claim every at, test in @tests {
+    result[at].day == test.day
+      and result[at].division == test.division
+      and result[at].has_passed == test.has_passed()
+      and result[at].crossed == test.crossed
+  }
+
+  @tests.map(test => LogEntry {
+    day: test.day,
+    division: test.division,
+    has_passed: test.has_passed(),
+    crossed: test.crossed,
+  })
+}
+
+pub fn BenchTest.has_passed(self) -> Bool { @found == @expected }
 
 // In base four, this has a digit for each step.
-pub fn BenchResult.error(self) -> Int { (@found.quotient - @expected.quotient).abs() }
+pub fn BenchTest.error(self) -> Int { (@found.quotient - @expected.quotient).abs() }
 
 // Whether the division read this cell at the step where the error starts.
-spec fn BenchResult.points_to(self, cell: Cell, division: Division) -> Bool {
+spec fn BenchTest.points_to(self, cell: Cell) -> Bool {
   opaque
 
   any at in 0..divider.step_count {
-    division.cell_at(at) == cell
+    @division.cell_at(at) == cell
       and divider.error_starts_at(@found.quotient - @expected.quotient, at)
   }
 }
 
 // The cell that the division read at the error's first digit that isn't 0. A blank costs its step's
 // digit about 2, which the later steps can't make up, so after a failure this is the blank.
-pub fn BenchResult.cell_at_error(self, division: Division) -> Cell? {
+pub fn BenchTest.cell_at_error(self) -> Cell? {
   claim every cell: Cell {
-    if @points_to(cell, division) { result == cell }
+    if @points_to(cell) { result == cell }
   }
 
-  for at, step in reference.trace(division).steps {
+  for at, step in reference.trace(@division).steps {
     invariant every earlier in 0..at { @error() < divider.place_value(earlier) }
 
     if @error() >= divider.place_value(at) { return step.cell }
@@ -176,7 +193,7 @@ pub fn BenchResult.cell_at_error(self, division: Division) -> Cell? {
   none
 }
 
-pub fn Game.bench_test(edit self, division: Division) -> BenchResult {
+pub fn Game.bench_test(edit self, division: Division) -> BenchTest {
   spec is_misfit = (old self).jig() is some(jig) and not jigs.fits(division.dividend, jig)
   claim fails == (old @tests_today == tests_per_day or is_misfit)
   claim if fails {
@@ -207,14 +224,7 @@ pub fn Game.bench_test(edit self, division: Division) -> BenchResult {
   }
 
   claim if succeeds {
-    entry = LogEntry {
-      day: @day,
-      division,
-      has_passed: result.has_passed(),
-      crossed: result.crossed,
-    }
-
-    @log == old @log + [entry] and @results == old @results + [result]
+    result.day == @day and result.division == division and @tests == old @tests + [result]
   }
 
   claim identical(@chip, old @chip) and @fixes == old @fixes and @fab.tips == old @fab.tips
@@ -222,32 +232,30 @@ pub fn Game.bench_test(edit self, division: Division) -> BenchResult {
   if @tests_left() == 0 { fail Refusal.out_of_tests }
   if @jig() is some(jig) and not jigs.fits(division.dividend, jig) { fail Refusal.misfit }
   proof chip.only_a_blank_spoils(@chip, division)
-  outcome = BenchResult {
+  outcome = BenchTest {
+    day: @day,
+    division,
+    crossed: @notebook.open_on_path(division),
     found: divider.divide(@chip.table(), division),
     expected: divider.long_division(division),
-    crossed: @notebook.open_on_path(division),
   }
 
   @tests_today += 1
   has_passed = outcome.has_passed()
-  logged = LogEntry { day: @day, division, has_passed, crossed: outcome.crossed }
-  proof failure_has_a_cause(@chip, @notebook, logged, outcome)
+  proof failure_has_a_cause(@chip, @notebook, outcome)
   @notebook.record_test(outcome.crossed, has_passed)
   prove every fault in @chip.faults {
     if not fault.is_fixed and division.crosses(fault.cell()) {
       @chip.is_blank(fault.suspect)
-        and logged.crossed.has(fault.suspect)
-        and is_caused_by(logged, outcome, fault.suspect)
+        and outcome.crossed.has(fault.suspect)
+        and is_caused_by(outcome, fault.suspect)
     }
   }
 
-  prove has_passed or is_explained(logged, outcome, @chip, @notebook)
-  prove every at, entry in @log {
-    entry.has_passed or is_explained(entry, @results[at], @chip, @notebook)
-  }
+  prove has_passed or is_explained(outcome, @chip, @notebook)
+  prove every test in @tests { test.has_passed() or is_explained(test, @chip, @notebook) }
 
-  @log.push(logged)
-  @results.push(outcome)
+  @tests.push(outcome)
   outcome
 }
 
@@ -268,26 +276,29 @@ pub fn no_jig_hides_a_blank(start: Game, blank: Suspect) -> Bool {
 pub fn Game.find_failure(self, number: u64?) -> Size? {
   claim every at: Size {
     (result == at)
-      == (number is some(typed) and typed == at + 1 and at < @log.size and not @log[at].has_passed)
+      == (number is some(typed)
+        and typed == at + 1
+        and at < @tests.size
+        and not @tests[at].has_passed())
   }
 
   wanted = try number
-  if not 1 <= wanted <= @log.size { return none }
+  if not 1 <= wanted <= @tests.size { return none }
   at = Int(wanted) - 1
-  if @log[at].has_passed { none } else { at }
+  if @tests[at].has_passed() { none } else { at }
 }
 
 // Whether the same tests have been probed in both games, and showed the same. Only proofs ask this.
 pub fn Game.has_same_probes(self, other: Game) -> Bool {
-  @probed == other.probed and @probed.all(at => @results[at] == other.results[at])
+  @probed == other.probed and @probed.all(at => @tests[at] == other.tests[at])
 }
 
 // Gives a failed test in full, as it was when it ran.
-pub fn Game.probe(edit self, number: u64?) -> (Division, BenchResult) {
+pub fn Game.probe(edit self, number: u64?) -> BenchTest {
   claim succeeds == (@is_hard() and @find_failure(number) is not none)
   claim if fails { identical(self, old self) }
   claim if succeeds and @find_failure(number) is some(at) {
-    result == (@log[at].division, @results[at])
+    result == @tests[at]
       and @probed == if (old @probed).has(at) { old @probed } else { old @probed + [at] }
   }
 
@@ -296,7 +307,7 @@ pub fn Game.probe(edit self, number: u64?) -> (Division, BenchResult) {
   if not @is_hard() { fail Refusal.not_hard }
   at = @find_failure(number) else fail Refusal.no_such_failure
   @probed.push_unique(at)
-  (@log[at].division, @results[at])
+  @tests[at]
 }
 
 // Has the fab rewrite one cell, and returns whether it was blank. Either way it's paid for.
@@ -350,14 +361,14 @@ pub fn Game.fix(edit self, suspect: Suspect) -> Bool {
 
 // The position in the log of the test that `fix` alone goes by.
 pub fn Game.newest_unmended(self) -> Size? {
-  claim if result is some(newest) { newest < @log.size }
-  claim every at in 0..@log.size { @is_newest_to_fail(at) == (result == at) }
+  claim if result is some(newest) { newest < @tests.size }
+  claim every at in 0..@tests.size { @is_newest_to_fail(at) == (result == at) }
 
-  prove every at, entry in @log { @is_unmended(entry) == @still_fails(at) } by {
+  prove every at, test in @tests { @is_unmended(test) == @still_fails(at) } by {
     notebook_knows_what_is_mended(self, at)
   }
 
-  @log.find_last_where(entry => @is_unmended(entry))
+  @tests.find_last_where(test => @is_unmended(test))
 }
 
 // What `fix` alone stands for: the blank behind the newest failure that isn't mended, if what the
@@ -369,29 +380,27 @@ pub fn Game.evident_blank(self) -> Suspect? {
   }
 
   // It's the cell where that failure's error starts.
-  claim result is none or any at in 0..@log.size { @is_newest_to_fail(at) }
-  claim every at, entry in @log {
-    if @is_newest_to_fail(at) and result is some(named) {
-      @results[at].points_to(suspects.cell(named), entry.division)
-    }
+  claim result is none or any at in 0..@tests.size { @is_newest_to_fail(at) }
+  claim every at, test in @tests {
+    if @is_newest_to_fail(at) and result is some(named) { test.points_to(suspects.cell(named)) }
   }
 
   // It's withheld only while no error has been shown in that column, and a second cell could be to
   // blame.
-  claim every at, entry in @log {
-    if @is_newest_to_fail(at) { (result is none) == @is_in_doubt(entry.division.column()) }
+  claim every at, test in @tests {
+    if @is_newest_to_fail(at) { (result is none) == @is_in_doubt(test.division.column()) }
   }
 
   // It's the only one of that failure's suspects that fits what the tester has been shown.
-  claim every at in 0..@log.size {
+  claim every at in 0..@tests.size {
     if @is_newest_to_fail(at) { @singles_out(result, at) }
   }
 
   newest = try @newest_unmended()
   proof evidence_leaves_the_blank(self, newest)
-  candidates = @log[newest].crossed.filter(suspect => @fits_evidence(suspect))
+  candidates = @tests[newest].crossed.filter(suspect => @fits_evidence(suspect))
   prove every suspect: Suspect {
-    candidates.has(suspect) == (@log[newest].crossed.has(suspect) and @could_be_blank(suspect))
+    candidates.has(suspect) == (@tests[newest].crossed.has(suspect) and @could_be_blank(suspect))
   }
 
   blank = try candidates.first()
@@ -404,31 +413,31 @@ pub fn Game.why_no_blank_is_evident(self) -> Refusal {
 }
 
 spec fn Game.still_fails(self, at: Size) -> Bool {
-  require at < @log.size
+  require at < @tests.size
 
-  not @log[at].has_passed and not @chip.is_sound_in(@log[at].division.column())
+  not @tests[at].has_passed() and not @chip.is_sound_in(@tests[at].division.column())
 }
 
 spec fn Game.is_newest_to_fail(self, at: Size) -> Bool {
-  require at < @log.size
+  require at < @tests.size
 
-  @still_fails(at) and every later in at + 1..@log.size { not @still_fails(later) }
+  @still_fails(at) and every later in at + 1..@tests.size { not @still_fails(later) }
 }
 
-spec fn LogEntry.failed_in(self, column: Column) -> Bool {
-  not @has_passed and @division.column() == column
+spec fn BenchTest.failed_in(self, column: Column) -> Bool {
+  not @has_passed() and @division.column() == column
 }
 
 spec fn Game.is_in_doubt(self, column: Column) -> Bool {
-  @is_hard() and (every at in @probed { not @log[at].failed_in(column) }) and any other: Suspect {
+  @is_hard() and (every at in @probed { not @tests[at].failed_in(column) }) and any other: Suspect {
     @notebook.may_be_blank(other)
       and not @chip.is_blank(other)
-      and every entry in @log { not entry.failed_in(column) or entry.crossed.has(other) }
+      and every test in @tests { not test.failed_in(column) or test.crossed.has(other) }
   }
 }
 
-fn Game.is_unmended(self, entry: LogEntry) -> Bool {
-  not entry.has_passed and not @notebook.is_settled(entry.division.column())
+fn Game.is_unmended(self, test: BenchTest) -> Bool {
+  not test.has_passed() and not @notebook.is_settled(test.division.column())
 }
 
 // Whether the suspect is open, and would explain every failure in its column.
@@ -436,13 +445,13 @@ fn Game.fits_evidence(self, suspect: Suspect) -> Bool {
   claim result == @could_be_blank(suspect)
 
   cell = suspects.cell(suspect)
-  for at, entry in @log {
+  for at, test in @tests {
     invariant every earlier in 0..at { not @rules_out(suspect, earlier) }
 
-    if entry.has_passed or entry.division.column() != cell.column { continue }
-    if not entry.crossed.has(suspect) { return false }
-    prove any cause: Suspect { @results[at].points_to(suspects.cell(cause), entry.division) }
-    if @has_shown_error(at) and @results[at].cell_at_error(entry.division) != cell { return false }
+    if test.has_passed() or test.division.column() != cell.column { continue }
+    if not test.crossed.has(suspect) { return false }
+    prove any cause: Suspect { test.points_to(suspects.cell(cause)) }
+    if @has_shown_error(at) and test.cell_at_error() != cell { return false }
   }
 
   @notebook.may_be_blank(suspect)

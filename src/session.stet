@@ -104,17 +104,14 @@ fn Session.play(edit self, move: Move) -> Text {
       blank = @game.evident_blank() else fail @game.why_no_blank_is_evident()
       @fix(suspects.cell(blank))
     }
-    :probe(number) => {
-      (division, outcome) = @game.probe(number)
-      chip_reports.bench(division, outcome)
-    }
+    :probe(number) => chip_reports.bench(@game.probe(number))
     :unjig => {
       @game.unjig()
       "The jig is off for the rest of the day.\n"
     }
     :board => @desk.show_board(@game.notebook, @game.tips(), @scale.market_size)
     :map => board.map(@game.notebook)
-    :log => chip_reports.log(@game.log)
+    :log => chip_reports.log(@game.log())
     :next => {
       @game.next_day()
       @morning()
@@ -127,10 +124,10 @@ fn Session.play(edit self, move: Move) -> Text {
 fn Session.bench(edit self, division: Division) -> Text {
   outcome = @game.bench_test(division)
   if @game.is_hard() and not outcome.has_passed() {
-    return chip_reports.unprobed_failure(@game.log.size, division, outcome.crossed)
+    return chip_reports.unprobed_failure(@game.log().size, division, outcome.crossed)
   }
 
-  chip_reports.bench(division, outcome)
+  chip_reports.bench(outcome)
 }
 
 fn Session.fix(edit self, cell: Cell) -> Text {

@@ -151,14 +151,14 @@ test "an operand with a leading 0 is refused for nothing, ahead of the bench's o
   for _ in 0..each(0, 3) { _ = played.respond("test B40000 800000") }
   before = copy played
   expect played.respond(line) == bad_operand
-  expect played.prompt() == before.prompt() and played.game.log == before.game.log
+  expect played.prompt() == before.prompt() and played.game.log() == before.game.log()
 }
 
 test "the jig refuses a test for nothing, after any other refusal, and never a trace" {
   var played = Session(7, small, is_hard: true)
   expect played.respond("test C00000 8FFFFF") == "That dividend doesn't fit the jig.\n"
   expect played.respond("trace C00000 8FFFFF").starts_with("C00000 / 8FFFFF on the reference")
-  expect played.prompt() == "day 1, 3 tests left, jig B4> " and played.game.log.is_empty()
+  expect played.prompt() == "day 1, 3 tests left, jig B4> " and played.game.log().is_empty()
   for _ in 0..3 {
     expect played.respond("test B40000 800000").starts_with("PASS")
   }
@@ -688,7 +688,7 @@ test "fix alone does what a player could work out from the reports" (
       :bench(which) => "test {crowded[Int(which) % crowded.size]}"
       :guess(_) if listed.is_empty() => continue
       :guess(which) => "fix {listed[Int(which) % listed.size]}"
-      :probe(which) => "probe {1 + Int(which) % (played.game.log.size + 1)}"
+      :probe(which) => "probe {1 + Int(which) % (played.game.log().size + 1)}"
       :fix_alone => "fix"
       :rest => "next"
     }

@@ -1,24 +1,19 @@
 // Why the log always leads `fix` alone to a blank.
 part of game
 
-spec fn is_caused_by(failure: LogEntry, outcome: BenchResult, cause: Suspect) -> Bool {
+spec fn is_caused_by(failure: BenchTest, cause: Suspect) -> Bool {
   opaque
 
   failure.crossed.has(cause)
-    and outcome.points_to(suspects.cell(cause), failure.division)
+    and failure.points_to(suspects.cell(cause))
     and every suspect in failure.crossed {
       suspects.cell(suspect).column == failure.division.column()
     }
 }
 
-spec fn is_explained(
-  failure: LogEntry,
-  outcome: BenchResult,
-  secret: Chip,
-  notes: Notebook,
-) -> Bool {
+spec fn is_explained(failure: BenchTest, secret: Chip, notes: Notebook) -> Bool {
   any cause: Suspect {
-    is_caused_by(failure, outcome, cause)
+    is_caused_by(failure, cause)
       and (secret.was_fixed(cause)
         or (secret.is_blank(cause) and notes.status(cause) is :implicated))
   }
@@ -26,24 +21,23 @@ spec fn is_explained(
 
 // Whether this test has shown the tester that its column's blank is some other suspect.
 spec fn Game.rules_out(self, suspect: Suspect, at: Size) -> Bool {
-  require at < @log.size
+  require at < @tests.size
 
-  (cell, entry) = (suspects.cell(suspect), @log[at])
-  entry.failed_in(cell.column)
-    and (not entry.crossed.has(suspect)
-      or (@has_shown_error(at) and not @results[at].points_to(cell, entry.division)))
+  (cell, test) = (suspects.cell(suspect), @tests[at])
+  test.failed_in(cell.column)
+    and (not test.crossed.has(suspect) or (@has_shown_error(at) and not test.points_to(cell)))
 }
 
 spec fn Game.could_be_blank(self, suspect: Suspect) -> Bool {
   opaque
 
-  @notebook.may_be_blank(suspect) and every at in 0..@log.size { not @rules_out(suspect, at) }
+  @notebook.may_be_blank(suspect) and every at in 0..@tests.size { not @rules_out(suspect, at) }
 }
 
 spec fn Game.singles_out(self, named: Suspect?, at: Size) -> Bool {
-  require at < @log.size
+  require at < @tests.size
 
-  listed = @log[at].crossed
+  listed = @tests[at].crossed
   if named is some(only) {
     listed.has(only) and every suspect in listed { @could_be_blank(suspect) == (suspect == only) }
   } else {
@@ -53,39 +47,39 @@ spec fn Game.singles_out(self, named: Suspect?, at: Size) -> Bool {
   }
 }
 
-proof fn failure_has_a_cause(secret: Chip, notes: Notebook, entry: LogEntry, outcome: BenchResult) {
-  spec division = entry.division
+proof fn failure_has_a_cause(secret: Chip, notes: Notebook, test: BenchTest) {
+  spec division = test.division
 
-  require outcome.found == divider.divide(secret.table(), division)
-  require outcome.expected == divider.long_division(division)
+  require test.found == divider.divide(secret.table(), division)
+  require test.expected == divider.long_division(division)
   require every suspect: Suspect {
-    entry.crossed.has(suspect)
+    test.crossed.has(suspect)
       == (division.crosses(suspects.cell(suspect)) and notes.may_be_blank(suspect))
   }
 
-  claim every blank in entry.crossed {
-    if secret.is_blank(blank) { is_caused_by(entry, outcome, blank) }
+  claim every blank in test.crossed {
+    if secret.is_blank(blank) { is_caused_by(test, blank) }
   }
 
-  prove every blank in entry.crossed {
-    if secret.is_blank(blank) { outcome.points_to(suspects.cell(blank), division) }
+  prove every blank in test.crossed {
+    if secret.is_blank(blank) { test.points_to(suspects.cell(blank)) }
   } by {
     chip.error_points_to_blank(secret, division, blank)
   }
 }
 
-proof fn error_starts_once(outcome: BenchResult, division: Division, cell: Cell) {
-  require outcome.points_to(cell, division)
-  claim every other: Cell { other == cell or not outcome.points_to(other, division) }
+proof fn error_starts_once(test: BenchTest, cell: Cell) {
+  require test.points_to(cell)
+  claim every other: Cell { other == cell or not test.points_to(other) }
 }
 
 proof fn notebook_knows_what_is_mended(game: Game, at: Size) {
-  require at < game.log.size
-  claim game.is_unmended(game.log[at]) == game.still_fails(at)
+  require at < game.tests.size
+  claim game.is_unmended(game.tests[at]) == game.still_fails(at)
 
-  column = game.log[at].division.column()
+  column = game.tests[at].division.column()
   prove every cause: Suspect {
-    if is_caused_by(game.log[at], game.results[at], cause) { suspects.in_column(column).has(cause) }
+    if is_caused_by(game.tests[at], cause) { suspects.in_column(column).has(cause) }
   }
 
   prove every fault in game.chip.faults {
@@ -97,19 +91,17 @@ proof fn notebook_knows_what_is_mended(game: Game, at: Size) {
 
 // A failure in a column that still has its blank lists that blank, and its error starts there.
 proof fn blank_is_the_cause(game: Game, at: Size, blank: Suspect) {
-  spec (entry, cell) = (game.log[at], suspects.cell(blank))
+  spec (test, cell) = (game.tests[at], suspects.cell(blank))
 
-  require at < game.log.size, game.chip.is_blank(blank), entry.failed_in(cell.column)
+  require at < game.tests.size, game.chip.is_blank(blank), test.failed_in(cell.column)
 
-  claim is_caused_by(entry, game.results[at], blank) and entry.crossed.has(blank)
-  claim every other: Cell {
-    game.results[at].points_to(other, entry.division) == (other == cell)
-  }
+  claim is_caused_by(test, blank) and test.crossed.has(blank)
+  claim every other: Cell { test.points_to(other) == (other == cell) }
 
   claim game.notebook.status(blank) is :implicated
 
   prove every cause: Suspect {
-    if is_caused_by(entry, game.results[at], cause) { suspects.cell(cause).column == cell.column }
+    if is_caused_by(test, cause) { suspects.cell(cause).column == cell.column }
   }
 
   prove every other: Suspect {
@@ -118,40 +110,38 @@ proof fn blank_is_the_cause(game: Game, at: Size, blank: Suspect) {
     }
   }
 
-  prove is_caused_by(entry, game.results[at], blank)
-  prove game.results[at].points_to(cell, entry.division)
-  error_starts_once(game.results[at], entry.division, cell)
+  prove is_caused_by(test, blank)
+  prove test.points_to(cell)
+  error_starts_once(test, cell)
 }
 
 // Whether the evidence leaves this blank among a failure's suspects, and leaves another just if the
 // column is in doubt.
 spec fn Game.leaves(self, blank: Suspect, at: Size) -> Bool {
-  require at < @log.size
+  require at < @tests.size
 
-  entry = @log[at]
+  test = @tests[at]
   @chip.is_blank(blank)
     and @notebook.status(blank) is :implicated
-    and @results[at].points_to(suspects.cell(blank), entry.division)
-    and entry.crossed.has(blank)
+    and test.points_to(suspects.cell(blank))
+    and test.crossed.has(blank)
     and @could_be_blank(blank)
-    and @is_in_doubt(entry.division.column())
-      == any other in entry.crossed { other != blank and @could_be_blank(other) }
+    and @is_in_doubt(test.division.column())
+      == any other in test.crossed { other != blank and @could_be_blank(other) }
 }
 
 proof fn blank_is_left(game: Game, at: Size, blank: Suspect) {
   spec cell = suspects.cell(blank)
 
-  require at < game.log.size, game.chip.is_blank(blank), game.log[at].failed_in(cell.column)
+  require at < game.tests.size, game.chip.is_blank(blank), game.tests[at].failed_in(cell.column)
 
   claim game.leaves(blank, at)
 
   blank_is_the_cause(game, at, blank)
-  unfold is_caused_by(game.log[at], game.results[at], blank)
-  prove every index, entry in game.log {
-    if entry.failed_in(cell.column) {
-      entry.crossed.has(blank) and every other: Cell {
-        game.results[index].points_to(other, entry.division) == (other == cell)
-      }
+  unfold is_caused_by(game.tests[at], blank)
+  prove every index, test in game.tests {
+    if test.failed_in(cell.column) {
+      test.crossed.has(blank) and every other: Cell { test.points_to(other) == (other == cell) }
     }
   } by {
     blank_is_the_cause(game, index, blank)
@@ -159,29 +149,29 @@ proof fn blank_is_left(game: Game, at: Size, blank: Suspect) {
 
   prove game.could_be_blank(blank)
   is_hidden = game.is_hard()
-    and every index in game.probed { not game.log[index].failed_in(cell.column) }
-  prove every other in game.log[at].crossed {
+    and every index in game.probed { not game.tests[index].failed_in(cell.column) }
+  prove every other in game.tests[at].crossed {
     other == blank or (not game.chip.is_blank(other) and suspects.cell(other) != cell)
   } by {
     prove suspects.at(suspects.cell(other)) == other
     prove suspects.at(cell) == blank
   }
 
-  prove every other in game.log[at].crossed {
+  prove every other in game.tests[at].crossed {
     other == blank
       or game.could_be_blank(other)
-        == (is_hidden and game.notebook.may_be_blank(other) and every entry in game.log {
-          not entry.failed_in(cell.column) or entry.crossed.has(other)
+        == (is_hidden and game.notebook.may_be_blank(other) and every test in game.tests {
+          not test.failed_in(cell.column) or test.crossed.has(other)
         })
   }
 }
 
 proof fn evidence_leaves_the_blank(game: Game, at: Size) {
-  require at < game.log.size, game.still_fails(at)
+  require at < game.tests.size, game.still_fails(at)
   claim any blank: Suspect { game.leaves(blank, at) }
 
   prove every fault in game.chip.faults {
-    if not fault.is_fixed and game.log[at].failed_in(fault.cell().column) {
+    if not fault.is_fixed and game.tests[at].failed_in(fault.cell().column) {
       game.leaves(fault.suspect, at)
     }
   } by {
@@ -193,26 +183,26 @@ proof fn evidence_leaves_the_blank(game: Game, at: Size) {
 // evident blank, and in a hard game which it is. An ordinary game has shown every error, which
 // these two games needn't share.
 pub proof fn evidence_alone_decides(first: Game, second: Game) {
-  require first.log == second.log, first.notebook == second.notebook
+  require first.log() == second.log(), first.notebook == second.notebook
   require first.schedule == second.schedule, first.has_same_probes(second)
 
   claim first.newest_unmended() == second.newest_unmended()
   claim (first.evident_blank() is none) == (second.evident_blank() is none)
   claim if first.is_hard() { first.evident_blank() == second.evident_blank() }
 
-  prove every at in 0..first.log.size { first.still_fails(at) == second.still_fails(at) } by {
+  prove every at in 0..first.tests.size { first.still_fails(at) == second.still_fails(at) } by {
     notebook_knows_what_is_mended(first, at)
     notebook_knows_what_is_mended(second, at)
   }
 
-  prove every at in 0..first.log.size {
+  prove every at in 0..first.tests.size {
     first.is_newest_to_fail(at) == second.is_newest_to_fail(at)
   }
 
   (one, other) = (first.evident_blank(), second.evident_blank())
   if first.is_hard() {
     prove every suspect: Suspect {
-      every at in 0..first.log.size {
+      every at in 0..first.tests.size {
         first.rules_out(suspect, at) == second.rules_out(suspect, at)
       }
     }
@@ -221,7 +211,7 @@ pub proof fn evidence_alone_decides(first: Game, second: Game) {
       first.could_be_blank(suspect) == second.could_be_blank(suspect)
     }
 
-    prove every at in 0..first.log.size {
+    prove every at in 0..first.tests.size {
       if first.is_newest_to_fail(at) { one == other }
     } by {
       same_one_is_singled_out(first, second, one, other, at)
@@ -236,7 +226,7 @@ proof fn same_one_is_singled_out(
   other: Suspect?,
   at: Size,
 ) {
-  require first.log == second.log, at < first.log.size
+  require first.log() == second.log(), at < first.tests.size
   require first.singles_out(one, at), second.singles_out(other, at)
   require every suspect: Suspect {
     first.could_be_blank(suspect) == second.could_be_blank(suspect)

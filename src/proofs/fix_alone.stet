@@ -59,7 +59,9 @@ pub fn probe_that_fix_asks_for_is_enough(start: Session) -> ProofOnly<Bool> {
     unfold Session.fix
   }
 
-  prove start.game.is_hard() and not start.game.probed.has(at) and not start.game.log[at].has_passed
+  prove start.game.is_hard()
+    and not start.game.probed.has(at)
+    and not start.game.log()[at].has_passed
   reply = played.play(:fix(none)) catch refusal { refusals.reply(refusal) }
   is_asked = reply == "Test {at + 1} isn't probed. Type probe {at + 1} first, or name one cell.\n"
   prove identical(played, start)

@@ -9,7 +9,7 @@ fn look_alike(first: Game, second: Game) -> Bool {
   first.notebook == second.notebook
     and first.tips() == second.tips()
     and first.schedule == second.schedule
-    and first.log == second.log
+    and first.log() == second.log()
     and first.day == second.day
     and first.tests_today == second.tests_today
     and first.fixes == second.fixes
@@ -115,8 +115,8 @@ pub fn unprobed_test_tells_only_whether_it_passed(
 
   is_same_reply =
     first.play(:bench(choice)) == second.play(:bench(choice)) and first.prompt() == second.prompt()
-  at = start.game.log.size
-  if first.game.log[at].has_passed != second.game.log[at].has_passed { return proof_only(true) }
+  at = start.game.log().size
+  if first.game.log()[at].has_passed != second.game.log()[at].has_passed { return proof_only(true) }
   proof_only(
     is_same_reply
       and look_alike(first.game, second.game)
