@@ -1,52 +1,6 @@
 // Why the log always leads `fix` alone to a blank.
 part of game
 
-spec fn is_caused_by(failure: BenchTest, cause: Suspect) -> Bool {
-  opaque
-
-  failure.crossed.has(cause)
-    and failure.points_to(suspects.cell(cause))
-    and every suspect in failure.crossed {
-      suspects.cell(suspect).column == failure.division.column()
-    }
-}
-
-spec fn is_explained(failure: BenchTest, secret: Chip, notes: Notebook) -> Bool {
-  any cause: Suspect {
-    is_caused_by(failure, cause)
-      and (secret.was_fixed(cause)
-        or (secret.is_blank(cause) and notes.status(cause) is :implicated))
-  }
-}
-
-// Whether this test has shown the tester that its column's blank is some other suspect.
-spec fn Game.rules_out(self, suspect: Suspect, at: Size) -> Bool {
-  require at < @tests.size
-
-  (cell, test) = (suspects.cell(suspect), @tests[at])
-  test.failed_in(cell.column)
-    and (not test.crossed.has(suspect) or (@has_shown_error(at) and not test.points_to(cell)))
-}
-
-spec fn Game.could_be_blank(self, suspect: Suspect) -> Bool {
-  opaque
-
-  @notebook.may_be_blank(suspect) and every at in 0..@tests.size { not @rules_out(suspect, at) }
-}
-
-spec fn Game.singles_out(self, named: Suspect?, at: Size) -> Bool {
-  require at < @tests.size
-
-  listed = @tests[at].crossed
-  if named is some(only) {
-    listed.has(only) and every suspect in listed { @could_be_blank(suspect) == (suspect == only) }
-  } else {
-    any one in listed {
-      @could_be_blank(one) and any other in listed { other != one and @could_be_blank(other) }
-    }
-  }
-}
-
 proof fn failure_has_a_cause(secret: Chip, notes: Notebook, test: BenchTest) {
   spec division = test.division
 
@@ -115,21 +69,6 @@ proof fn blank_is_the_cause(game: Game, at: Size, blank: Suspect) {
   error_starts_once(test, cell)
 }
 
-// Whether the evidence leaves this blank among a failure's suspects, and leaves another just if the
-// column is in doubt.
-spec fn Game.leaves(self, blank: Suspect, at: Size) -> Bool {
-  require at < @tests.size
-
-  test = @tests[at]
-  @chip.is_blank(blank)
-    and @notebook.status(blank) is :implicated
-    and test.points_to(suspects.cell(blank))
-    and test.crossed.has(blank)
-    and @could_be_blank(blank)
-    and @is_in_doubt(test.division.column())
-      == any other in test.crossed { other != blank and @could_be_blank(other) }
-}
-
 proof fn blank_is_left(game: Game, at: Size, blank: Suspect) {
   spec cell = suspects.cell(blank)
 
@@ -177,6 +116,11 @@ proof fn evidence_leaves_the_blank(game: Game, at: Size) {
   } by {
     blank_is_left(game, at, fault.suspect)
   }
+}
+
+// Whether the same tests have been probed in both games, and showed the same. Only proofs ask this.
+pub fn Game.has_same_probes(self, other: Game) -> Bool {
+  @probed == other.probed and @probed.all(at => @tests[at] == other.tests[at])
 }
 
 // Only what the tester has been shown decides which test `fix` alone goes by, whether there's an
