@@ -3,8 +3,7 @@ import ./cells { Table }
 import ./customers { Outcome }
 import ./game { Game }
 import ./reference
-
-const famous = Division { dividend: 0x80_0bf6, divisor: 0xbf_fffc }
+import ./samples { corner, famous }
 
 fn tested_on(table_under_test: Table, division: Division) -> BenchTest {
   BenchTest {
@@ -26,7 +25,7 @@ test "a pass points to no cell" {
 }
 
 test "a failure lines up the error with the steps" {
-  flawed = Table.with_blanks([cells.Cell { column: 7, row: 31 }])
+  flawed = Table.with_blanks([corner])
   expect bench(tested_on(flawed, famous)) == """
     FAIL  800BF6 / BFFFFC
                    quotient       in base four, a digit for each step   remainder

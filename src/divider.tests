@@ -1,4 +1,5 @@
 import random
+import ./samples { corner, famous, harmless }
 
 // Long division as it's taught, a bit at a time.
 fn by_hand(division: Division) -> Answer {
@@ -34,14 +35,11 @@ test "an intact chip is right at both edges of every column" {
 }
 
 test "one and a half over one is exact" {
-  expect divide(cells.intact, Division { dividend: 0xc0_0000, divisor: 0x80_0000 })
-    == Answer { quotient: 0x6000_0000, remainder: 0 }
+  expect divide(cells.intact, harmless) == Answer { quotient: 0x6000_0000, remainder: 0 }
 }
 
-// These are the significands of 4195835 and 3145727, for which the Pentium gave 1.333739.
 test "one blank cell gives the Pentium's famous wrong answer" {
-  division = Division { dividend: 0x80_0bf6, divisor: 0xbf_fffc }
-  answer = divide(Table.with_blanks([Cell { column: 7, row: 31 }]), division)
+  answer = divide(Table.with_blanks([corner]), famous)
   expect (F64(answer.quotient) / F64(1 << 29)).to_fixed(6) == "1.333739"
 }
 

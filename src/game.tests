@@ -1,4 +1,4 @@
-const harmless = Division { dividend: 0xc0_0000, divisor: 0x80_0000 }
+import ./samples { harmless }
 
 test "each day has three tests, and unused ones aren't kept" {
   var game = Game(1)

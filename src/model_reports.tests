@@ -1,8 +1,8 @@
+import ./samples { corner, famous }
 import ./suspects { Suspect }
 
-const famous = Division { dividend: 0x80_0bf6, divisor: 0xbf_fffc }
-const harmless = Division { dividend: 0xc0_0000, divisor: 0xb8_0000 }
-const corner = Cell { column: 7, row: 31 }
+// It's in the corner's column, and its first step is its nearest.
+const far_from_corner = Division { dividend: 0xc0_0000, divisor: 0xb8_0000 }
 
 test "a trace shows each step, and the suspects on the way" {
   lines = trace(famous, Notebook()).lines().map(line => "{line}")
@@ -24,7 +24,7 @@ test "a search lists one division for each set of open suspects" {
   approaches = [
     Approach { division: famous, gap: 0, step: 8 },
     Approach { division: famous, gap: 0, step: 8 },
-    Approach { division: harmless, gap: 19, step: 0 },
+    Approach { division: far_from_corner, gap: 19, step: 0 },
   ]
   var notes = Notebook()
   expect search_results(corner, shortlist(approaches, notes), notes) == """
@@ -39,7 +39,7 @@ test "a search lists one division for each set of open suspects" {
 }
 
 test "a search that falls short says so" {
-  short = [Approach { division: harmless, gap: 19, step: 0 }]
+  short = [Approach { division: far_from_corner, gap: 19, step: 0 }]
   expect search_results(corner, short, Notebook()).contains("Try other patterns")
   expect search_results(Cell { column: 7, row: 40 }, short, Notebook()).contains("isn't a suspect")
 }

@@ -1,5 +1,4 @@
-const famous = Division { dividend: 0x80_0bf6, divisor: 0xbf_fffc }
-const corner = Cell { column: 7, row: 31 }
+import ./samples { corner, famous }
 
 test "a division is typed in hex, or picked from the list" {
   expect parse("test 800BF6 BFFFFC") == :bench(:typed(famous))

@@ -1,4 +1,5 @@
 import ./moves
+import ./samples { corner }
 
 fn goal_of(patterns: Str, jig: Jig?) -> Goal {
   some(:look_for(typed)) = moves.parse("search B8+31 {patterns}") else panic("it's a search")
@@ -20,7 +21,7 @@ test "the jig's digits stand in for a dividend pattern that's absent or a lone ?
 }
 
 test "with no jig, a search that gives no patterns tries every operand" {
-  expect goal_of(each("", "?", "? ?"), none) == Goal { cell: Cell { column: 7, row: 31 } }
+  expect goal_of(each("", "?", "? ?"), none) == Goal { cell: corner }
 }
 
 test "any jig's pattern is the one that typing its digits gives" {

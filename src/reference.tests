@@ -1,3 +1,5 @@
+import ./samples { famous }
+
 test "a trace's digits add up to its quotient" (division: Division) {
   path = trace(division)
   var quotient = 0
@@ -14,6 +16,6 @@ test "each step's remainder lies in its cell, which is in use" (division: Divisi
 }
 
 test "the Pentium's division reaches its blank cell at the ninth step" {
-  steps = trace(Division { dividend: 0x80_0bf6, divisor: 0xbf_fffc }).steps
+  steps = trace(famous).steps
   expect steps.find_where(step => step.cell.name() == "B8+31") == 8
 }
