@@ -1,0 +1,49 @@
+// The seed and the moves decide every reply, whatever else is done or expected in between.
+import /src/session { Scale, Session }
+import ./helpers { small, transcript }
+import ./turns { Typed }
+
+test "the same seed and moves replay the same game" (seed: u64, typed: List<Typed>, is_hard: Bool) {
+  lines = typed.map(move => move.line())
+  expect transcript(seed, lines, is_hard) == transcript(seed, lines, is_hard)
+}
+
+test "using the free tools changes neither the tips nor the recall" (seed: u64) {
+  plain = transcript(seed, ["next", "next"])
+  curious = transcript(seed, ["search 80+20", "trace 1", "board", "help", "next", "next"])
+  expect plain.last_items(3) == curious.last_items(3)
+}
+
+test "the forecast is the same whenever the board is first asked for" {
+  scale = Scale { ..small, market_size: 6 }
+  var early = Session(3, scale), late = Session(3, scale)
+  first = early.respond("board")
+  _ = late.respond("search 80+20")
+  expect late.respond("board") == first and early.respond("board") == first
+}
+
+test "looking ahead changes no reply, whether or not those lines come" (
+  seed: u64,
+  typed: List<Typed>,
+  other: List<Typed>,
+  is_hard: Bool,
+) {
+  lines =
+    ["search 80+20", "search B8+31 ? C", "search", "search 80+20"] + typed.map(move => move.line())
+  var plain = Session(seed, small, is_hard), foreseeing = copy plain, misled = copy plain
+  foreseeing.look_ahead(lines)
+  misled.look_ahead(other.map(move => move.line()) + lines)
+  for line in lines {
+    if plain.has_shipped { break }
+    reply = plain.respond(line)
+    expect foreseeing.respond(line) == reply and misled.respond(line) == reply
+  }
+}
+
+test "a search keeps to the jig after an unjig that's refused, even if it was run ahead" {
+  lines: List<Text> = ["t B40000 800000", "t B40000 800000", "t B40000 800000", "unjig", "s 80+20"]
+  var played = Session(7, small, is_hard: true)
+  played.look_ahead(lines)
+  for line in lines { _ = played.respond(line) }
+  expect played.respond("trace 1").starts_with("B4")
+}
