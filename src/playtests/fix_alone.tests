@@ -1,6 +1,6 @@
 // `fix` with no cell.
 import /src/session { Session, game_in }
-import ./helpers { cells_named, fails_in_80, fails_in_e8, small, transcript }
+import ./helpers { cells_named, fails_in_80, fails_in_88, fails_in_e8, passes, small, transcript }
 
 const name_a_cell = "Name one cell, as in: fix B8+30\n"
 
@@ -22,7 +22,7 @@ fn expect_fix_refused(reply: Str, lines: [Text], is_hard: Bool = false) {
 }
 
 test "fix alone mends the newest failure first, from any day, and with no test left" {
-  lines: List<Text> = [fails_in_80, fails_in_e8, "test C00000 800000", each("", "next")]
+  lines: List<Text> = [fails_in_80, fails_in_e8, passes, each("", "next")]
   expect_fix_means("E8-41", lines)
   expect_fix_means("E8-41", lines + ["fix E8-40"])
   expect_fix_means("80+19", lines + [each("fix", "fix E8-41")])
@@ -30,7 +30,7 @@ test "fix alone mends the newest failure first, from any day, and with no test l
 
 test "fix alone is refused for nothing when no failure is left to mend" {
   expect_fix_refused(name_a_cell, [])
-  expect_fix_refused(name_a_cell, ["test C00000 800000"])
+  expect_fix_refused(name_a_cell, [passes])
   expect_fix_refused(name_a_cell, [fails_in_e8, fails_in_e8, each("fix", "fix E8-41")])
   expect_fix_refused(name_a_cell, ["unjig", fails_in_e8, "fix E8-41"], is_hard: true)
 }
@@ -42,8 +42,8 @@ test "fix alone doesn't stand in for a probe, or move on to an older failure" {
 }
 
 test "fix alone asks for a probe by the log's number, past later passes and mended failures" {
-  earlier: List<Text> = ["unjig", "test C00000 800000", "next", "unjig"]
-  later: List<Text> = ["test C00000 8FFFFF", "fix", "test C00000 800000"]
+  earlier: List<Text> = ["unjig", passes, "next", "unjig"]
+  later: List<Text> = [fails_in_88, "fix", passes]
   lines = earlier + [fails_in_e8] + later
   expect_fix_refused(probe_first(2), lines, is_hard: true)
   expect_fix_means("E8-41", lines + ["fix", "probe 2"], is_hard: true)
@@ -59,7 +59,7 @@ test "in a hard game, fix alone goes by a probe of any failure in the column" {
 }
 
 test "fix alone needs no probe when only one suspect could be the blank" {
-  expect_fix_means("88-25", ["unjig", "test C00000 8FFFFF"], is_hard: true)
+  expect_fix_means("88-25", ["unjig", fails_in_88], is_hard: true)
 
   // A wrong fix or a pass clears the other suspect.
   cleared: List<Text> = ["unjig", fails_in_e8, each("fix E8-40", "test F4A28D EF6BD0")]
@@ -106,9 +106,18 @@ fn Reader.cell_to_fix(self) -> Text? {
 
 // Most of these cross several suspects, in the columns where seed 7 has its blanks.
 const crowded = [
-  "B4D1BB 87FFA8", "8913A8 85FD38", "9D02C5 87F830", "BA0668 87E167", "C02FF7 8FFFFE",
-  "EFFFF3 8FFFFC", "C00000 8FFFFF", "D74BB5 97FFCB", "852E17 C7FD17", "F1181C EFD6D8",
-  "B43300 EFD8FF", "F4A28D EF6BD0",
+  "test B4D1BB 87FFA8",
+  fails_in_80,
+  "test 9D02C5 87F830",
+  "test BA0668 87E167",
+  "test C02FF7 8FFFFE",
+  "test EFFFF3 8FFFFC",
+  fails_in_88,
+  "test D74BB5 97FFCB",
+  "test 852E17 C7FD17",
+  "test F1181C EFD6D8",
+  "test B43300 EFD8FF",
+  "test F4A28D EF6BD0",
 ]
 
 type FixTurn = bench(u8) | guess(u8) | probe(u8) | fix_alone | rest
@@ -121,7 +130,7 @@ test "fix alone does what a player could work out from the reports" (
   for turn in turns {
     listed = reader.failures.flat_map(failure => failure.listed)
     line: Text = match turn {
-      :bench(which) => "test {crowded[Int(which) % crowded.size]}"
+      :bench(which) => crowded[Int(which) % crowded.size]
       :guess(_) if listed.is_empty() => continue
       :guess(which) => "fix {listed[Int(which) % listed.size]}"
       :probe(which) => "probe {1 + Int(which) % (game_in(played).log().size + 1)}"

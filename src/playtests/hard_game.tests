@@ -1,7 +1,7 @@
 // The jig and the probe.
 import /src/jigs
 import /src/session { Session, game_in }
-import ./helpers { small, transcript }
+import ./helpers { fails_in_88, passes, passes_on_b4, small, transcript }
 
 test "a hard game has the ordinary game's chip, tips and customers" (seed: u64) {
   lines: List<Text> = List.filled(4, "next")
@@ -12,21 +12,20 @@ test "a hard game has the ordinary game's chip, tips and customers" (seed: u64) 
 }
 
 test "an ordinary game has none of a hard game's moves or bills" {
-  replies = transcript(7, ["test C00000 8FFFFF", each("unjig", "probe 1", "probe x", "probe")])
+  replies = transcript(7, [fails_in_88, each("unjig", "probe 1", "probe x", "probe")])
   expect replies[2] == "That's only in a hard game.\n"
   expect not replies[3].contains("jig") and not replies[3].contains("probe")
 }
 
 test "the jig refuses a test for nothing, after any other refusal, and never a trace" {
   var played = Session(7, small, is_hard: true)
-  expect played.respond("test C00000 8FFFFF") == "That dividend doesn't fit the jig.\n"
-  expect played.respond("trace C00000 8FFFFF").starts_with("C00000 / 8FFFFF on the reference")
+  expect played.respond(fails_in_88) == "That dividend doesn't fit the jig.\n"
+  expect played.respond(fails_in_88.replace("test", "trace"))
+    .starts_with("C00000 / 8FFFFF on the reference")
   expect played.prompt() == "day 1, 3 tests left, jig B4> " and game_in(played).log().is_empty()
-  for _ in 0..3 {
-    expect played.respond("test B40000 800000").starts_with("PASS")
-  }
+  for _ in 0..3 { expect played.respond(passes_on_b4).starts_with("PASS") }
 
-  expect played.respond("test C00000 8FFFFF") == "The bench is booked for the rest of the day.\n"
+  expect played.respond(fails_in_88) == "The bench is booked for the rest of the day.\n"
 }
 
 test "unjig takes the jig off until morning, and is billed once for each day" {
@@ -34,13 +33,11 @@ test "unjig takes the jig off until morning, and is billed once for each day" {
   expect played.respond("unjig") == "The jig is off for the rest of the day.\n"
   expect played.respond("unjig") == "The jig is already off.\n"
   expect played.prompt() == "day 1, 3 tests left> "
-  for _ in 0..3 {
-    expect played.respond("test C00000 800000").starts_with("PASS")
-  }
+  for _ in 0..3 { expect played.respond(passes).starts_with("PASS") }
 
   expect played.respond("unjig") == "The bench is booked for the rest of the day.\n"
   _ = played.respond("next")
-  expect played.respond("test C00000 800000") == "That dividend doesn't fit the jig.\n"
+  expect played.respond(passes) == "That dividend doesn't fit the jig.\n"
   expect played.ship().lines().has("1 jig removal              -$150,000")
 }
 
@@ -85,22 +82,21 @@ test "a hit, a miss of a cell that isn't a suspect and an ordinary game say noth
 }
 
 test "a probe shows what an ordinary game did at the time, and is billed once for each test" {
-  spoiled = "test C00000 8FFFFF"
   later: List<Text> = ["fix 88-25", "next", "probe 1", "probe 1", "probe 3"]
-  replies = transcript(7, ["unjig", spoiled, spoiled, spoiled] + later, is_hard: true)
+  replies = transcript(7, ["unjig", fails_in_88, fails_in_88, fails_in_88] + later, is_hard: true)
   expect replies[3] == """
     FAIL  C00000 / 8FFFFF
     One of these is blank. To see where the error starts, type probe 2:
       88-25@3
 
     """
-  expect replies[7..10].all(reply => reply == transcript(7, [spoiled])[1])
+  expect replies[7..10].all(reply => reply == transcript(7, [fails_in_88])[1])
   expect replies[10].lines().has("2 probes                   -$150,000")
 }
 
 test "a probe of anything but a failed test is refused, for nothing" {
   number = each("", "0", "2", "3", "-1", "x", "1 1", "18446744073709551615", "18446744073709551617")
-  lines: List<Text> = ["unjig", "test C00000 8FFFFF", "test C00000 800000", "probe {number}"]
+  lines: List<Text> = ["unjig", fails_in_88, passes, "probe {number}"]
   replies = transcript(7, lines, is_hard: true)
   expect replies[4] == "The log has no failed test with that number.\n"
   expect replies[5].lines().has("0 probes                          $0")

@@ -3,7 +3,7 @@
 import /src/session { Session }
 import /src/suspects { Suspect }
 import /src/words
-import ./helpers { cells_named, small, transcript }
+import ./helpers { blanks_in, cells_named, missed_in, small, transcript }
 
 test "a listed division is the one that's tested" {
   var played = Session(1, small)
@@ -15,12 +15,10 @@ test "a listed division is the one that's tested" {
 }
 
 test "the divisions that one game reveals win the replay" (seed: u64) {
-  revealed =
-    transcript(seed, [])[1].lines().filter(line => line.contains("MISSED")).map(line => "{line}")
+  revealed = blanks_in(Session(seed, small))
   var lines = List<Text>()
-  for at, line in revealed {
-    parts = line.words().list()
-    lines.extend(["test {parts[2]} {parts[4]}", "fix {parts[0]}"])
+  for at, blank in revealed {
+    lines.extend(["test {blank.operands}", "fix {blank.cell}"])
     if at == 2 { lines.push("next") }
   }
 
@@ -49,15 +47,12 @@ test "what the game prints is true of the blanks that it reveals at the end" (
   seed: u64,
   turns: List<Turn>,
 ) {
-  revealed = transcript(seed, [])[1]
-    .lines()
-    .filter(line => line.contains("MISSED"))
-    .map(line => line.words().list().map(word => "{word}"))
-  var played = Session(seed, small), blanks = revealed.map(parts => parts[0]), tests_today = 0
+  revealed = blanks_in(Session(seed, small))
+  var played = Session(seed, small), blanks = revealed.map(blank => blank.cell), tests_today = 0
   expect_true_tip(played.opening(), blanks)
   for turn in turns {
     (cell, operands) = match turn {
-      :expose(which) => (revealed[which % 5][0], revealed[which % 5][2..5].join(" "))
+      :expose(which) => (revealed[which % 5].cell, revealed[which % 5].operands)
       :test_and_fix(suspect) =>
         (suspects.cell(suspect).name(), words.operands(suspects.witness(suspect)))
       :rest => {
@@ -81,7 +76,6 @@ test "what the game prints is true of the blanks that it reveals at the end" (
   }
 
   ending = played.ship()
-  expect ending.lines().filter(line => line.contains("MISSED")).map(line => "{line.cut(' ').0}")
-    == blanks
+  expect missed_in(ending).map(blank => blank.cell) == blanks
   expect ending.contains("No recall.") == blanks.is_empty()
 }

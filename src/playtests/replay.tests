@@ -1,6 +1,6 @@
 // The seed and the moves decide every reply, whatever else is done or expected in between.
 import /src/session { Scale, Session }
-import ./helpers { small, transcript }
+import ./helpers { passes_on_b4, small, transcript }
 import ./turns { Typed }
 
 test "the same seed and moves replay the same game" (seed: u64, typed: List<Typed>, is_hard: Bool) {
@@ -41,7 +41,7 @@ test "looking ahead changes no reply, whether or not those lines come" (
 }
 
 test "a search keeps to the jig after an unjig that's refused, even if it was run ahead" {
-  lines: List<Text> = ["t B40000 800000", "t B40000 800000", "t B40000 800000", "unjig", "s 80+20"]
+  lines: List<Text> = [passes_on_b4, passes_on_b4, passes_on_b4, "unjig", "s 80+20"]
   var played = Session(7, small, is_hard: true)
   played.look_ahead(lines)
   for line in lines { _ = played.respond(line) }

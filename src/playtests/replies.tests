@@ -2,7 +2,7 @@
 import /src/cells { Cell }
 import /src/moves
 import /src/session { Session }
-import ./helpers { small, transcript }
+import ./helpers { fails_in_88, small, transcript }
 import ./turns { Typed }
 
 test "help lists the moves of the game being played" {
@@ -36,8 +36,7 @@ test "the board always ends by warning that a repeated tip is no evidence" (
 }
 
 test "the log keeps each granted test, with the suspects that it listed at the time" {
-  spoiled = "test C00000 8FFFFF"
-  replies = transcript(7, ["log", "test 1", spoiled, "fix 88-25", "next", spoiled, "log"])
+  replies = transcript(7, ["log", "test 1", fails_in_88, "fix 88-25", "next", fails_in_88, "log"])
   expect replies[1] == "No tests yet.\n"
   expect replies[7] == """
      1  day 1  FAIL  C00000 / 8FFFFF  88-25@3

@@ -6,20 +6,14 @@ import /src/words
 import ./helpers { small }
 import ./turns { Typed }
 
-fn expect_same_free_replies(edit first: Session, edit second: Session, suspect: Suspect) {
+fn free_lines(suspect: Suspect) -> List<Text> {
   name = suspects.cell(suspect).name()
   witness = words.operands(suspects.witness(suspect))
-  for line in [
-    "board",
-    "map",
-    "log",
-    "help",
-    "search {name}",
-    "trace 1",
-    "trace {witness}",
-    "test 9",
-    "?!",
-  ] {
+  ["board", "map", "log", "help", "search {name}", "trace 1", "trace {witness}", "test 9", "?!"]
+}
+
+fn expect_same_replies(edit first: Session, edit second: Session, lines: [Text]) {
+  for line in lines {
     expect first.respond(line) == second.respond(line) and first.prompt() == second.prompt()
   }
 }
@@ -30,16 +24,10 @@ test "the free tools say the same whichever chip is on the bench" (
   suspect: Suspect,
 ) {
   var first = Session(seed, small), second = with_game(first, Game(other))
-  witness = words.operands(suspects.witness(suspect))
-  for line in [
-    "map",
-    "search {suspects.cell(suspect).name()}",
-    "trace 1",
-    "trace {witness}",
-    "fix {suspects.cell(suspect).name()}",
-  ] {
-    expect first.respond(line) == second.respond(line)
-  }
+
+  // The board has the tips, which differ. With no failure yet, the fix is refused.
+  lines = free_lines(suspect).filter(line => line != "board")
+  expect_same_replies(edit first, edit second, lines + ["fix {suspects.cell(suspect).name()}"])
 }
 
 // These two chips get the same tips on the first two days, and share only the blank at 80+20.
@@ -51,7 +39,7 @@ fn twins() -> (Session, Session) {
 test "the free tools say the same for two chips, after a pass, a new day, a failure and a fix" {
   var (first, second) = twins()
   suspect = each(0, 6, 17)  // These are blank on both chips, the first alone, and the second alone.
-  expect_same_free_replies(edit first, edit second, suspect)
+  expect_same_replies(edit first, edit second, free_lines(suspect))
   for (line, start) in [
     ("test {words.operands(suspects.witness(8))}", "PASS"),
     ("next", "Day 2"),
@@ -60,7 +48,7 @@ test "the free tools say the same for two chips, after a pass, a new day, a fail
   ] {
     reply = first.respond(line)
     expect reply.starts_with(start) and second.respond(line) == reply
-    expect_same_free_replies(edit first, edit second, suspect)
+    expect_same_replies(edit first, edit second, free_lines(suspect))
   }
 
   expect first.ship() != second.ship()
@@ -78,5 +66,5 @@ test "the free tools say the same for two chips, for as long as the chips and th
     if is_same and not first_after.has_shipped { (first, second) = (first_after, second_after) }
   }
 
-  expect_same_free_replies(edit first, edit second, suspect)
+  expect_same_replies(edit first, edit second, free_lines(suspect))
 }
