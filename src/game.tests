@@ -1,4 +1,8 @@
+import ./chip { Fault }
 import ./samples { harmless }
+
+// This lets the playtests aim at a blank without the cost of shipping the chip.
+pub fn faults_in(game: Game) -> [Fault] { game.chip.faults }
 
 test "each day has three tests, and unused ones aren't kept" {
   var game = Game(1)

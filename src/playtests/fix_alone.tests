@@ -1,6 +1,7 @@
 // `fix` with no cell.
 import /src/session { Session, game_in }
 import ./helpers { cells_named, fails_in_80, fails_in_88, fails_in_e8, passes, small, transcript }
+import ./turns { Kind, Turn }
 
 const name_a_cell = "Name one cell, as in: fix B8+30\n"
 
@@ -104,43 +105,16 @@ fn Reader.cell_to_fix(self) -> Text? {
   if left is [only] { only } else { none }
 }
 
-// Most of these cross several suspects, in the columns where seed 7 has its blanks.
-const crowded = [
-  "test B4D1BB 87FFA8",
-  fails_in_80,
-  "test 9D02C5 87F830",
-  "test BA0668 87E167",
-  "test C02FF7 8FFFFE",
-  "test EFFFF3 8FFFFC",
-  fails_in_88,
-  "test D74BB5 97FFCB",
-  "test 852E17 C7FD17",
-  "test F1181C EFD6D8",
-  "test B43300 EFD8FF",
-  "test F4A28D EF6BD0",
-]
-
-type FixTurn = bench(u8) | guess(u8) | probe(u8) | fix_alone | rest
-
 test "fix alone does what a player could work out from the reports" (
   any_seed: u64,
-  turns: List<FixTurn>,
+  turns: List<Turn>,
 ) {
+  kinds: List<Kind> = [:test_crowded, :fix_crossed, :probe, :fix_alone, :next]
   var played = Session(each(7, any_seed), small, is_hard: each(false, true)), reader = Reader {}
   for turn in turns {
-    listed = reader.failures.flat_map(failure => failure.listed)
-    line: Text = match turn {
-      :bench(which) => crowded[Int(which) % crowded.size]
-      :guess(_) if listed.is_empty() => continue
-      :guess(which) => "fix {listed[Int(which) % listed.size]}"
-      :probe(which) => "probe {1 + Int(which) % (game_in(played).log().size + 1)}"
-      :fix_alone => "fix"
-      :rest => "next"
-    }
-
     _ = played.respond("unjig")
-    reply = played.respond(line)
-    if turn is :bench(_) and not reply.starts_with("The bench is booked") {
+    reply = played.respond(turn.line(kinds, played))
+    if turn.kind_among(kinds) is :test_crowded and not reply.starts_with("The bench is booked") {
       reader.tests += 1
       if reply.starts_with("FAIL") {
         reader.failures.push(Failure { number: reader.tests, listed: cells_named(reply) })

@@ -1,8 +1,9 @@
 // Generated hard games, against a model of their rules.
+import /src/game { faults_in }
 import /src/session { Session, game_in }
-import /src/suspects { Suspect }
 import /src/words
 import ./helpers { small }
+import ./turns { Kind, Turn }
 
 // The hard rules, written apart from the game's code. An ordinary game stands in for the chip.
 type HardModel {
@@ -63,44 +64,34 @@ fn HardModel.next_day(edit self) -> Text {
   "{morning}Today's jig takes only dividends that begin {@jig()}.\n"
 }
 
+fn HardModel.respond(edit self, line: Str) -> Text {
+  match line.cut(' ') {
+    ("test", some(operands)) => @bench(operands)
+    ("fix", some(_)) => @ordinary.respond(line)
+    ("probe", some(number)) => @probe(number.to_int() else panic("it's a number"))
+    ("unjig", none) => @unjig()
+    ("next", none) => @next_day()
+    else => panic("the model has no such move")
+  }
+}
+
 fn profit_in(ending: Str) -> Int {
   line =
     ending.lines().first_where(line => line.starts_with("Profit")) else panic("it has a profit")
   line[6..].trim().replace("$", "").replace(",", "").to_int() else panic("it's in dollars")
 }
 
-type HardTurn = expose(u8) | on_jig(Suspect) | fix(u8) | probe(u8) | unjig | rest
-
-test "a hard game is the ordinary one under the hard rules" (seed: u64, turns: List<HardTurn>) {
-  faults = game_in(Session(seed, small)).ship(0).exposures.map(exposure => exposure.fault)
+test "a hard game is the ordinary one under the hard rules" (seed: u64, turns: List<Turn>) {
+  kinds: List<Kind> = [:test_blank, :test_on_jig, :fix_blank, :probe, :unjig, :next]
   var played = Session(seed, small, is_hard: true)
   var model = HardModel { seed, ordinary: Session(seed, small) }
 
   // This start gives the generated turns a failure to probe.
-  start: List<HardTurn> = [:expose(0), :unjig, :expose(0)]
-  for turn in start + turns {
-    (line, expected) = match turn {
-      :expose(which) => {
-        operands = words.operands(faults[which % 5].witness)
-        ("test {operands}", model.bench(operands))
-      }
-      :on_jig(suspect) => {
-        operands = model.jig() + words.operands(suspects.witness(suspect))[2..]
-        ("test {operands}", model.bench(operands))
-      }
-      :fix(which) => {
-        fix = "fix {suspects.cell(faults[which % 5].suspect).name()}"
-        (fix, model.ordinary.respond(fix))
-      }
-      :probe(which) => {
-        number = Int(which) % (model.reports.size + 2)
-        ("probe {number}", model.probe(number))
-      }
-      :unjig => ("unjig", model.unjig())
-      :rest => ("next", model.next_day())
-    }
-
-    expect played.respond(line) == expected
+  exposing = "test {words.operands(faults_in(game_in(played))[0].witness)}"
+  for line in [exposing, "unjig", exposing] { expect played.respond(line) == model.respond(line) }
+  for turn in turns {
+    line = turn.line(kinds, played)
+    expect played.respond(line) == model.respond(line)
   }
 
   expect played.respond("log") == model.log

@@ -19,22 +19,6 @@ pub fn cells_named(line: Str) -> List<Text> {
   line.words().list().filter(word => word.has('@')).map(word => "{word.cut('@').0}")
 }
 
-// A blank as an ending prints it, with the operands of a division that it spoils.
-pub data Blank { cell: Text, operands: Text }
-
-pub fn missed_in(ending: Str) -> List<Blank> {
-  ending.lines().filter(line => line.contains("MISSED")).map(line => {
-    parts = line.words().list()
-    Blank { cell: parts[0], operands: parts[2..5].join(" ") }
-  })
-}
-
-// The blanks that the game would reveal if it shipped now.
-pub fn blanks_in(played: Session) -> List<Blank> {
-  var shipped = copy played
-  missed_in(shipped.ship())
-}
-
 // Seed 7's chip fails these.
 pub const fails_in_80 = "test 8913A8 85FD38"  // It crosses 80-22, and then the blank 80+19.
 pub const fails_in_88 = "test C00000 8FFFFF"  // It crosses just the blank 88-25.

@@ -1,9 +1,9 @@
 // The proofs stop at the game's state, so these check that the words that the player reads are
 // true.
 import /src/session { Session }
-import /src/suspects { Suspect }
-import /src/words
-import ./helpers { blanks_in, cells_named, missed_in, small, transcript }
+import /src/suspects
+import ./helpers { cells_named, small, transcript }
+import ./turns { Kind, Turn }
 
 test "a listed division is the one that's tested" {
   var played = Session(1, small)
@@ -14,8 +14,20 @@ test "a listed division is the one that's tested" {
   expect played.prompt() == "day 1, 2 tests left> "
 }
 
+// A blank as an ending prints it, with the operands of a division that it spoils.
+data Blank { cell: Text, operands: Text }
+
+fn missed_in(ending: Str) -> List<Blank> {
+  ending.lines().filter(line => line.contains("MISSED")).map(line => {
+    parts = line.words().list()
+    Blank { cell: parts[0], operands: parts[2..5].join(" ") }
+  })
+}
+
+fn revealed_by(seed: u64) -> List<Blank> { missed_in(transcript(seed, [])[1]) }
+
 test "the divisions that one game reveals win the replay" (seed: u64) {
-  revealed = blanks_in(Session(seed, small))
+  revealed = revealed_by(seed)
   var lines = List<Text>()
   for at, blank in revealed {
     lines.extend(["test {blank.operands}", "fix {blank.cell}"])
@@ -41,24 +53,27 @@ fn expect_true_bench(reply: Str, blanks: [Text]) {
   expect named.any(cell => blanks.has(cell)) == reply.starts_with("FAIL")
 }
 
-type Turn = expose(u8) | test_and_fix(Suspect) | rest
-
+// Each test is followed by a fix of the cell that it was aimed at.
 test "what the game prints is true of the blanks that it reveals at the end" (
   seed: u64,
   turns: List<Turn>,
 ) {
-  revealed = blanks_in(Session(seed, small))
+  kinds: List<Kind> = [:test_blank, :test_witness, :next]
+  revealed = revealed_by(seed)
   var played = Session(seed, small), blanks = revealed.map(blank => blank.cell), tests_today = 0
   expect_true_tip(played.opening(), blanks)
   for turn in turns {
-    (cell, operands) = match turn {
-      :expose(which) => (revealed[which % 5].cell, revealed[which % 5].operands)
-      :test_and_fix(suspect) =>
-        (suspects.cell(suspect).name(), words.operands(suspects.witness(suspect)))
-      :rest => {
-        morning = played.respond("next")
-        if morning.starts_with("Day") {
-          expect_true_tip(morning, blanks)
+    line = turn.line(kinds, played)
+    reply = played.respond(line)
+    cell = match turn.kind_among(kinds) {
+      :test_blank => {
+        expect line == "test {revealed[turn.which % 5].operands}"
+        revealed[turn.which % 5].cell
+      }
+      :test_witness => suspects.cell(turn.suspect).name()
+      else => {
+        if reply.starts_with("Day") {
+          expect_true_tip(reply, blanks)
           tests_today = 0
         }
 
@@ -66,11 +81,10 @@ test "what the game prints is true of the blanks that it reveals at the end" (
       }
     }
 
-    bench = played.respond("test {operands}")
-    expect bench.starts_with("The bench is booked") == (tests_today == 3)
+    expect reply.starts_with("The bench is booked") == (tests_today == 3)
     if tests_today == 3 { continue }
     tests_today += 1
-    expect_true_bench(bench, blanks)
+    expect_true_bench(reply, blanks)
     expect played.respond("fix {cell}").starts_with("{cell} was blank") == blanks.has(cell)
     blanks.retain(blank => blank != cell)
   }

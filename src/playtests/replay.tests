@@ -1,10 +1,10 @@
 // The seed and the moves decide every reply, whatever else is done or expected in between.
 import /src/session { Scale, Session }
 import ./helpers { passes_on_b4, small, transcript }
-import ./turns { Typed }
+import ./turns { Turn, lines_for }
 
-test "the same seed and moves replay the same game" (seed: u64, typed: List<Typed>, is_hard: Bool) {
-  lines = typed.map(move => move.line())
+test "the same seed and moves replay the same game" (seed: u64, turns: List<Turn>, is_hard: Bool) {
+  lines = lines_for(turns, Session(seed, small, is_hard))
   expect transcript(seed, lines, is_hard) == transcript(seed, lines, is_hard)
 }
 
@@ -24,15 +24,14 @@ test "the forecast is the same whenever the board is first asked for" {
 
 test "looking ahead changes no reply, whether or not those lines come" (
   seed: u64,
-  typed: List<Typed>,
-  other: List<Typed>,
+  turns: List<Turn>,
+  other: List<Turn>,
   is_hard: Bool,
 ) {
-  lines =
-    ["search 80+20", "search B8+31 ? C", "search", "search 80+20"] + typed.map(move => move.line())
   var plain = Session(seed, small, is_hard), foreseeing = copy plain, misled = copy plain
+  lines = ["search 80+20", "search B8+31 ? C", "search", "search 80+20"] + lines_for(turns, plain)
   foreseeing.look_ahead(lines)
-  misled.look_ahead(other.map(move => move.line()) + lines)
+  misled.look_ahead(lines_for(other, plain) + lines)
   for line in lines {
     if plain.has_shipped { break }
     reply = plain.respond(line)

@@ -3,7 +3,7 @@ import /src/cells { Cell }
 import /src/moves
 import /src/session { Session }
 import ./helpers { fails_in_88, small, transcript }
-import ./turns { Typed }
+import ./turns { Kind, Turn, lines_for }
 
 test "help lists the moves of the game being played" {
   (ordinary, hard) = (transcript(7, ["help"])[1], transcript(7, ["help"], is_hard: true)[1])
@@ -22,12 +22,12 @@ test "help explains fix alone in both kinds of game" {
 
 test "the board always ends by warning that a repeated tip is no evidence" (
   seed: u64,
-  typed: List<Typed>,
+  turns: List<Turn>,
   is_hard: Bool,
 ) {
   var played = Session(seed, small, is_hard)
-  for move in typed {
-    _ = played.respond(move.line())
+  for turn in turns {
+    _ = played.respond(turn.line(Kind.all, played))
     if played.has_shipped { return }
   }
 
@@ -56,7 +56,7 @@ const busiest = ["F400FD BFFFFE", "EA046C D7FFEE"]
 
 test "every reply fits an 80-column terminal, whatever is searched for, traced or tested" (
   seed: u64,
-  typed: List<Typed>,
+  turns: List<Turn>,
   row: cells.Row,
 ) {
   set_time_limit(120s)
@@ -72,8 +72,9 @@ test "every reply fits an 80-column terminal, whatever is searched for, traced o
     "board",
     "log",
   ]
-  played = typed.map(move => move.line())
-  for reply in transcript(seed, crafted + played + crafted, is_hard: each(false, true)) {
+  is_hard = each(false, true)
+  played = lines_for(turns, Session(seed, small, is_hard))
+  for reply in transcript(seed, crafted + played + crafted, is_hard) {
     expect reply.lines().all(line => line.size <= 80)
   }
 }

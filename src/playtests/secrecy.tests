@@ -4,7 +4,7 @@ import /src/session { Session, with_game }
 import /src/suspects { Suspect }
 import /src/words
 import ./helpers { small }
-import ./turns { Typed }
+import ./turns { Kind, Turn }
 
 fn free_lines(suspect: Suspect) -> List<Text> {
   name = suspects.cell(suspect).name()
@@ -55,14 +55,15 @@ test "the free tools say the same for two chips, after a pass, a new day, a fail
 }
 
 test "the free tools say the same for two chips, for as long as the chips and the fab have" (
-  typed: List<Typed>,
+  turns: List<Turn>,
   suspect: Suspect,
 ) {
   var (first, second) = twins()
-  for move in typed {
+  for turn in turns {
+    line = turn.line(Kind.all, first)
     var (first_after, second_after) = (copy first, copy second)
-    is_same = first_after.respond(move.line()) == second_after.respond(move.line())
-    expect is_same or move is not :look_for(_) | :follow(_)
+    is_same = first_after.respond(line) == second_after.respond(line)
+    expect is_same or turn.kind is not :look_for | :follow
     if is_same and not first_after.has_shipped { (first, second) = (first_after, second_after) }
   }
 
