@@ -34,7 +34,7 @@ test "the vector lanes catch a quotient that's only right in its low 32 bits" {
   (miswired.digits[48], miswired.digits[79]) = (-2, -2)
   var divisions = List.filled(32, Division { dividend: 0x80_0000, divisor: 0x80_0000 })
   divisions[3].dividend = 0xff_ffff
-  var block = screening.Block(), counts = [0; 16]
+  var block = screening.DivisionBlock(), counts = [0; 16]
   for round in 0..2 { block.set_round(round, k => divisions[16 * round + k]) }
   block.count_wrong(2, miswired, screening.Bands.sound_in(miswired), edit counts)
   expect counts.sum() == 32

@@ -6,7 +6,7 @@
 part of search
 
 // A try's nudges are kept at its place in the block.
-type Block {
+type TryBlock {
   dividend_nudges: [u32; picks.most_places] = [0; picks.most_places],
   divisor_nudges: [u32; picks.most_places] = [0; picks.most_places],
   pending: Picks = Picks(),  // The tries that have yet to be measured. Each lane's are in order.
@@ -30,7 +30,7 @@ simd fn climb_in_lanes(aim: Aim, seed: u64, first: u8, effort: Int) -> List<Divi
   simd.enable_gathers()
   var streams = Streams(seed, first)
   var summits = Summits.start(aim, edit streams, proof_only(Run { aim, seed, first, done: 0 }))
-  var block = Block {}
+  var block = TryBlock {}
   var left = effort, block_size = 1
   while left > 0 {
     spec run = Run { aim, seed, first, done: effort - left }
@@ -84,7 +84,7 @@ inline fn Summits.start(aim: Aim, edit streams: Streams, run: ProofOnly<Run>) ->
 }
 
 // Draws the block's nudges, and leaves pending the tries that the sieve can't rule out.
-inline fn Block.draw(
+inline fn TryBlock.draw(
   edit self,
   rounds: Int,
   aim: Aim,
@@ -147,7 +147,7 @@ inline fn Block.draw(
   @pending.select(passed[1..rounds + 1])
 }
 
-inline fn Block.keep_nudges(
+inline fn TryBlock.keep_nudges(
   edit self,
   round: Int,
   for_dividends: Words,
@@ -199,7 +199,7 @@ inline fn modulo_24(n: u32) -> u32 {
 }
 
 // Takes every climb to the end of the block, and returns how many moves they made.
-inline fn Block.settle(
+inline fn TryBlock.settle(
   edit self,
   rounds: Int,
   aim: Aim,
@@ -250,7 +250,7 @@ type LastMoves = [LastMove; lanes.count]
 type LastMove = Int where -1 <= it < picks.most_places
 
 // Measures the pending tries, and makes each lane's first move. Returns a bit for each that moved.
-inline fn Block.make_moves(
+inline fn TryBlock.make_moves(
   self,
   aim: Aim,
   edit summits: Summits,
@@ -408,7 +408,7 @@ type Batch {
   kept: u64,
 }
 
-inline fn Block.measure_batch(self, at: Size, aim: Aim, summits: Summits) -> Batch {
+inline fn TryBlock.measure_batch(self, at: Size, aim: Aim, summits: Summits) -> Batch {
   require at <= picks.most_places
   claim every k in 0..64 {
     if has_bit(result.kept, k) { k < batch_size }

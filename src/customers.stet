@@ -10,7 +10,7 @@ import ./cells { Cell, Column, Table }
 import ./divider { Division, Operand }
 import ./lanes { Lane, Streams }
 import ./picks
-import ./screening { Bands, Block }
+import ./screening { Bands, DivisionBlock }
 import ./suspects
 
 pub const full_size = 1000  // customers in each market
@@ -172,7 +172,7 @@ simd fn count_wrong(chip: Table, group: Group, seed: u64, size: Workload) -> [In
   simd512.enable()
   simd.enable_gathers()
   sound = Bands.sound_in(chip)
-  var counts = [0; lanes.count], streams = group.streams(seed), block = Block(), done = 0
+  var counts = [0; lanes.count], streams = group.streams(seed), block = DivisionBlock(), done = 0
   while done < size {
     rounds = min(size - done, picks.most_rounds)
     group.draw(rounds, edit streams, edit block, proof_only(seed), proof_only(done))
@@ -217,7 +217,7 @@ inline fn Group.draw(
   self,
   rounds: Int,
   edit streams: Streams,
-  edit block: Block,
+  edit block: DivisionBlock,
   seed: ProofOnly<u64>,
   done: ProofOnly<Int>,
 ) {
@@ -239,7 +239,7 @@ inline fn Group.draw_as(
   market: Market,
   rounds: Int,
   edit streams: Streams,
-  edit block: Block,
+  edit block: DivisionBlock,
   seed: ProofOnly<u64>,
   done: ProofOnly<Int>,
 ) {
@@ -297,7 +297,10 @@ simd fn suspects_visited(group: Group, seed: u64, size: Workload) -> [u64; lanes
 
   simd512.enable()
   simd.enable_gathers()
-  var visited = [u64(0); lanes.count], streams = group.streams(seed), block = Block(), done = 0
+  var visited = [u64(0); lanes.count]
+  var streams = group.streams(seed)
+  var block = DivisionBlock()
+  var done = 0
   while done < size {
     invariant every k: Lane { visited[k] == group.customer(k, seed).suspect_bits(done) }
 

@@ -89,21 +89,21 @@ pub spec fn Bands.are_sound_in(self, chip: Table) -> Bool {
 }
 
 // A division for each lane in each round.
-pub type Block {
+pub type DivisionBlock {
   dividends: [Operand; most_places + batch_size] = [0x80_0000; most_places + batch_size],
   divisors: [Operand; most_places + batch_size] = [0x80_0000; most_places + batch_size],
   picked: Picks = Picks(),
 }
 
-pub inline fn Block.new() -> Block { Block {} }
+pub inline fn DivisionBlock.new() -> DivisionBlock { DivisionBlock {} }
 
-pub spec fn Block.division_at(self, place: Int) -> Division {
+pub spec fn DivisionBlock.division_at(self, place: Int) -> Division {
   require 0 <= place < most_places
 
   Division { dividend: @dividends[place], divisor: @divisors[place] }
 }
 
-pub inline fn Block.set_round(edit self, round: Int, division_in: fn(Lane) -> Division) {
+pub inline fn DivisionBlock.set_round(edit self, round: Int, division_in: fn(Lane) -> Division) {
   require 0 <= round < most_rounds
   claim every k in 0..lanes.count { @division_at(round * lanes.count + k) == division_in(k) }
   claim every place in 0..round * lanes.count {
@@ -122,7 +122,7 @@ pub inline fn Block.set_round(edit self, round: Int, division_in: fn(Lane) -> Di
 }
 
 // Adds to each lane's count the divisions in the first `rounds` that the chip gets wrong.
-pub inline fn Block.count_wrong(
+pub inline fn DivisionBlock.count_wrong(
   edit self,
   rounds: Int,
   chip: Table,
@@ -158,7 +158,7 @@ pub inline fn is_wrong(chip: Table, division: Division) -> Bool {
 }
 
 // How many of a lane's divisions the chip gets wrong, in the places below `end`.
-pub spec fn Block.wrong_before(self, chip: Table, lane: Lane, end: Int) -> Int {
+pub spec fn DivisionBlock.wrong_before(self, chip: Table, lane: Lane, end: Int) -> Int {
   require end <= most_places
   claim 0 <= result <= max(end, 0)
 
@@ -181,7 +181,7 @@ pub type Scan {
 pub data Stray { place: Place, division: Division, rows: [Row; divider.step_count] }
 
 // Begins a scan of the first `rounds`.
-pub inline fn Block.start_scan(edit self, rounds: Int, bands: Bands) -> Scan {
+pub inline fn DivisionBlock.start_scan(edit self, rounds: Int, bands: Bands) -> Scan {
   require 0 <= rounds <= most_rounds
   claim result.is_sound(self, bands) and result.done == 0 and result.end == rounds * lanes.count
   claim every place in 0..most_places { @division_at(place) == (old self).division_at(place) }
@@ -204,7 +204,7 @@ pub inline fn Block.start_scan(edit self, rounds: Int, bands: Bands) -> Scan {
 }
 
 // Returns the strays in the order of their places, and misses none.
-pub inline fn Block.next_stray(self, bands: Bands, edit scan: Scan) -> Stray? {
+pub inline fn DivisionBlock.next_stray(self, bands: Bands, edit scan: Scan) -> Stray? {
   proved require scan.is_sound(self, bands)
   claim scan.is_sound(self, bands) and scan.end == old scan.end
   claim every place in old scan.done..(if result is some(stray) {
@@ -245,7 +245,7 @@ pub inline fn Block.next_stray(self, bands: Bands, edit scan: Scan) -> Stray? {
 }
 
 // Runs the batch of picks that starts at `at`, out of those that were picked below the place `end`.
-inline fn Block.strays_in_batch(
+inline fn DivisionBlock.strays_in_batch(
   self,
   at: Size,
   end: Size,

@@ -4,7 +4,7 @@ import random
 fn count_wrong(chip: Table, divisions: [Division]) -> Int {
   filler = Division { dividend: 0x80_0000, divisor: 0x80_0000 }
   rounds = divisions.size.ceil_div(lanes.count)
-  var block = Block(), counts = [0; lanes.count]
+  var block = DivisionBlock(), counts = [0; lanes.count]
   for round in 0..rounds {
     block.set_round(round, k => divisions.get(round * lanes.count + k) else filler)
   }
@@ -39,7 +39,7 @@ test "the vector lanes are right at the ends of the range, and about exact quoti
 }
 
 test "a band reaches right up to the cells that matter" (cell: Cell, division: Division) {
-  var block = Block(), strays = 0, rows = List<Row>()
+  var block = DivisionBlock(), strays = 0, rows = List<Row>()
   _ = divider.divide_visiting(cells.intact, division, (_, row, _) => { rows.push(row) })
   block.set_round(0, _ => division)
   for edge in rows + [cell.row] {

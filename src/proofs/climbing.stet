@@ -28,7 +28,7 @@ spec fn Run.are_nudges(self, place: Size, for_dividend: u32, for_divisor: u32) -
     and for_divisor == nudge_of(climb.noise(3 + 2 * tries))
 }
 
-spec fn Run.has_nudges(self, block: Block, rounds: Int) -> Bool {
+spec fn Run.has_nudges(self, block: TryBlock, rounds: Int) -> Bool {
   require rounds <= most_rounds
 
   every place in 0..rounds * lanes.count {
@@ -141,7 +141,7 @@ spec fn Run.will_pass(
   }
 }
 
-spec fn Run.has_moves_pending(self, block: Block, summits: Summits, rounds: Int) -> Bool {
+spec fn Run.has_moves_pending(self, block: TryBlock, summits: Summits, rounds: Int) -> Bool {
   require rounds <= most_rounds
 
   pending = block.pending

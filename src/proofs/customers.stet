@@ -16,7 +16,7 @@ spec fn Group.has_drawn(self, seed: u64, streams: Streams, draws: Int) -> Bool {
 }
 
 // Whether the block's first rounds have the customers' divisions, starting from number `done`.
-spec fn Group.is_in(self, block: Block, seed: u64, done: Int, rounds: Int) -> Bool {
+spec fn Group.is_in(self, block: DivisionBlock, seed: u64, done: Int, rounds: Int) -> Bool {
   require 0 <= rounds <= picks.most_rounds
 
   every place in 0..rounds * lanes.count {
@@ -29,7 +29,7 @@ proof fn block_adds_up(
   chip: Table,
   group: Group,
   seed: u64,
-  block: Block,
+  block: DivisionBlock,
   done: Int,
   rounds: Int,
   lane: Lane,
@@ -64,7 +64,7 @@ spec fn Group.has_visited(
 proof fn stray_is_added(
   group: Group,
   seed: u64,
-  block: Block,
+  block: DivisionBlock,
   before: [u64; lanes.count],
   after: [u64; lanes.count],
   done: Int,
@@ -93,7 +93,7 @@ proof fn kept_has_no_bits(division: Division, steps: Int) {
 proof fn kept_visit_nothing(
   group: Group,
   seed: u64,
-  block: Block,
+  block: DivisionBlock,
   visited: [u64; lanes.count],
   done: Int,
   rounds: Int,

@@ -1,19 +1,19 @@
 // Why a scan misses no stray, and why only a stray can go wrong.
 part of screening
 
-spec fn Block.picked_at(self, pick: Int) -> Division {
+spec fn DivisionBlock.picked_at(self, pick: Int) -> Division {
   require 0 <= pick < most_places + batch_size
 
   @division_at(@picked.places[pick])
 }
 
-spec fn Block.has_picks_below(self, end: Int) -> Bool {
+spec fn DivisionBlock.has_picks_below(self, end: Int) -> Bool {
   @picked.count <= end <= most_places
     and @picked.are_in_order()
     and every pick in 0..@picked.count { @picked.places[pick] < end }
 }
 
-spec fn Block.has_rows(
+spec fn DivisionBlock.has_rows(
   self,
   estimates: [[i32; batch_size]; divider.step_count],
   k: Int,
@@ -27,7 +27,7 @@ spec fn Block.has_rows(
 }
 
 // Each stray that's yet to be returned has its bit set, or is among the picks after the batch.
-pub spec fn Scan.is_sound(self, block: Block, bands: Bands) -> Bool {
+pub spec fn Scan.is_sound(self, block: DivisionBlock, bands: Bands) -> Bool {
   (picked, batch) = (block.picked, @batch_end - batch_size)
   block.has_picks_below(@end)
     and @done <= @end
@@ -50,7 +50,7 @@ pub spec fn Scan.is_sound(self, block: Block, bands: Bands) -> Bool {
     }
 }
 
-proof fn all_are_picked(block: Block, end: Int) {
+proof fn all_are_picked(block: DivisionBlock, end: Int) {
   require block.has_picks_below(end), block.picked.count == end
   claim every pick in 0..end { block.picked.places[pick] == pick }
 
@@ -63,7 +63,7 @@ pub proof fn kept_is_right(chip: Table, sound: Bands, division: Division) {
   claim not is_wrong(chip, division)
 }
 
-proof fn kept_are_right(block: Block, chip: Table, sound: Bands, from: Int, to: Int) {
+proof fn kept_are_right(block: DivisionBlock, chip: Table, sound: Bands, from: Int, to: Int) {
   require 0 <= from <= to <= most_places, sound.are_sound_in(chip)
   require every place in from..to { sound.keep(block.division_at(place)) }
   claim every lane: Lane {

@@ -127,7 +127,7 @@ spec fn Pass.is_measured(self, at: Int, moved: u64, batch: Batch, k: Int) -> Boo
 
 proof fn try_is_measured(
   pass: Pass,
-  block: Block,
+  block: TryBlock,
   end: Int,
   summits: Summits,
   moved_at: LastMoves,
