@@ -1,6 +1,6 @@
 // A game as a conversation: each line that the player types gets a reply. It uses no ports, so the
 // seed and the lines decide everything.
-part proofs/fix_alone, proofs/secrecy
+part move_costs, proofs/fix_alone, proofs/secrecy
 
 import random
 import ./board

@@ -50,7 +50,7 @@ test "fix alone asks for a probe by the log's number, past later passes and mend
   expect_fix_means("E8-41", lines + ["fix", "probe 2"], is_hard: true)
 }
 
-test "fix with more than one word keeps its old reply while a probe is wanted" {
+test "fix with more than one word is told to name one cell, even while a probe is wanted" {
   expect transcript(7, ["unjig", fails_in_e8, "fix E8-40 E8-41"], is_hard: true)[3] == name_a_cell
 }
 

@@ -1,7 +1,7 @@
 // The player learns where the blanks are only from the chip and the fab.
 //
-// Nothing calls these functions. Each does the same thing in two sessions that have different
-// chips, and is proved to return true.
+// The game never calls these functions. Each pub one does the same thing in two sessions that have
+// different chips, and is proved to return true when the two look alike.
 part of session
 
 // All that the player has been shown of a game.
@@ -17,35 +17,9 @@ fn look_alike(first: Game, second: Game) -> Bool {
     and first.has_same_probes(second)
 }
 
-fn Session.may_test(self, division: Division) -> Bool {
-  if @game.jig() is some(jig) and division.dividend / 0x1_0000 != jig { return false }
-  @game.tests_left() > 0
-}
-
-// These are the only moves that may tell: a test, a first probe, a fix or a new day that's granted,
-// and shipping.
-fn Session.asks_chip_or_fab(self, move: Move) -> Bool {
-  match move {
-    :bench(:typed(division)) => @may_test(division)
-    :bench(:listed(number)) =>
-      1 <= number <= @desk.listed.size and @may_test(@desk.listed[Int(number) - 1])
-    :fix(none) => @game.evident_blank() is not none
-    :fix(some(cell)) =>
-      suspects.at(cell) is some(suspect) and @game.notebook.status(suspect) is :implicated
-    :probe(number) =>
-      @game.is_hard() and @game.find_failure(number) is some(at) and not @game.probed.has(at)
-    :next => @game.day < game.last_day
-    :ship => true
-    else => false
-  }
-}
-
-fn Session.removes_jig(self, move: Move) -> Bool {
-  move is :unjig and @game.tests_left() > 0 and @game.jig() is not none
-}
-
-// Any other line gets the same reply and prompt, leaves the game alone, and saves nothing about the
-// chip for a later reply. The seed differs too, since the chip could be made again from that.
+// A line that neither asks the chip or the fab nor removes the jig gets the same reply and prompt,
+// leaves the game alone, and saves nothing about the chip for a later reply. The seed differs too,
+// since the chip could be made again from that.
 pub fn free_line_tells_nothing(start: Session, other: Game, seed: u64, line: Str) -> ProofOnly<Bool>
     fails nothing {
   claim result
@@ -165,25 +139,4 @@ pub fn looking_ahead_tells_nothing(
   proof_only(
     identical(first.game, start.game) and identical(second, Session { ..first, game: other, seed })
   )
-}
-
-// A move that tells has its price: a test, a probe's or a fix's bill, a day or the end of the game.
-// Taking off the jig has its bill too. No other move costs anything.
-spec fn Session.has_paid_for(self, move: Move, before: Session) -> Bool {
-  is_granted = before.asks_chip_or_fab(move)
-  is_new_day = is_granted and move is :next
-  tests_used = before.game.tests_today + Int(is_granted and move is :bench(_))
-  is_probe_billed = if is_granted and move is :probe(some(number)) {
-    @game.probed == before.game.probed + [number - 1]
-  } else {
-    @game.probed == before.game.probed
-  }
-
-  @game.tests_today == (if is_new_day { 0 } else { tests_used })
-    and @game.fixes == before.game.fixes + Int(is_granted and move is :fix(_))
-    and @game.day == before.game.day + Int(is_new_day)
-    and is_probe_billed
-    and @game.unjigged_days
-      == before.game.unjigged_days + (if before.removes_jig(move) { [@game.day] } else { [] })
-    and @has_shipped == (move is :ship)
 }
