@@ -1,6 +1,6 @@
 #!/bin/sh
-# Plays ten whole games at full size, and checks every byte of them against what the game printed
-# before it was tuned. If a rule or a message is changed on purpose, the checksum has to change too.
+# Plays ten whole games at full size, and checks every byte of them against a checksum, so that no
+# reply changes by accident. If a rule or a message is changed on purpose, the checksum changes too.
 set -eu
 
 sh "$(dirname "$0")/load.sh" "$PROGRAM"

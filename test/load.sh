@@ -2,8 +2,7 @@
 # that the game is tuned on. Run it as `sh load.sh PROGRAM`, in an empty folder.
 set -eu
 
-echo board | "$1" --seed 1 | awk '
-  /^  [89A-F][08] / { for (i = 2; i <= NF; i++) if ($i ~ /^[+-]/) print $1 $i }' > suspects
+sh "$(dirname "$0")/suspects.sh" "$1" > suspects
 
 for seed in 1 2 3 4 5 6 7 8 9 10; do
   # A stride of 17 takes the ten games through all 50 suspects three times.

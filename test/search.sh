@@ -3,11 +3,8 @@
 # to try divisors at the very top of the column. All fifty searches get 30 seconds between them.
 set -eu
 
-echo board | "$PROGRAM" --seed 1 | awk '
-  /^  [89A-F][08] / {
-    top = substr($1, 1, 1) (substr($1, 2, 1) == "0" ? "7" : "F") "FF"
-    for (i = 2; i <= NF; i++) if ($i ~ /^[+-]/) print "search", $1 $i, "?", top
-  }' > moves
+sh "$(dirname "$0")/suspects.sh" "$PROGRAM" | awk '
+  { print "search", $1, "?", substr($1, 1, 1) (substr($1, 2, 1) == "0" ? "7" : "F") "FF" }' > moves
 [ "$(grep -c search moves)" = 50 ]
 
 timeout 30 "$PROGRAM" --seed 1 < moves > out
