@@ -66,6 +66,7 @@ pub fn Game.bench_test(edit self, division: Division) -> BenchTest {
     result.day == @day and result.division == division and @tests == old @tests + [result]
   }
 
+  claim if succeeds { @log() == (old self).log() + [result.entry()] }
   claim identical(@chip, old @chip) and @fixes == old @fixes and @fab.tips == old @fab.tips
 
   if @tests_left() == 0 { fail Refusal.out_of_tests }
@@ -92,7 +93,9 @@ pub fn Game.bench_test(edit self, division: Division) -> BenchTest {
   }
 
   prove has_passed or is_explained(outcome, @chip, @notebook)
-  prove every test in @tests { test.has_passed() or is_explained(test, @chip, @notebook) }
+  prove every test in @tests { test.has_passed() or is_explained(test, @chip, @notebook) } by {
+    test_keeps_causes(test, @chip, old @notebook, @notebook)
+  }
 
   @tests.push(outcome)
   outcome
@@ -100,6 +103,10 @@ pub fn Game.bench_test(edit self, division: Division) -> BenchTest {
 
 // What the log shows of a test. It has no answers, since a hard game sells those as probes.
 pub data LogEntry { day: Int, division: Division, has_passed: Bool, crossed: List<Suspect> }
+
+fn BenchTest.entry(self) -> LogEntry {
+  LogEntry { day: @day, division: @division, has_passed: @has_passed(), crossed: @crossed }
+}
 
 pub fn Game.log(self) -> List<LogEntry> {
   claim result.size == @tests.size
@@ -110,10 +117,5 @@ pub fn Game.log(self) -> List<LogEntry> {
       and result[at].crossed == test.crossed
   }
 
-  @tests.map(test => LogEntry {
-    day: test.day,
-    division: test.division,
-    has_passed: test.has_passed(),
-    crossed: test.crossed,
-  })
+  @tests.map(test => test.entry())
 }

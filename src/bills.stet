@@ -87,6 +87,7 @@ pub fn Game.fix(edit self, suspect: Suspect) -> Bool {
     }
   }
 
+  claim @log() == (old self).log()
   claim @day == old @day and @tests_today == old @tests_today and @fab.tips == old @fab.tips
 
   match @notebook.status(suspect) {

@@ -22,6 +22,17 @@ proof fn failure_has_a_cause(secret: Chip, notes: Notebook, test: BenchTest) {
   }
 }
 
+// No test clears a blank, so an earlier failure keeps its cause.
+proof fn test_keeps_causes(earlier: BenchTest, secret: Chip, before: Notebook, after: Notebook) {
+  require every blank: Suspect {
+    if secret.is_blank(blank) and before.status(blank) is :implicated {
+      after.status(blank) is :implicated
+    }
+  }
+
+  claim if is_explained(earlier, secret, before) { is_explained(earlier, secret, after) }
+}
+
 proof fn error_starts_once(test: BenchTest, cell: Cell) {
   require test.points_to(cell)
   claim every other: Cell { other == cell or not test.points_to(other) }

@@ -40,6 +40,13 @@ pub fn free_line_tells_nothing(start: Session, other: Game, seed: u64, line: Str
     unfold Session.fix
   }
 
+  // Each game keeps its own answers, but no free move reads those that haven't been probed.
+  prove start.game.why_no_blank_is_evident() == other.why_no_blank_is_evident()
+  prove every number: u64 {
+    start.game.find_failure(number) == other.find_failure(number)
+  }
+
+  prove identical(start.game.log(), other.log())
   is_same_reply = first.respond(line) == second.respond(line)
   prove identical(first.game, start.game)
   prove identical(second.game, other)
@@ -116,6 +123,12 @@ pub fn fix_alone_tells_nothing(start: Session, other: Game, seed: u64) -> ProofO
   first_reply = first.play(:fix(none)) catch refusal { refusals.reply(refusal) }
   second_reply = second.play(:fix(none)) catch refusal { refusals.reply(refusal) }
   is_same_reply = first_reply == second_reply and first.prompt() == second.prompt()
+
+  // Both fixed the same blank, or neither did, and the tests are as they were.
+  prove first.game.notebook == second.game.notebook and first.game.fixes == second.game.fixes
+  prove first.game.log() == start.game.log() and second.game.log() == other.log()
+  prove first.game.has_same_probes(second.game)
+  prove is_same_reply
   proof_only(
     is_same_reply
       and look_alike(first.game, second.game)
