@@ -11,27 +11,29 @@
 5. The bench never runs more tests than the day allows, or a division that doesn't fit the day's jig
    unless I paid to take it off that day.
 6. I pay exactly once for each test that I probe and each jig that I remove, and nothing for a
-   refused move. I only pay for a recall if I shipped a blank cell, and only refund customers who got
-   a wrong answer.
+   refused move. I only pay for a recall if I shipped a blank cell, and only refund customers who
+   got a wrong answer.
 7. `fix` alone only ever bills me for a blank, and then does and costs exactly what typing that cell
-   would. It goes by my newest failed test, from any day, whose column's blank isn't fixed, and stands
-   for the suspect that was read where that test's error starts. It needs no test to be left. With no
-   such test, it says "Name one cell, as in: fix B8+30". A hard game grants it only if a failure in
-   that column has been probed, or just one open suspect is listed by all of that column's failures.
-   Otherwise it tells me to probe that test, by its number in the log, and probing it and typing `fix`
-   again mends a blank. It never buys the probe, or moves on to an older failure in another column.
+   would. It goes by my newest failed test, from any day, whose column's blank isn't fixed, and
+   stands for the suspect that was read where that test's error starts. It needs no test to be left.
+   With no such test, it says "Name one cell, as in: fix B8+30". A hard game grants it only if a
+   failure in that column has been probed, or just one open suspect is listed by all of that
+   column's failures. Otherwise it tells me to probe that test, by its number in the log, and
+   probing it and typing `fix` again mends a blank. It never buys the probe, or moves on to an older
+   failure in another column.
 8. The same seed and moves replay the same game.
 9. I never wait more than seconds for a search or for the recall.
 10. Every reply fits 80 columns.
 
 ## Other rules that a player would notice
-- The suspects are the same in every game. Each is visited by fewer than one random division in 2,000.
+- The suspects are the same in every game. Each is visited by fewer than one random division in
+  2,000.
 - A tip's decoys are columns that still have an open suspect. The board always ends with the warning
   that a column named twice is seldom blank.
 - A fix takes effect at once.
-- Repeating a search tries new divisions, and one that's refused for its column counts as a try.
-  It lists up to six, one for each set of open suspects crossed. Searching changes neither the tips
-  nor the customers.
+- Repeating a search tries new divisions, and one that's refused for its column counts as a try. It
+  lists up to six, one for each set of open suspects crossed. Searching changes neither the tips nor
+  the customers.
 - The board's forecast comes from a different sample of customers than the recall does.
 - There are four markets of 1,000 customers, who do 1,000 divisions each. A refund is $2,000 for a
   laboratory, $500 for a shop, $3,000 for a drafting office and $1,000 for a number theorist.
@@ -40,8 +42,8 @@
   is `r`, and `ship`, `probe` and `unjig` have to be typed in full. An operand has exactly six hex
   digits, while a cell or a number may have leading zeros.
 - A mistyped move, such as a bad operand or a word after `unjig`, is refused ahead of anything else.
-  Any other reason to refuse a test comes before the jig's. `unjig` is refused when no tests are left,
-  and otherwise when the jig is already off.
+  Any other reason to refuse a test comes before the jig's. `unjig` is refused when no tests are
+  left, and otherwise when the jig is already off.
 - Moves that have already arrived, as from a file, are answered in batches of up to 256. The game
   never waits for more input before it answers a whole line, however long that is.
 - With no `--seed`, the game picks one and prints it. Nothing is saved.
