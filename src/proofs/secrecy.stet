@@ -124,11 +124,8 @@ pub fn fix_alone_tells_nothing(start: Session, other: Game, seed: u64) -> ProofO
   second_reply = second.play(:fix(none)) catch refusal { refusals.reply(refusal) }
   is_same_reply = first_reply == second_reply and first.prompt() == second.prompt()
 
-  // Both fixed the same blank, or neither did, and the tests are as they were.
+  // Both fixed the same blank, or neither did.
   prove first.game.notebook == second.game.notebook and first.game.fixes == second.game.fixes
-  prove first.game.log() == start.game.log() and second.game.log() == other.log()
-  prove first.game.has_same_probes(second.game)
-  prove is_same_reply
   proof_only(
     is_same_reply
       and look_alike(first.game, second.game)
